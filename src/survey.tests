@@ -1,0 +1,27 @@
+fn strings_in(image: Str) -> List<Size> { Survey(image.bytes).strings }
+
+test strings_in {
+  ""                               => []
+  "boot\0ok\0halt\0"               => [0, 8]
+  "\u{1}line one\n\0"              => [1]
+  "eleven here\u{1}twelve here!"   => [12]
+  "PAD!\0PAD!\0PAD!\0"             => []
+  "UUUUUUUUUUUUUUUU\0"             => []
+  "UUUUUUUUUUUUUUUUafter filler\0" => [16]
+}
+
+fn could_point_at(image: [u8], at: Size) -> Bool { Survey(image).could_point(at, 4) }
+
+test "zeros, filler and text aren't pointers" {
+  expect not could_point_at([0, 0, 0, 0], 0)
+  expect not could_point_at([0xff, 0xff, 0xff, 0xff], 0)
+  expect not could_point_at([u8(0xef), 0xbe, 0xad, 0xde].repeat(3), 4)
+  expect not could_point_at("some text\0", 4)
+}
+
+test "a pointer may begin or end in the zeros beside it, and may be printable" {
+  zeros = List.filled(8, u8(0))
+  expect could_point_at(zeros + [0, 0, 0, 8], 8)
+  expect could_point_at([8, 0, 0, 0] + zeros, 0)
+  expect could_point_at("@ABC\0", 0)
+}
