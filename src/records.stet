@@ -1,0 +1,95 @@
+// Finds arrays of records by a field that stays the same from one record to the next, such as a
+// tag, a flag or the upper part of a pointer.
+//
+// Words are cut into lanes of 16 bits, or of 8 on a 16-bit machine, so that a field need only be
+// steady in part. Byte order doesn't matter.
+import ./survey { Survey }
+
+const min_records = 6
+const max_record_bytes = 256
+
+// Stands for a lane that says nothing, because it's zero, all ones, filler or text.
+const blank: u16 = 0
+
+type Lanes { values: List<u16>, bytes: Size, per_word: Size } where bytes > 0, per_word > 0
+
+// Returns where each record starts, in order. That's a guess, since a record's first fields may
+// look like whatever comes before the array.
+pub fn find(survey: Survey, word_bytes: Size) -> List<Size> {
+  lanes = Lanes(survey, word_bytes)
+  var starts = List<Size>()
+  var lane: Size = 0
+  var taken: Size = 0  // The words before this lane belong to earlier arrays.
+  while lane < lanes.values.size {
+    // A lane just before an array can match at a multiple of the array's own spacing.
+    if lanes.spacing(lane) is not some(spacing)
+        or lanes.spacing(lane + spacing) is some(next) and next < spacing {
+      lane += 1
+      continue
+    }
+
+    count = lanes.repeats(lane, spacing)
+    var first = lane - lane % lanes.per_word
+
+    // Records of one word are just a table.
+    if spacing > lanes.per_word {
+      earliest = max(taken, first + lanes.per_word - spacing)
+      while first > earliest and lanes.is_number_field(first - lanes.per_word, spacing, count) {
+        first -= lanes.per_word
+      }
+
+      for record in 0..count { starts.push((first + record * spacing) * lanes.bytes) }
+    }
+
+    taken = first + count * spacing
+    lane = taken
+  }
+
+  starts
+}
+
+fn Lanes.new(survey: Survey, word_bytes: Size) -> Lanes {
+  bytes = if word_bytes == 2 { 1 } else { 2 }
+  all_ones = if bytes == 1 { 0xff } else { 0xffff }
+  per_word = word_bytes / bytes
+  values = List.filled_by(survey.image.size / word_bytes * per_word, lane => {
+    at = lane * bytes
+    value = if bytes == 1 { u16(survey.image[at]) } else { survey.image.load_le16(at) }
+    if value != all_ones and survey.contents[at..at + bytes].has(:other) { value } else { blank }
+  })
+
+  Lanes { values, bytes, per_word }
+}
+
+// The shortest whole number of words, counted in lanes, at which this lane repeats often enough.
+fn Lanes.spacing(self, lane: Size) -> Size? {
+  value = @values[lane]
+  if value == blank { return none }
+
+  ahead = @values[lane..].first_items(max_record_bytes / @bytes + 1)
+  var spacing: Size = 0
+  loop {
+    spacing += 1 + try ahead[spacing + 1..].find_unit(value)
+    if spacing % @per_word == 0
+        and every record in 2..min_records { @values.get(lane + record * spacing) == value } {
+      return spacing
+    }
+  }
+}
+
+fn Lanes.repeats(self, lane: Size, spacing: Size) -> Size {
+  var count: Size = 1
+  while @values.get(lane + count * spacing) == @values[lane] { count += 1 }
+  count
+}
+
+// Whether the word at this lane is a small number in every record, as an id is. The first one has
+// to say something, or it could as well be the padding before the array.
+fn Lanes.is_number_field(self, lane: Size, spacing: Size, count: Size) -> Bool {
+  @lanes_in_use(lane) == 1
+    and every record in 1..count { @lanes_in_use(lane + record * spacing) <= 1 }
+}
+
+fn Lanes.lanes_in_use(self, lane: Size) -> Int {
+  @values[lane..lane + @per_word].count(value => value != blank)
+}
