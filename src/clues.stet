@@ -1,0 +1,55 @@
+// What an image offers under one layout: the values that might be addresses, and the offsets that
+// they might be addresses of.
+import bitset { BitSet }
+import sorted/numbers
+import ./layout { Layout }
+import ./records
+import ./survey { Survey }
+
+// A set of offsets, kept both in order and for quick lookup.
+pub type Targets { pub readonly offsets: List<Size>, members: BitSet }
+
+pub fn Targets.new(take offsets: List<Size>) -> Targets {
+  require offsets.is_sorted()
+
+  members = BitSet.of(offsets)
+  Targets { offsets, members }
+}
+
+pub fn Targets.has(self, offset: Int) -> Bool { @members.has(offset) }
+
+pub fn Targets.near(self, offset: Size, distance: Size) -> [Size] {
+  rest = @offsets[@offsets.partition_point(other => other < offset - distance)..]
+  rest[..rest.partition_point(other => other <= offset + distance)]
+}
+
+pub type Clues {
+  pub readonly layout: Layout,
+  pub readonly step: Size,         // the distance from one word that's tried to the next
+  pub readonly values: List<u64>,  // in order, and each only once, however often it's stored
+  pub readonly strings: Targets,
+  pub readonly records: Targets,  // without those that start with a string
+} where step > 0
+
+pub fn Clues.new(survey: Survey, layout: Layout, is_unaligned: Bool) -> Clues {
+  claim result.layout == layout
+
+  step = if is_unaligned { 1 } else { layout.bytes }
+  var values = List<u64>()
+  for at in 0..=survey.image.size - layout.bytes by step {
+    if survey.could_point(at, layout.bytes) { values.push(layout.load(survey.image, at)) }
+  }
+
+  numbers.sort_u64s(edit values)
+  values.dedup()
+
+  strings = Targets(survey.strings)
+  records = Targets(records.find(survey, layout.bytes).filter(start => not strings.has(start)))
+  Clues { layout, step, values, strings, records }
+}
+
+// The values that are addresses inside an image of this size at this base.
+pub fn Clues.values_inside(self, base: u64, image_size: Size) -> [u64] {
+  rest = @values[@values.partition_point(value => value < base)..]
+  rest[..rest.partition_point(value => value - base < u64(image_size))]
+}

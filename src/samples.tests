@@ -1,0 +1,67 @@
+// Builds images for the tests, and remembers where it put their pointers.
+import random
+import ./layout { Layout }
+
+pub data Sample {
+  layout: Layout,
+  base: u64,
+  rng: random.Rng,
+  image: List<u8> = [],
+  pointers: List<Size> = [],
+}
+
+pub fn Sample.new(layout: Layout, base: u64, seed: Int = 1) -> Sample {
+  var sample = Sample { layout, base, rng: random.new(seed) }
+  sample.pad()
+  sample
+}
+
+// A base that suits the layout, and isn't a round number.
+pub fn odd_base(layout: Layout) -> u64 {
+  match layout.bytes {
+    2 => 0x9128
+    4 => 0x8a12_3458
+    else => 0xffff_9abc_8a12_3458
+  }
+}
+
+pub fn Sample.pad(edit self) { @image.grow_to((@image.size + 16).round_up(8), 0) }
+
+pub fn Sample.add_noise(edit self, size: Size) {
+  @image.append(@rng.bytes(size))
+  @pad()
+}
+
+pub fn Sample.add_word(edit self, value: u64) {
+  at = @image.size
+  @image.grow_by(@layout.bytes, 0)
+  @layout.store(edit @image, at, value)
+}
+
+pub fn Sample.add_pointer(edit self, target: Size) {
+  @pointers.push(@image.size)
+  @add_word(@base + u64(target))
+}
+
+// Adds strings of random letters, and returns their offsets.
+pub fn Sample.add_strings(
+  edit self,
+  count: Size,
+  shortest: Size = 8,
+  longest: Size = 30,
+) -> List<Size> {
+  var starts = List<Size>()
+  for _ in 0..count {
+    starts.push(@image.size)
+    for _ in 0..@rng.between(shortest, longest) { @image.push(u8(@rng.between('a', 'z'))) }
+    @image.push(0)
+  }
+
+  @pad()
+  starts
+}
+
+pub fn Sample.add_table(edit self, targets: [Size]) {
+  for target in targets { @add_pointer(target) }
+  @pad()
+}
