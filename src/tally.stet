@@ -1,0 +1,173 @@
+// The vote. Each value votes once for every base that would make it the address of a target, and
+// the bases that do best are nominated for a closer look.
+//
+// There's a vote for each pair of a value and a target, which is too many in a large image. So the
+// vote is limited to aligned bases, and a value then only meets the targets whose low bits match.
+
+// A base with fewer votes is never nominated.
+const min_votes = 3
+
+// Bases that are aligned to a page of 4 KiB are always tried, whatever that costs.
+const page_shift = 12
+
+// Bases are counted a window at a time, so that the counters stay in the processor's cache.
+const window_size = 1 << 16
+
+// A base stands out by how far it leads the fifth best of the block of bases around it.
+const block_size = 256
+const crowd_rank = 5
+
+const nominees_by_votes = 4
+const nominees_by_lead = 8
+
+// Only bases that are multiples of `1 << shift` are tried.
+pub type Shift = Int where 0 <= it <= page_shift
+
+pub data Tally { nominees: List<u64>, shift: Shift }
+
+// `values` and `targets` are in order, with no repeats. `budget` is roughly a number of votes.
+pub fn run(values: [u64], targets: [Size], max_base: u64, budget: Int) -> Tally {
+  if targets.size < min_votes { return Tally { nominees: [], shift: 0 } }
+
+  reach = targets[targets.size - 1]
+  voters = with_company(values, reach)
+  shift = finest_shift(voters, targets, budget)
+  var by_votes = Leaders { room: nominees_by_votes }, by_lead = Leaders { room: nominees_by_lead }
+  count_votes(voters, targets, shift, max_base, (first_slot, counts) => {
+    for start in 0..counts.size by block_size {
+      block = counts[start..].first_items(block_size)
+      floor = min(by_votes.floor(), by_lead.floor())
+      if highest(block) <= max(floor, min_votes - 1) { continue }
+
+      crowd = crowd_level(block)
+      for i, votes in block {
+        if votes < max(crowd, min_votes) { continue }
+        base = (first_slot + u64(start + i)) << shift
+        by_votes.offer(base, votes)
+        by_lead.offer(base, (votes - crowd).pow(2) / (votes + crowd))
+      }
+    }
+  })
+
+  Tally { nominees: (by_lead.entries + by_votes.entries).map(entry => entry.base), shift }
+}
+
+// Drops the values that are too far from any others to share a base with enough of them.
+fn with_company(values: [u64], reach: Size) -> List<u64> {
+  var kept = List<u64>(), next = 0
+  for end in min_votes..=values.size {
+    start = end - min_votes
+    if values[end - 1] - values[start] <= u64(reach) {
+      kept.extend(values[max(start, next)..end])
+      next = end
+    }
+  }
+
+  kept
+}
+
+fn finest_shift(values: [u64], targets: [Size], budget: Int) -> Shift {
+  reach = targets[targets.size - 1]
+  var bases_voted_for: i128 = 0
+  for i in 1..values.size {
+    bases_voted_for += min(values[i] - values[i - 1], u64(reach))
+  }
+
+  // These count by the low bits, of which one more is dropped in each round.
+  var value_counts = [0; 1 << page_shift], target_counts = [0; 1 << page_shift]
+  for value in values { value_counts[Int(value % (1 << page_shift))] += 1 }
+  for target in targets { target_counts[target % (1 << page_shift)] += 1 }
+
+  for shift in reverse 0..page_shift {
+    // Besides the votes, there are the counters to scan and a search by each value in each window.
+    searches = i128(values.size) * ((reach >> shift) / window_size)
+    var cost = (bases_voted_for >> shift) / 2 + 16 * searches
+    for low in 0..1 << shift {
+      value_counts[low] += value_counts[low + (1 << shift)]
+      target_counts[low] += target_counts[low + (1 << shift)]
+      cost += i128(value_counts[low]) * target_counts[low]
+    }
+
+    if cost > budget { return shift + 1 }
+  }
+
+  0
+}
+
+// Passes `visit` the votes for runs of bases, in order, and skips only bases that have none. A
+// base's slot is `base >> shift`.
+fn count_votes(values: [u64], targets: [Size], shift: Shift, max_base: u64, visit: fn(u64, [u32])) {
+  var slots_by_low_bits = List.filled(1 << shift, List<Size>())
+  for target in targets {
+    slots_by_low_bits[target % (1 << shift)].push(target >> shift)
+  }
+
+  reach = targets[targets.size - 1] >> shift
+  low_bits = (u64(1) << shift) - 1
+  last_slot = max_base >> shift
+  var counts = List.filled(window_size, u32(0))
+  var origin: u64 = 0  // the window's first slot
+  var waiting = values
+  while waiting.first() is some(lowest) {
+    origin = max(origin, (lowest >> shift).saturating_sub(u64(reach)))
+    if origin > last_slot { return }
+
+    var used = 0
+    for value in waiting {
+      ahead = (value >> shift) - origin
+      if ahead >= u64(window_size + reach) { break }
+      used = max(used, vote(Int(ahead), slots_by_low_bits[Int(value & low_bits)], edit counts))
+    }
+
+    allowed = Int(min(last_slot - origin, window_size)) + 1
+    visit(origin, counts[..min(used, allowed)])
+    counts[..used].fill(0)
+
+    origin = origin.checked_add(window_size) else return
+    waiting = waiting[waiting.partition_point(value => value >> shift < origin)..]
+  }
+}
+
+// Casts the votes of one value that fall in the window, and returns the end of those it changed.
+inline fn vote(ahead: Int, target_slots: [Size], edit counts: [u32]) -> Int {
+  in_window = target_slots[target_slots.partition_point(slot => slot <= ahead - window_size)..]
+  for slot in in_window {
+    if slot > ahead { break }
+    counts[ahead - slot] += 1
+  }
+
+  if in_window.first() is some(slot) and slot <= ahead { ahead - slot + 1 } else { 0 }
+}
+
+simd fn highest(block: [u32]) -> u32 {
+  var most: u32 = 0
+  for votes in block { most = max(most, votes) }
+  most
+}
+
+fn crowd_level(block: [u32]) -> Int {
+  var best = [u32(0); crowd_rank]  // lowest first
+  for votes in block {
+    if votes <= best[0] { continue }
+    best[0] = votes
+    for i in 1..crowd_rank {
+      if best[i - 1] > best[i] { best.swap(i - 1, i) }
+    }
+  }
+
+  best[0]
+}
+
+data Entry { base: u64, merit: Int }
+
+// The best few bases so far, best first. The earlier of two equals is kept.
+type Leaders { room: Size, entries: List<Entry> = [] }
+
+// What a base has to beat to get in.
+fn Leaders.floor(self) -> Int { @entries.get(@room - 1)?.merit else 0 }
+
+fn Leaders.offer(edit self, base: u64, merit: Int) {
+  if merit <= @floor() { return }
+  @entries.insert(@entries.partition_point(entry => entry.merit >= merit), Entry { base, merit })
+  @entries.truncate(@room)
+}
