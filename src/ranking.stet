@@ -1,0 +1,96 @@
+// Ranks the interpretations of an image: nominates bases under each layout, and scores each one.
+import parallel
+import ./clues { Clues }
+import ./layout { Bits, Layout, Order }
+import ./pointers { Pointer }
+import ./survey { Survey }
+import ./tally
+import ./verdict { Verdict }
+import ./votes { Votes }
+
+// About a second's work, for each layout and kind of target.
+const vote_budget = 500_000_000
+
+// What the user already knows.
+pub data Search {
+  bits: Bits? = none,
+  order: Order? = none,
+  base: u64? = none,
+  is_unaligned: Bool = false,
+}
+
+// An interpretation, and what speaks for it.
+pub data Finding { layout: Layout, base: u64, strings: Votes, records: Votes }
+
+pub fn Finding.score(self) -> Size {
+  // Where a record starts is less certain than where a string does.
+  @strings.points + @records.points.ceil_div(2)
+}
+
+pub type Ranking {
+  pub readonly findings: List<Finding>,  // best first, and none that scores 0
+  pub readonly alignment: Size,          // every base that's a multiple of this was in the vote
+  clues: List<Clues>,
+}
+
+pub fn rank(survey: Survey, search: Search) -> Ranking {
+  layouts = Layout.all.filter(layout => search.allows(layout, survey.image.size))
+  all_clues = parallel.map(layouts, layout => Clues(survey, layout, search.is_unaligned))
+  nominations = parallel.map(all_clues, clues => nominate(clues, search, survey.image.size))
+
+  var findings = List<Finding>()
+  for i, clues in all_clues {
+    findings.append(parallel.map(nominations[i].bases, base => examine(clues, base)))
+  }
+
+  findings.retain(finding => finding.score() > 0)
+  findings.sort_by(finding => -finding.score())
+  alignment = nominations.map(nomination => nomination.alignment).max() else 1
+  Ranking { findings, alignment, clues: all_clues }
+}
+
+pub fn Ranking.verdict(self) -> Verdict {
+  verdict.decide(@findings.map(finding => finding.score()))
+}
+
+pub fn Ranking.cite(self, survey: Survey, finding: Finding) -> List<Pointer> {
+  claim every pointer in result {
+    pointers.reaches(survey.image, finding.layout, finding.base, pointer.at, pointer.target)
+  }
+
+  clues = @clues.first_where(clues => clues.layout == finding.layout)
+    else panic("a finding comes from one of the ranking's layouts")
+  pointers.cite(survey, clues, finding.base)
+}
+
+fn Search.allows(self, layout: Layout, image_size: Size) -> Bool {
+  (@bits is none or @bits == layout.bits())
+    and (@order is none or @order == layout.order)
+    and image_size > 0
+    and layout.fits(@base else 0, image_size)
+}
+
+data Nomination { bases: List<u64>, alignment: Size }
+
+fn nominate(clues: Clues, search: Search, image_size: Size) -> Nomination {
+  if search.base is some(base) { return Nomination { bases: [base], alignment: 1 } }
+
+  // The two kinds vote apart, so that a mass of records can't drown out a few strings.
+  max_base = clues.layout.max_address - u64(image_size - 1)
+  (by_strings, by_records) = parallel.both_complete(
+    () => tally.run(clues.values, clues.strings.offsets, max_base, vote_budget),
+    () => tally.run(clues.values, clues.records.offsets, max_base, vote_budget),
+  )
+
+  bases = Set.of(by_strings.nominees + by_records.nominees).keys()
+  Nomination { bases, alignment: 1 << max(by_strings.shift, by_records.shift) }
+}
+
+fn examine(clues: Clues, base: u64) -> Finding {
+  Finding {
+    layout: clues.layout,
+    base,
+    strings: votes.weigh(clues.values, base, clues.strings),
+    records: votes.weigh(clues.values, base, clues.records),
+  }
+}

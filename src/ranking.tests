@@ -1,0 +1,63 @@
+import ./samples { Sample, odd_base }
+
+fn ranked(sample: Sample, search: Search = Search {}) -> Ranking {
+  rank(Survey(sample.image), search)
+}
+
+fn expect_found(sample: Sample, search: Search = Search {}) {
+  ranking = ranked(sample, search)
+  expect ranking.verdict() == :decided
+  expect (ranking.findings[0].layout, ranking.findings[0].base) == (sample.layout, sample.base)
+}
+
+// Strings, with a pointer to each somewhere among random bytes.
+fn with_lone_pointers(layout: Layout, base: u64, seed: Int = 1) -> Sample {
+  var sample = Sample(layout, base, seed)
+  for target in sample.add_strings(60) {
+    sample.add_pointer(target)
+    sample.add_noise(sample.rng.between(60, 120))
+  }
+
+  sample
+}
+
+test "pointers to strings give away the base and the byte order" {
+  layout = each(Layout.all)
+  expect_found(with_lone_pointers(layout, odd_base(layout)), Search { bits: layout.bits() })
+}
+
+test "strings among random bytes decide nothing" (seed: u16) {
+  var sample = Sample(:le32, 0, seed)
+  _ = sample.add_strings(60)
+  sample.add_noise(4000)
+  expect ranked(sample).verdict() == :too_weak
+}
+
+test "two bases with about as many pointers are a close contest" {
+  var sample = Sample(:be32, 0x0800_0000)
+  strings = sample.add_strings(50)
+  sample.add_table(strings)
+  sample.base = 0x2000_0000
+  sample.add_table(strings[..46])
+
+  ranking = ranked(sample, Search { bits: 32 })
+  expect ranking.verdict() == :close_contest
+  expect ranking.findings[..2].map(finding => finding.base) == [0x0800_0000, 0x2000_0000]
+
+  // Naming the base settles it.
+  expect_found(sample, Search { bits: 32, base: 0x2000_0000 })
+}
+
+test "pointers at odd offsets are found on request" {
+  var sample = Sample(:be32, 0x00f8_0000)
+  strings = sample.add_strings(40)
+  sample.image.push(1)
+  sample.add_table(strings)
+  expect ranked(sample).verdict() == :too_weak
+  expect_found(sample, Search { bits: 32, is_unaligned: true })
+}
+
+test "an image with nothing in it has no interpretation" {
+  image = List.filled(each(0, 1, 7, 4096), u8(each(0, 0xff)))
+  expect rank(Survey(image), Search {}).findings == []
+}

@@ -1,0 +1,26 @@
+// Decides whether the leading interpretation has won.
+
+// Bases that are wrong by luck seldom score this much.
+pub const min_score = 12
+
+pub type Verdict =
+  | decided
+  | too_weak       // nothing scores enough
+  | close_contest  // another interpretation scores more than half as much as the leader
+
+// `scores` has every interpretation's, with the leader's first.
+pub fn decide(scores: [Size]) -> Verdict {
+  claim (result is :decided)
+    == (scores.size > 0
+      and scores[0] >= 12
+      and every other in scores[1..] { scores[0] >= 2 * other })
+
+  // The harm: naming a winner when another has nearly as much going for it, or more.
+  claim if result is :decided {
+    every other in scores[1..] { other + 6 <= scores[0] }
+  }
+
+  [leader, ..] = scores else return :too_weak
+  if leader < min_score { return :too_weak }
+  if scores[1..].any(other => 2 * other > leader) { :close_contest } else { :decided }
+}
