@@ -1,0 +1,101 @@
+// Words a ranking for the person at the terminal.
+import unicode
+import ./pointers { Pointer }
+import ./ranking { Finding, Ranking }
+import ./survey { Survey }
+import ./verdict
+
+const max_quoted_bytes = 40
+
+pub fn write(survey: Survey, ranking: Ranking, max_findings: Size, max_pointers: Size) -> Text {
+  var report = "{headline(ranking)}\n"
+  if ranking.verdict() is not :decided and ranking.alignment > 1 {
+    report.add(
+      "The image is large, so only multiples of {ranking.alignment} were sure to be tried. "
+    )
+    report.add("--base tries any other.\n")
+  }
+
+  leader = ranking.findings.first() else return report
+  if max_findings > 0 {
+    report.add("\n{findings_table(ranking.findings.first_items(max_findings))}")
+  }
+
+  if max_pointers > 0 {
+    cited = ranking.cite(survey, leader)
+    shown = cited.first_items(max_pointers)
+    report.add("\nPointers under interpretation 1 ({shown.size} of {cited.size}):\n")
+    report.add(pointers_table(survey, leader, shown))
+  }
+
+  report
+}
+
+pub fn headline(ranking: Ranking) -> Text {
+  match ranking.verdict() {
+    :decided => "Decided: {describe(ranking.findings[0])}."
+    :too_weak => "Undecided: no interpretation has the {verdict.min_score} points that it takes."
+    :close_contest => "Undecided: a close contest between {describe(ranking.findings[0])} and {describe(ranking.findings[1])}."
+  }
+}
+
+fn describe(finding: Finding) -> Text {
+  "{finding.layout.label()} at {finding.layout.address_text(finding.base)}"
+}
+
+fn findings_table(findings: [Finding]) -> Text {
+  var rows: List<List<Text>> = [["rank", "layout", "base", "score", "strings", "records"]]
+  for i, finding in findings {
+    rows.push([
+      "{i + 1}",
+      finding.layout.label(),
+      finding.layout.address_text(finding.base),
+      "{finding.score()}",
+      "{finding.strings.count}",
+      "{finding.records.count}",
+    ])
+  }
+
+  unicode.format_table(rows, [])
+}
+
+fn pointers_table(survey: Survey, finding: Finding, cited: [Pointer]) -> Text {
+  var rows: List<List<Text>> = [["offset", "value", "target", "found there"]]
+  for pointer in cited {
+    rows.push([
+      "0x{pointer.at.hex(6)}",
+      finding.layout.address_text(finding.layout.load(survey.image, pointer.at)),
+      "0x{pointer.target.hex(6)}",
+      match pointer.kind {
+        :string => "string {quoted(survey.image[pointer.target..])}"
+        :record => "record"
+      },
+    ])
+  }
+
+  unicode.format_table(rows, [])
+}
+
+// Quotes the string that these bytes start with. Nothing but printable ASCII comes out.
+fn quoted(bytes: [u8]) -> Text {
+  var text = "\""
+  for i, byte in bytes {
+    piece: Text = match byte {
+      '\t' => `\t`
+      '\n' => `\n`
+      '\r' => `\r`
+      '"' | '\\' => "\\{Char(byte)}"
+      ' '..='~' => "{Char(byte)}"
+      else => break
+    }
+
+    if i == max_quoted_bytes { return "{text}\"..." }
+    text.add(piece)
+  }
+
+  "{text}\""
+}
+
+expect quoted("say \"hi\"\n\u{1b}[2J") == `"say \"hi\"\n"`
+expect quoted("a".repeat(40) + "\0") == "\"{"a".repeat(40)}\""
+expect quoted("a".repeat(41)) == "\"{"a".repeat(40)}\"..."
