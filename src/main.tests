@@ -40,7 +40,7 @@ const found = """
 
 test "find reports the interpretations and the leader's pointers" with scenarios {
   with_image(firmware().image, () => {
-    expect run_command("find dump --width 32 --top 1 --cite 2") == CommandResult { stdout: found }
+    expect run_command("find dump --top 1 --cite 2") == CommandResult { stdout: found }
   })
 }
 

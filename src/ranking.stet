@@ -5,6 +5,7 @@ import ./layout { Bits, Layout, Order }
 import ./pointers { Pointer }
 import ./survey { Survey }
 import ./tally
+import ./twins
 import ./verdict { Verdict }
 import ./votes { Votes }
 
@@ -27,6 +28,26 @@ pub fn Finding.score(self) -> Size {
   @strings.points + @records.points.ceil_div(2)
 }
 
+fn Finding.beyond_chance(self) -> Size { @strings.beyond_chance + @records.beyond_chance }
+
+fn Finding.is_wide_twin(self, narrow: Finding) -> Bool {
+  twins.are_twins(@layout, @base, narrow.layout, narrow.base)
+}
+
+// The base of this finding's twin in a narrower layout, if that's worth examining.
+fn Finding.twin_base(self, narrow: Layout, image_size: Size) -> u64? {
+  base = @base & narrow.max_address
+  is_possible = twins.are_twins(@layout, @base, narrow, base) and narrow.fits(base, image_size)
+  if is_possible and 2 * @score() >= verdict.min_score { base } else { none }
+}
+
+// Whether `other` is only this finding, read at the wrong width.
+fn Finding.displaces(self, other: Finding) -> Bool {
+  (@is_wide_twin(other) and twins.winner(@beyond_chance(), other.beyond_chance()) is :wide)
+    or (other.is_wide_twin(self)
+      and twins.winner(other.beyond_chance(), @beyond_chance()) is :narrow)
+}
+
 pub type Ranking {
   pub readonly findings: List<Finding>,  // best first, and none that scores 0
   pub readonly alignment: Size,          // every base that's a multiple of this was in the vote
@@ -38,19 +59,31 @@ pub fn rank(survey: Survey, search: Search) -> Ranking {
   all_clues = parallel.map(layouts, layout => Clues(survey, layout, search.is_unaligned))
   nominations = parallel.map(all_clues, clues => nominate(clues, search, survey.image.size))
 
-  var findings = List<Finding>()
-  for i, clues in all_clues {
-    findings.append(parallel.map(nominations[i].bases, base => examine(clues, base)))
+  // The widest layouts go first, so that a promising finding's narrow twins always get a hearing.
+  var examined = List<Finding>()
+  for i, clues in reverse all_clues {
+    twin_bases = examined.filter_map(wide => wide.twin_base(clues.layout, survey.image.size))
+    bases = Set.of(nominations[i].bases + twin_bases).keys()
+    examined.append(parallel.map(bases, base => examine(clues, base)))
   }
 
-  findings.retain(finding => finding.score() > 0)
+  var findings = examined.filter(finding => {
+    finding.score() > 0 and not examined.any(other => other.displaces(finding))
+  })
+
   findings.sort_by(finding => -finding.score())
   alignment = nominations.map(nomination => nomination.alignment).max() else 1
   Ranking { findings, alignment, clues: all_clues }
 }
 
 pub fn Ranking.verdict(self) -> Verdict {
-  verdict.decide(@findings.map(finding => finding.score()))
+  verdict.decide(@findings.map(finding => finding.score()), @leaders_twin() is not none)
+}
+
+// A twin that the leader didn't displace.
+pub fn Ranking.leaders_twin(self) -> Finding? {
+  leader = try @findings.first()
+  try @findings.first_where(other => leader.is_wide_twin(other) or other.is_wide_twin(leader))
 }
 
 pub fn Ranking.cite(self, survey: Survey, finding: Finding) -> List<Pointer> {
@@ -82,7 +115,7 @@ fn nominate(clues: Clues, search: Search, image_size: Size) -> Nomination {
     () => tally.run(clues.values, clues.records.offsets, max_base, vote_budget),
   )
 
-  bases = Set.of(by_strings.nominees + by_records.nominees).keys()
+  bases = by_strings.nominees + by_records.nominees
   Nomination { bases, alignment: 1 << max(by_strings.shift, by_records.shift) }
 }
 

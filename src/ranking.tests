@@ -21,9 +21,25 @@ fn with_lone_pointers(layout: Layout, base: u64, seed: Int = 1) -> Sample {
   sample
 }
 
-test "pointers to strings give away the base and the byte order" {
+test "pointers to strings give away the width, the byte order and the base" {
   layout = each(Layout.all)
-  expect_found(with_lone_pointers(layout, odd_base(layout)), Search { bits: layout.bits() })
+  expect_found(with_lone_pointers(layout, odd_base(layout)))
+}
+
+test "a low base doesn't hide the width" {
+  var sample = Sample(each(Layout.all), each(0, 0x1000))
+  sample.add_table(sample.add_strings(40))
+  expect_found(sample)
+}
+
+test "the width is in doubt if most pointers could be of either, and some can't" {
+  var sample = Sample(:le64, 0x40_0000)
+  strings = sample.add_strings(60)
+  sample.add_table(strings[..40])
+  sample.layout = :le32
+  sample.add_table(strings[40..])
+  expect ranked(sample).verdict() == :width_in_doubt
+  expect_found(sample, Search { bits: 32 })
 }
 
 test "strings among random bytes decide nothing" (seed: u16) {
@@ -40,12 +56,12 @@ test "two bases with about as many pointers are a close contest" {
   sample.base = 0x2000_0000
   sample.add_table(strings[..46])
 
-  ranking = ranked(sample, Search { bits: 32 })
+  ranking = ranked(sample)
   expect ranking.verdict() == :close_contest
   expect ranking.findings[..2].map(finding => finding.base) == [0x0800_0000, 0x2000_0000]
 
   // Naming the base settles it.
-  expect_found(sample, Search { bits: 32, base: 0x2000_0000 })
+  expect_found(sample, Search { base: 0x2000_0000 })
 }
 
 test "pointers at odd offsets are found on request" {
@@ -54,7 +70,7 @@ test "pointers at odd offsets are found on request" {
   sample.image.push(1)
   sample.add_table(strings)
   expect ranked(sample).verdict() == :too_weak
-  expect_found(sample, Search { bits: 32, is_unaligned: true })
+  expect_found(sample, Search { is_unaligned: true })
 }
 
 test "an image with nothing in it has no interpretation" {

@@ -35,8 +35,16 @@ pub fn headline(ranking: Ranking) -> Text {
   match ranking.verdict() {
     :decided => "Decided: {describe(ranking.findings[0])}."
     :too_weak => "Undecided: no interpretation has the {verdict.min_score} points that it takes."
-    :close_contest => "Undecided: a close contest between {describe(ranking.findings[0])} and {describe(ranking.findings[1])}."
+    :close_contest => contest(ranking.findings[0], ranking.findings[1])
+    :width_in_doubt => {
+      twin = ranking.leaders_twin() else panic("only a twin puts the width in doubt")
+      "{contest(ranking.findings[0], twin)} They differ only in width, which --width settles."
+    }
   }
+}
+
+fn contest(leader: Finding, rival: Finding) -> Text {
+  "Undecided: a close contest between {describe(leader)} and {describe(rival)}."
 }
 
 fn describe(finding: Finding) -> Text {

@@ -5,14 +5,16 @@ pub const min_score = 12
 
 pub type Verdict =
   | decided
-  | too_weak       // nothing scores enough
-  | close_contest  // another interpretation scores more than half as much as the leader
+  | too_weak        // nothing scores enough
+  | close_contest   // another interpretation scores more than half as much as the leader
+  | width_in_doubt  // the leader's pointers read nearly as well at another width
 
 // `scores` has every interpretation's, with the leader's first.
-pub fn decide(scores: [Size]) -> Verdict {
+pub fn decide(scores: [Size], has_twin: Bool) -> Verdict {
   claim (result is :decided)
     == (scores.size > 0
       and scores[0] >= 12
+      and not has_twin
       and every other in scores[1..] { scores[0] >= 2 * other })
 
   // The harm: naming a winner when another has nearly as much going for it, or more.
@@ -22,5 +24,6 @@ pub fn decide(scores: [Size]) -> Verdict {
 
   [leader, ..] = scores else return :too_weak
   if leader < min_score { return :too_weak }
+  if has_twin { return :width_in_doubt }
   if scores[1..].any(other => 2 * other > leader) { :close_contest } else { :decided }
 }

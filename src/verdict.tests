@@ -1,9 +1,10 @@
 test decide {
-  []          => :too_weak
-  [11]        => :too_weak
-  [12]        => :decided
-  [40, 20, 3] => :decided
-  [40, 21]    => :close_contest
-  [40, 40]    => :close_contest
-  [40, 3, 90] => :close_contest
+  [], false          => :too_weak
+  [11], false        => :too_weak
+  [12], false        => :decided
+  [40, 20, 3], false => :decided
+  [40, 21], false    => :close_contest
+  [40, 40], false    => :close_contest
+  [40, 3, 90], false => :close_contest
+  [40, 3], true      => :width_in_doubt
 }

@@ -8,12 +8,16 @@ import ./clues { Targets }
 // How far off a base can be, and still be close by. No record is longer.
 pub const nearby = 256
 
-pub data Votes { count: Size, points: Size }
+pub data Votes {
+  count: Size = 0,
+  beyond_chance: Size = 0,  // how many more that is than the bases close by have on average
+  points: Size = 0,
+}
 
 // `values` are in order, with no repeats.
 pub fn weigh(values: [u64], base: u64, targets: Targets) -> Votes {
   offsets = targets.offsets[..]
-  last = offsets.last() else return Votes { count: 0, points: 0 }
+  last = offsets.last() else return Votes {}
 
   // For each base close by, its votes, and those of them that `base` has too.
   var votes = [0; 2 * nearby + 1], shared = [0; 2 * nearby + 1]
@@ -38,7 +42,8 @@ pub fn weigh(values: [u64], base: u64, targets: Targets) -> Votes {
     }
   }
 
-  Votes { count, points }
+  by_chance = (votes.sum() - count) / (2 * nearby)
+  Votes { count, beyond_chance: max(count - by_chance, 0), points }
 }
 
 // How surely one base beats another, from the votes that only one of them has. This is McNemar's
