@@ -6,6 +6,8 @@ import ./layout { Layout }
 import ./records
 import ./survey { Survey }
 
+pub type Kind = string | record
+
 // A set of offsets, kept both in order and for quick lookup.
 pub type Targets { pub readonly offsets: List<Size>, members: BitSet }
 
@@ -48,8 +50,16 @@ pub fn Clues.new(survey: Survey, layout: Layout, is_unaligned: Bool) -> Clues {
   Clues { layout, step, values, strings, records }
 }
 
-// The values that are addresses inside an image of this size at this base.
-pub fn Clues.values_inside(self, base: u64, image_size: Size) -> [u64] {
+pub fn Clues.kind_at(self, offset: Int) -> Kind? {
+  if @strings.has(offset) { :string } else if @records.has(offset) { :record } else { none }
+}
+
+pub fn Clues.has_value(self, value: u64) -> Bool {
+  @values.get(@values.partition_point(other => other < value)) == value
+}
+
+// The values that are addresses of the `size` bytes from `base` on.
+pub fn Clues.values_inside(self, base: u64, size: Size) -> [u64] {
   rest = @values[@values.partition_point(value => value < base)..]
-  rest[..rest.partition_point(value => value - base < u64(image_size))]
+  rest[..rest.partition_point(value => value - base < u64(size))]
 }

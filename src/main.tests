@@ -28,13 +28,13 @@ fn firmware() -> Sample {
 const found = """
   Decided: 32-bit big-endian at 0x08000000.
 
-  rank  layout             base        score  strings  records
-  1     32-bit big-endian  0x08000000  15     20       0
+  rank  layout             base        score  strings  records  in tables
+  1     32-bit big-endian  0x08000000  29     20       0        20
 
   Pointers under interpretation 1 (2 of 20):
-  offset    value       target    found there
-  0x000110  0x08000010  0x000010  string "boot failed"
-  0x000114  0x0800001c  0x00001c  string "ready"
+  offset    value       target    support  found there
+  0x000110  0x08000010  0x000010  table    string "boot failed"
+  0x000114  0x0800001c  0x00001c  table    string "ready"
 
   """
 

@@ -1,14 +1,21 @@
 // Follows an image's words under one interpretation, and cites those that reach a target.
-import ./clues { Clues }
+import ./clues { Clues, Kind }
 import ./layout { Layout }
 import ./survey { Survey }
+import ./tables
 
-pub type Kind = string | record
+// What a pointer is part of.
+pub type Support = lone | table
 
 // A word, by its offset, and the offset that it's the address of.
 pub data Word { at: Size, target: Size }
 
-pub data Pointer { at: Size, target: Size, kind: Kind }
+pub data Pointer { at: Size, target: Size, kind: Kind, support: Support }
+
+pub data Evidence {
+  pointers: List<Pointer>,  // in the order that they're stored
+  pinned_by_tables: Size,
+}
 
 // Whether the word at `at` is exactly the address of `target`, with both inside the image.
 pub spec fn reaches(image: [u8], layout: Layout, base: Int, at: Int, target: Int) -> Bool {
@@ -26,27 +33,23 @@ spec fn is_evidence(survey: Survey, layout: Layout, at: Int) -> Bool {
     and (any i in at..at + layout.bytes { survey.contents[i] is :other })
 }
 
-// Returns the pointers in the order that they're stored.
-pub fn cite(survey: Survey, clues: Clues, base: u64) -> List<Pointer> {
-  claim every pointer in result {
+pub fn follow(survey: Survey, clues: Clues, base: u64) -> Evidence {
+  claim every pointer in result.pointers {
     reaches(survey.image, clues.layout, base, pointer.at, pointer.target)
       and is_evidence(survey, clues.layout, pointer.at)
   }
 
-  var cited = List<Pointer>()
-  for word in words_inside(survey, clues, base) {
-    kind = if clues.strings.has(word.target) {
-      Kind.string
-    } else if clues.records.has(word.target) {
-      Kind.record
-    } else {
-      continue
-    }
+  words = words_inside(survey, clues, base)
+  in_tables = tables.find(words.filter(word => clues.kind_at(word.target) is not none), clues, base)
 
-    cited.push(Pointer { at: word.at, target: word.target, kind })
+  var pointers = List<Pointer>()
+  for word in words {
+    kind = clues.kind_at(word.target) else continue
+    support: Support = if in_tables.entries.has(word.at) { :table } else { :lone }
+    pointers.push(Pointer { at: word.at, target: word.target, kind, support })
   }
 
-  cited
+  Evidence { pointers, pinned_by_tables: in_tables.pinned }
 }
 
 // Every word that could be a pointer and is an address inside the image, in order.

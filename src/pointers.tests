@@ -2,7 +2,7 @@ import ./samples { Sample, odd_base }
 
 fn cited_in(sample: Sample) -> List<Pointer> {
   survey = Survey(sample.image)
-  cite(survey, Clues(survey, sample.layout, false), sample.base)
+  follow(survey, Clues(survey, sample.layout, false), sample.base).pointers
 }
 
 test "a pointer to a string's start is cited, and one a byte off isn't" {
@@ -10,7 +10,8 @@ test "a pointer to a string's start is cited, and one a byte off isn't" {
   var sample = Sample(layout, odd_base(layout))
   [first, second] = sample.add_strings(2) else panic("two were added")
   sample.add_table([first, second + 1])
-  expect cited_in(sample) == [Pointer { at: sample.pointers[0], target: first, kind: :string }]
+  expect cited_in(sample)
+    == [Pointer { at: sample.pointers[0], target: first, kind: :string, support: :lone }]
 }
 
 test "zeros aren't cited, though a string is at address 0" {

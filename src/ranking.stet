@@ -21,11 +21,24 @@ pub data Search {
 }
 
 // An interpretation, and what speaks for it.
-pub data Finding { layout: Layout, base: u64, strings: Votes, records: Votes }
+pub data Finding {
+  layout: Layout,
+  base: u64,
+  strings: Votes,
+  records: Votes,
+  table_entries: Size,
+  pinned_by_tables: Size,
+}
 
 pub fn Finding.score(self) -> Size {
   // Where a record starts is less certain than where a string does.
-  @strings.points + @records.points.ceil_div(2)
+  @strings.points + @records.points.ceil_div(2) + check_points(@pinned_by_tables)
+}
+
+// What a check is worth, when it has passed for this many targets. A structure is one piece of
+// evidence however long it is, so each doubling adds only three points.
+fn check_points(targets: Size) -> Size {
+  if targets == 0 { 0 } else { 3 * u64(targets).bit_width() - 1 }
 }
 
 fn Finding.beyond_chance(self) -> Size { @strings.beyond_chance + @records.beyond_chance }
@@ -64,7 +77,7 @@ pub fn rank(survey: Survey, search: Search) -> Ranking {
   for i, clues in reverse all_clues {
     twin_bases = examined.filter_map(wide => wide.twin_base(clues.layout, survey.image.size))
     bases = Set.of(nominations[i].bases + twin_bases).keys()
-    examined.append(parallel.map(bases, base => examine(clues, base)))
+    examined.append(parallel.map(bases, base => examine(survey, clues, base)))
   }
 
   var findings = examined.filter(finding => {
@@ -93,7 +106,7 @@ pub fn Ranking.cite(self, survey: Survey, finding: Finding) -> List<Pointer> {
 
   clues = @clues.first_where(clues => clues.layout == finding.layout)
     else panic("a finding comes from one of the ranking's layouts")
-  pointers.cite(survey, clues, finding.base)
+  pointers.follow(survey, clues, finding.base).pointers
 }
 
 fn Search.allows(self, layout: Layout, image_size: Size) -> Bool {
@@ -119,11 +132,14 @@ fn nominate(clues: Clues, search: Search, image_size: Size) -> Nomination {
   Nomination { bases, alignment: 1 << max(by_strings.shift, by_records.shift) }
 }
 
-fn examine(clues: Clues, base: u64) -> Finding {
+fn examine(survey: Survey, clues: Clues, base: u64) -> Finding {
+  evidence = pointers.follow(survey, clues, base)
   Finding {
     layout: clues.layout,
     base,
     strings: votes.weigh(clues.values, base, clues.strings),
     records: votes.weigh(clues.values, base, clues.records),
+    table_entries: evidence.pointers.count(pointer => pointer.support is :table),
+    pinned_by_tables: evidence.pinned_by_tables,
   }
 }

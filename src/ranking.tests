@@ -69,11 +69,25 @@ test "pointers at odd offsets are found on request" {
   strings = sample.add_strings(40)
   sample.image.push(1)
   sample.add_table(strings)
-  expect ranked(sample).verdict() == :too_weak
+  expect ranked(sample, Search { bits: 32 }).verdict() == :too_weak
+  expect ranked(sample).verdict() is not :decided
   expect_found(sample, Search { is_unaligned: true })
 }
 
 test "an image with nothing in it has no interpretation" {
   image = List.filled(each(0, 1, 7, 4096), u8(each(0, 0xff)))
   expect rank(Survey(image), Search {}).findings == []
+}
+
+test "a table decides between bases that are one string apart" {
+  layout = each(Layout.all)
+  var sample = Sample(layout, odd_base(layout))
+  sample.add_table(sample.add_strings(20, 15, 15))
+  expect_found(sample)
+}
+
+test "a table that fits anywhere in a longer array of strings decides nothing" {
+  var sample = Sample(:le32, 0x0800_0000)
+  sample.add_table(sample.add_strings(60, 15, 15)[10..50])
+  expect ranked(sample).verdict() is not :decided
 }

@@ -52,7 +52,9 @@ fn describe(finding: Finding) -> Text {
 }
 
 fn findings_table(findings: [Finding]) -> Text {
-  var rows: List<List<Text>> = [["rank", "layout", "base", "score", "strings", "records"]]
+  var rows: List<List<Text>> = [
+    ["rank", "layout", "base", "score", "strings", "records", "in tables"],
+  ]
   for i, finding in findings {
     rows.push([
       "{i + 1}",
@@ -61,6 +63,7 @@ fn findings_table(findings: [Finding]) -> Text {
       "{finding.score()}",
       "{finding.strings.count}",
       "{finding.records.count}",
+      "{finding.table_entries}",
     ])
   }
 
@@ -68,12 +71,13 @@ fn findings_table(findings: [Finding]) -> Text {
 }
 
 fn pointers_table(survey: Survey, finding: Finding, cited: [Pointer]) -> Text {
-  var rows: List<List<Text>> = [["offset", "value", "target", "found there"]]
+  var rows: List<List<Text>> = [["offset", "value", "target", "support", "found there"]]
   for pointer in cited {
     rows.push([
       "0x{pointer.at.hex(6)}",
       finding.layout.address_text(finding.layout.load(survey.image, pointer.at)),
       "0x{pointer.target.hex(6)}",
+      pointer.support.name,
       match pointer.kind {
         :string => "string {quoted(survey.image[pointer.target..])}"
         :record => "record"
