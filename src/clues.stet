@@ -6,7 +6,8 @@ import ./layout { Layout }
 import ./records
 import ./survey { Survey }
 
-pub type Kind = string | record
+// What starts at a target. A node is known only by its links, and so only once there's a base.
+pub type Kind = string | record | node
 
 // A set of offsets, kept both in order and for quick lookup.
 pub type Targets { pub readonly offsets: List<Size>, members: BitSet }

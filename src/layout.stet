@@ -36,6 +36,14 @@ pub spec fn Layout.spelled(self, image: [u8], at: Int) -> Int {
   }
 }
 
+pub proof fn Layout.same_number_same_bytes(self, a: [u8], b: [u8], at: Int) {
+  require 0 <= at, at + @bytes <= a.size, at + @bytes <= b.size, @spelled(a, at) == @spelled(b, at)
+  claim every i in at..at + @bytes { a[i] == b[i] }
+
+  little_endian_same(a[at..at + @bytes], b[at..at + @bytes])
+  big_endian_order(a[at..at + @bytes], b[at..at + @bytes])
+}
+
 pub inline fn Layout.load(self, image: [u8], at: Size) -> u64 {
   require at + @bytes <= image.size
   claim result == @spelled(image, at)

@@ -28,8 +28,8 @@ fn firmware() -> Sample {
 const found = """
   Decided: 32-bit big-endian at 0x08000000.
 
-  rank  layout             base        score  strings  records  in tables
-  1     32-bit big-endian  0x08000000  29     20       0        20
+  rank  layout             base        score  strings  records  in tables  in lists
+  1     32-bit big-endian  0x08000000  29     20       0        20         0
 
   Pointers under interpretation 1 (2 of 20):
   offset    value       target    support  found there

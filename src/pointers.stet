@@ -1,11 +1,12 @@
 // Follows an image's words under one interpretation, and cites those that reach a target.
 import ./clues { Clues, Kind }
 import ./layout { Layout }
+import ./lists
 import ./survey { Survey }
 import ./tables
 
 // What a pointer is part of.
-pub type Support = lone | table
+pub type Support = lone | table | list
 
 // A word, by its offset, and the offset that it's the address of.
 pub data Word { at: Size, target: Size }
@@ -15,6 +16,7 @@ pub data Pointer { at: Size, target: Size, kind: Kind, support: Support }
 pub data Evidence {
   pointers: List<Pointer>,  // in the order that they're stored
   pinned_by_tables: Size,
+  list_nodes: Size,
 }
 
 // Whether the word at `at` is exactly the address of `target`, with both inside the image.
@@ -25,11 +27,12 @@ pub spec fn reaches(image: [u8], layout: Layout, base: Int, at: Int, target: Int
     and layout.spelled(image, at) == base + target
 }
 
-// Whether the word at `at` is more than zeros, one repeated byte, filler or text.
+// Whether the word at `at` is more than zeros, all ones, filler or text.
 spec fn is_evidence(survey: Survey, layout: Layout, at: Int) -> Bool {
   0 <= at
     and at + layout.bytes <= survey.image.size
-    and (any i in at..at + layout.bytes { survey.image[i] != survey.image[at] })
+    and (any i in at..at + layout.bytes { survey.image[i] != 0 })
+    and (any i in at..at + layout.bytes { survey.image[i] != 0xff })
     and (any i in at..at + layout.bytes { survey.contents[i] is :other })
 }
 
@@ -41,15 +44,24 @@ pub fn follow(survey: Survey, clues: Clues, base: u64) -> Evidence {
 
   words = words_inside(survey, clues, base)
   in_tables = tables.find(words.filter(word => clues.kind_at(word.target) is not none), clues, base)
+  in_lists = lists.find(words, clues)
 
   var pointers = List<Pointer>()
   for word in words {
-    kind = clues.kind_at(word.target) else continue
-    support: Support = if in_tables.entries.has(word.at) { :table } else { :lone }
+    is_link = in_lists.links.has(word.at)
+    kind = clues.kind_at(word.target) else if is_link { Kind.node } else { continue }
+    support: Support = if is_link {
+      :list
+    } else if in_tables.entries.has(word.at) {
+      :table
+    } else {
+      :lone
+    }
+
     pointers.push(Pointer { at: word.at, target: word.target, kind, support })
   }
 
-  Evidence { pointers, pinned_by_tables: in_tables.pinned }
+  Evidence { pointers, pinned_by_tables: in_tables.pinned, list_nodes: in_lists.nodes }
 }
 
 // Every word that could be a pointer and is an address inside the image, in order.

@@ -12,6 +12,12 @@ import ./votes { Votes }
 // About a second's work, for each layout and kind of target.
 const vote_budget = 500_000_000
 
+// A base that's a multiple of this is taken to be no accident.
+const round_base: u64 = 256
+
+// Pointers to this many strings, beyond those that chance would give, fix a base to the byte.
+const anchoring_strings = 4
+
 // What the user already knows.
 pub data Search {
   bits: Bits? = none,
@@ -28,11 +34,14 @@ pub data Finding {
   records: Votes,
   table_entries: Size,
   pinned_by_tables: Size,
+  list_links: Size,
+  list_nodes: Size,
 }
 
 pub fn Finding.score(self) -> Size {
   // Where a record starts is less certain than where a string does.
-  @strings.points + @records.points.ceil_div(2) + check_points(@pinned_by_tables)
+  for_votes = @strings.points + @records.points.ceil_div(2)
+  for_votes + check_points(@pinned_by_tables) + check_points(@list_nodes)
 }
 
 // What a check is worth, when it has passed for this many targets. A structure is one piece of
@@ -41,7 +50,17 @@ fn check_points(targets: Size) -> Size {
   if targets == 0 { 0 } else { 3 * u64(targets).bit_width() - 1 }
 }
 
-fn Finding.beyond_chance(self) -> Size { @strings.beyond_chance + @records.beyond_chance }
+// Records and lists alone leave a base uncertain by part of a record, since where a record starts
+// is a guess. A wrong guess would hardly give a round base.
+fn Finding.is_anchored(self) -> Bool {
+  @strings.beyond_chance >= anchoring_strings or @base % round_base == 0
+}
+
+// Links are counted as well as votes, since a node's two links cast only one vote, and a tag beside
+// one of them would pass for its upper half.
+fn Finding.explained(self) -> Size {
+  @strings.beyond_chance + @records.beyond_chance + @list_links
+}
 
 fn Finding.is_wide_twin(self, narrow: Finding) -> Bool {
   twins.are_twins(@layout, @base, narrow.layout, narrow.base)
@@ -56,15 +75,15 @@ fn Finding.twin_base(self, narrow: Layout, image_size: Size) -> u64? {
 
 // Whether `other` is only this finding, read at the wrong width.
 fn Finding.displaces(self, other: Finding) -> Bool {
-  (@is_wide_twin(other) and twins.winner(@beyond_chance(), other.beyond_chance()) is :wide)
-    or (other.is_wide_twin(self)
-      and twins.winner(other.beyond_chance(), @beyond_chance()) is :narrow)
+  (@is_wide_twin(other) and twins.winner(@explained(), other.explained()) is :wide)
+    or (other.is_wide_twin(self) and twins.winner(other.explained(), @explained()) is :narrow)
 }
 
 pub type Ranking {
   pub readonly findings: List<Finding>,  // best first, and none that scores 0
   pub readonly alignment: Size,          // every base that's a multiple of this was in the vote
   clues: List<Clues>,
+  is_base_given: Bool,
 }
 
 pub fn rank(survey: Survey, search: Search) -> Ranking {
@@ -86,11 +105,16 @@ pub fn rank(survey: Survey, search: Search) -> Ranking {
 
   findings.sort_by(finding => -finding.score())
   alignment = nominations.map(nomination => nomination.alignment).max() else 1
-  Ranking { findings, alignment, clues: all_clues }
+  Ranking { findings, alignment, clues: all_clues, is_base_given: search.base is not none }
 }
 
 pub fn Ranking.verdict(self) -> Verdict {
-  verdict.decide(@findings.map(finding => finding.score()), @leaders_twin() is not none)
+  is_anchored = @is_base_given or @findings.first() is some(leader) and leader.is_anchored()
+  verdict.decide(
+    @findings.map(finding => finding.score()),
+    @leaders_twin() is not none,
+    is_anchored,
+  )
 }
 
 // A twin that the leader didn't displace.
@@ -128,7 +152,17 @@ fn nominate(clues: Clues, search: Search, image_size: Size) -> Nomination {
     () => tally.run(clues.values, clues.records.offsets, max_base, vote_budget),
   )
 
-  bases = by_strings.nominees + by_records.nominees
+  // Pointers into the middle of an array tie for more bases than can be nominated. Real bases tend
+  // to be round, so the round ones among them get a hearing too.
+  var bases = by_strings.nominees() + by_records.nominees()
+  for base in by_records.most_voted {
+    for step in [round_base, 4096] {
+      if base.checked_add(step / 2) is some(above) and above.round_down(step) <= max_base {
+        bases.push(above.round_down(step))
+      }
+    }
+  }
+
   Nomination { bases, alignment: 1 << max(by_strings.shift, by_records.shift) }
 }
 
@@ -141,5 +175,7 @@ fn examine(survey: Survey, clues: Clues, base: u64) -> Finding {
     records: votes.weigh(clues.values, base, clues.records),
     table_entries: evidence.pointers.count(pointer => pointer.support is :table),
     pinned_by_tables: evidence.pinned_by_tables,
+    list_links: evidence.pointers.count(pointer => pointer.support is :list),
+    list_nodes: evidence.list_nodes,
   }
 }

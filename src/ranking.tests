@@ -69,8 +69,9 @@ test "pointers at odd offsets are found on request" {
   strings = sample.add_strings(40)
   sample.image.push(1)
   sample.add_table(strings)
-  expect ranked(sample, Search { bits: 32 }).verdict() == :too_weak
-  expect ranked(sample).verdict() is not :decided
+
+  // At aligned offsets, the table's bytes make several smaller tables in the other byte order.
+  expect ranked(sample).verdict() == :close_contest
   expect_found(sample, Search { is_unaligned: true })
 }
 
@@ -90,4 +91,35 @@ test "a table that fits anywhere in a longer array of strings decides nothing" {
   var sample = Sample(:le32, 0x0800_0000)
   sample.add_table(sample.add_strings(60, 15, 15)[10..50])
   expect ranked(sample).verdict() is not :decided
+}
+
+test "a linked list decides between bases that are one record apart" {
+  var sample = Sample(each(Layout.all), 0x4000)
+  var nodes = sample.add_records(40)[5..35].list()
+  sample.rng.shuffle(edit nodes)
+  sample.link(nodes)
+  expect_found(sample)
+}
+
+// Each record here has a random field before its tag, so its start is guessed a word too late.
+fn with_hidden_starts(string_count: Size) -> Sample {
+  var sample = Sample(:le32, 0x2000_0000)
+  sample.add_noise(64)
+  sample.add_table(sample.add_records(100).map(tag => tag - 4))
+  sample.add_table(sample.add_strings(string_count))
+  sample
+}
+
+test "records alone don't decide on a base that isn't round" {
+  expect ranked(with_hidden_starts(0)).verdict() == :unanchored
+}
+
+test "strings outweigh a wrong guess at where records start" {
+  expect_found(with_hidden_starts(40))
+}
+
+test "records alone decide on a round base" {
+  var sample = Sample(each(Layout.all), 0x4000)
+  sample.add_table(sample.add_records(40))
+  expect_found(sample)
 }

@@ -36,6 +36,10 @@ pub fn headline(ranking: Ranking) -> Text {
     :decided => "Decided: {describe(ranking.findings[0])}."
     :too_weak => "Undecided: no interpretation has the {verdict.min_score} points that it takes."
     :close_contest => contest(ranking.findings[0], ranking.findings[1])
+    :unanchored => {
+      leader = describe(ranking.findings[0])
+      "Undecided: {leader} leads, but no strings bear it out, so it may be off by part of a record."
+    }
     :width_in_doubt => {
       twin = ranking.leaders_twin() else panic("only a twin puts the width in doubt")
       "{contest(ranking.findings[0], twin)} They differ only in width, which --width settles."
@@ -53,7 +57,7 @@ fn describe(finding: Finding) -> Text {
 
 fn findings_table(findings: [Finding]) -> Text {
   var rows: List<List<Text>> = [
-    ["rank", "layout", "base", "score", "strings", "records", "in tables"],
+    ["rank", "layout", "base", "score", "strings", "records", "in tables", "in lists"],
   ]
   for i, finding in findings {
     rows.push([
@@ -64,6 +68,7 @@ fn findings_table(findings: [Finding]) -> Text {
       "{finding.strings.count}",
       "{finding.records.count}",
       "{finding.table_entries}",
+      "{finding.list_links}",
     ])
   }
 
@@ -81,6 +86,7 @@ fn pointers_table(survey: Survey, finding: Finding, cited: [Pointer]) -> Text {
       match pointer.kind {
         :string => "string {quoted(survey.image[pointer.target..])}"
         :record => "record"
+        :node => "list node"
       },
     ])
   }

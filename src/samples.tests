@@ -65,3 +65,26 @@ pub fn Sample.add_table(edit self, targets: [Size]) {
   for target in targets { @add_pointer(target) }
   @pad()
 }
+
+// Adds records of four words: a tag, two fields for `link` and a random one. Returns their offsets.
+pub fn Sample.add_records(edit self, count: Size) -> List<Size> {
+  var starts = List<Size>()
+  for _ in 0..count {
+    starts.push(@image.size)
+    for value in [u64(0xc0de), 0, 0, @rng.next() & @layout.max_address] { @add_word(value) }
+  }
+
+  @pad()
+  starts
+}
+
+// Links records to each other both ways, in the order given.
+pub fn Sample.link(edit self, nodes: [Size], is_ring: Bool = false) {
+  for i in 0..if is_ring { nodes.size } else { nodes.size - 1 } {
+    next = nodes[(i + 1) % nodes.size]
+    for (at, target) in [(nodes[i] + @layout.bytes, next), (next + 2 * @layout.bytes, nodes[i])] {
+      @pointers.push(at)
+      @layout.store(edit @image, at, @base + u64(target))
+    }
+  }
+}

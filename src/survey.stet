@@ -5,7 +5,6 @@ import ./filler
 const min_terminated_string = 4
 const min_unterminated_string = 12
 
-// A pointer's own bytes may be printable, so only a longer string rules out the words in it.
 const min_text = 8
 
 const printable = ascii_set_where(c => c is ' '..='~' | '\t' | '\n' | '\r')
@@ -32,7 +31,7 @@ pub fn Survey.new(take image: List<u8>) -> Survey {
     shortest = if image.get(end) == 0 { min_terminated_string } else { min_unterminated_string }
     if length >= shortest {
       strings.push(start)
-      if length >= min_text { contents[start..end].fill(:text) }
+      if is_text(image[start..end]) { contents[start..end].fill(:text) }
     }
 
     start = end + 1
@@ -41,17 +40,23 @@ pub fn Survey.new(take image: List<u8>) -> Survey {
   Survey { image, contents, strings }
 }
 
-// Whether the word at `at` could be a pointer, which takes more than filler, text or a single
-// byte that's repeated, as in 0 and -1.
+// Whether a string rules out the words in it. A pointer's own bytes may be printable, so it has to
+// be longer than one, and not repeat its bytes as the upper parts of a table's pointers do.
+fn is_text(string: [u8]) -> Bool {
+  string.size >= min_text and [2, 4].all(distance => {
+    var repeats = 0
+    for i in distance..string.size { repeats += Int(string[i] == string[i - distance]) }
+    3 * repeats < string.size
+  })
+}
+
+// Whether the word at `at` could be a pointer, which takes more than filler, text or one repeated
+// byte. But a pair of equal bytes is only ruled out if it's 0 or -1, since one 16-bit pointer in
+// 256 is such a pair.
 pub inline fn Survey.could_point(self, at: Size, bytes: Size) -> Bool {
   require bytes > 0, at + bytes <= @image.size
-  claim if result {
-    any i in at..at + bytes { @image[i] != @image[at] }
-  }
 
-  claim if result {
-    any i in at..at + bytes { @contents[i] is :other }
-  }
-
-  @contents[at..at + bytes].has(:other) and @image[at..at + bytes].any(byte => byte != @image[at])
+  first = @image[at]
+  is_blank = @image[at..at + bytes].all(byte => byte == first) and (bytes > 2 or first is 0 | 0xff)
+  @contents[at..at + bytes].has(:other) and not is_blank
 }

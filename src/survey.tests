@@ -16,6 +16,7 @@ test "zeros, filler and text aren't pointers" {
   expect not could_point_at([0, 0, 0, 0], 0)
   expect not could_point_at([0xff, 0xff, 0xff, 0xff], 0)
   expect not could_point_at([u8(0xef), 0xbe, 0xad, 0xde].repeat(3), 4)
+  expect not could_point_at([0xcc, 0xcc, 0xcc, 0xcc], 0)
   expect not could_point_at("some text\0", 4)
 }
 
@@ -24,4 +25,14 @@ test "a pointer may begin or end in the zeros beside it, and may be printable" {
   expect could_point_at(zeros + [0, 0, 0, 8], 8)
   expect could_point_at([8, 0, 0, 0] + zeros, 0)
   expect could_point_at("@ABC\0", 0)
+}
+
+test "a 16-bit pointer may have two equal bytes" {
+  expect Survey([0x40, 0x40]).could_point(0, 2)
+  expect not Survey([u8(each(0, 0xff)); 2]).could_point(0, 2)
+}
+
+test "a table of printable pointers isn't text" {
+  expect Survey("0@8@H@P@X@\0".bytes).could_point(2, 2)
+  expect Survey("0ABC8ABCHABC\0".bytes).could_point(4, 4)
 }

@@ -23,11 +23,13 @@ const nominees_by_lead = 8
 // Only bases that are multiples of `1 << shift` are tried.
 pub type Shift = Int where 0 <= it <= page_shift
 
-pub data Tally { nominees: List<u64>, shift: Shift }
+pub data Tally { standing_out: List<u64> = [], most_voted: List<u64> = [], shift: Shift = 0 }
+
+pub fn Tally.nominees(self) -> List<u64> { @standing_out + @most_voted }
 
 // `values` and `targets` are in order, with no repeats. `budget` is roughly a number of votes.
 pub fn run(values: [u64], targets: [Size], max_base: u64, budget: Int) -> Tally {
-  if targets.size < min_votes { return Tally { nominees: [], shift: 0 } }
+  if targets.size < min_votes { return Tally {} }
 
   reach = targets[targets.size - 1]
   voters = with_company(values, reach)
@@ -49,7 +51,7 @@ pub fn run(values: [u64], targets: [Size], max_base: u64, budget: Int) -> Tally 
     }
   })
 
-  Tally { nominees: (by_lead.entries + by_votes.entries).map(entry => entry.base), shift }
+  Tally { standing_out: by_lead.bases(), most_voted: by_votes.bases(), shift }
 }
 
 // Drops the values that are too far from any others to share a base with enough of them.
@@ -162,6 +164,8 @@ data Entry { base: u64, merit: Int }
 
 // The best few bases so far, best first. The earlier of two equals is kept.
 type Leaders { room: Size, entries: List<Entry> = [] }
+
+fn Leaders.bases(self) -> List<u64> { @entries.map(entry => entry.base) }
 
 // What a base has to beat to get in.
 fn Leaders.floor(self) -> Int { @entries.get(@room - 1)?.merit else 0 }
