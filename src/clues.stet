@@ -26,20 +26,30 @@ pub fn Targets.near(self, offset: Size, distance: Size) -> [Size] {
   rest[..rest.partition_point(other => other <= offset + distance)]
 }
 
+// Which offsets words are read at.
+pub type Grid =
+  | every_byte
+  | aligned(skew: Size)  // one word after another, from this offset on
+
 pub type Clues {
   pub readonly layout: Layout,
+  pub readonly skew: Size,         // the offset of the first word that's tried
   pub readonly step: Size,         // the distance from one word that's tried to the next
   pub readonly values: List<u64>,  // in order, and each only once, however often it's stored
   pub readonly strings: Targets,
   pub readonly records: Targets,  // without those that start with a string
 } where step > 0
 
-pub fn Clues.new(survey: Survey, layout: Layout, is_unaligned: Bool) -> Clues {
+pub fn Clues.new(survey: Survey, layout: Layout, grid: Grid = :aligned(0)) -> Clues {
   claim result.layout == layout
 
-  step = if is_unaligned { 1 } else { layout.bytes }
+  (skew, step) = match grid {
+    :every_byte => (0, 1)
+    :aligned(first) => (first, layout.bytes)
+  }
+
   var values = List<u64>()
-  for at in 0..=survey.image.size - layout.bytes by step {
+  for at in skew..=survey.image.size - layout.bytes by step {
     if survey.could_point(at, layout.bytes) { values.push(layout.load(survey.image, at)) }
   }
 
@@ -47,8 +57,9 @@ pub fn Clues.new(survey: Survey, layout: Layout, is_unaligned: Bool) -> Clues {
   values.dedup()
 
   strings = Targets(survey.strings)
-  records = Targets(records.find(survey, layout.bytes).filter(start => not strings.has(start)))
-  Clues { layout, step, values, strings, records }
+  starts = records.find(survey, layout.bytes, skew)
+  records = Targets(starts.filter(start => not strings.has(start)))
+  Clues { layout, skew, step, values, strings, records }
 }
 
 pub fn Clues.kind_at(self, offset: Int) -> Kind? {

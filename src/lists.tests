@@ -6,7 +6,7 @@ import ./survey { Survey }
 // The offsets of the words that are cited as links, and the number of nodes.
 fn checked(sample: Sample, base: u64) -> (List<Size>, Size) {
   survey = Survey(sample.image)
-  evidence = pointers.follow(survey, Clues(survey, sample.layout, false), base)
+  evidence = pointers.follow(survey, Clues(survey, sample.layout), base)
   links = evidence.pointers.filter(pointer => pointer.support is :list)
   (links.map(pointer => pointer.at), evidence.list_nodes)
 }

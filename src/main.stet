@@ -4,16 +4,23 @@ import io
 import system
 import ./address { Address }
 import ./layout { Bits, Order }
+import ./map_file
 import ./ranking { Search }
+import ./relocation { PointerMap, Refusal }
 import ./report
+import ./selection
 import ./survey { Survey }
+
+// No file is ever overwritten, since a dump may be the only copy there is.
+claim never uses files except [io.read, io.read_text, io.save_new]
 
 const undecided_code: u8 = 1
 const error_code: u8 = 2
 
-// Infers a memory image's pointer width, byte order and base address.
+// Infers a memory image's pointer width, byte order and base address, and relocates it.
 type Command =
-  | find(image: cli.File, Find)  // rank the interpretations of an image
+  | find(image: cli.File, Find)          // rank the interpretations of an image
+  | relocate(image: cli.File, Relocate)  // copy an image, with its pointers moved to a new base
 
 data Find {
   width: Bits?,     // try only this pointer width: 16, 32 or 64
@@ -22,6 +29,14 @@ data Find {
   unaligned: Bool,  // look for pointers at every offset, not just at multiples of their width
   top: Size = 5,    // how many interpretations to list
   cite: Size = 10,  // how many of the leader's pointers to list
+  save: cli.File?,  // if it's decided, write a map of the well-supported pointers to this new file
+  lone: Bool,       // put pointers in the map even if they're in no table or list
+} where save is not none or not lone, "--lone needs --save"
+
+data Relocate {
+  map: cli.File,  // a map from find --save, which serves at any base
+  to: Address,    // the new base address
+  out: cli.File,  // the new file to write
 }
 
 Command is cli.Cli
@@ -31,10 +46,18 @@ Find is cli.Cli {
   order as "--order",
   base as "--base ADDRESS",
   top as "--top N",
-  cite as "--cite N"
+  cite as "--cite N",
+  save as "--save MAP"
 }
 
-fn find(image_file: Path, options: Find) -> u8 {
+Relocate is cli.Cli {
+  map as "--map MAP", to as "--to ADDRESS", out as "-o --out FILE"
+}
+
+// Why a command stopped, in words for the user.
+type Stopped { message: Text }
+
+fn find(image_file: Path, map_path: Path?, options: Find) -> u8 {
   survey = Survey(io.read(image_file))
   search = Search {
     bits: options.width,
@@ -44,15 +67,71 @@ fn find(image_file: Path, options: Find) -> u8 {
   }
 
   ranked = ranking.rank(survey, search)
-  io.with_stdout(add => add(report.write(survey, ranked, options.top, options.cite)))
-  if ranked.verdict() is :decided { 0 } else { undecided_code }
+  print(report.write(survey, ranked, options.top, options.cite))
+  path = map_path else return if ranked.verdict() is :decided { 0 } else { undecided_code }
+
+  chosen = selection.select(survey, ranked, options.lone) catch reason {
+    match reason {
+      :undecided => return complain(undecided_code, "no map was saved, since nothing was decided")
+      :none_supported => fail Stopped {
+        message: "no map was saved, since no pointer is well supported (see --lone)",
+      }
+    }
+  }
+
+  io.save_new(path, map_file.write(chosen.map, chosen.base))
+  print(
+    "\nSaved a map of {chosen.map.words.size.with_noun("pointer", "pointers")}, and left out {chosen.left_out} with too little support.\n"
+  )
+  0
+}
+
+fn relocate(image_file: Path, map_path: Path, out: Path, to: u64) -> u8 {
+  image = io.read(image_file)
+  map = map_file.parse(io.read_text(map_path)) catch map_file.BadLine(bad) {
+    fail Stopped { message: "line {bad.number} of the map: {bad.problem.message}" }
+  }
+
+  (from, moved) = (
+    relocation.current_base(image, map),
+    relocation.relocate(image, map, to),
+  ) catch refusal {
+    fail Stopped { message: explain(refusal, map) }
+  }
+
+  io.save_new(out, moved)
+  count = map.words.size.with_noun("pointer", "pointers")
+  print(
+    "Moved {count} from base {map.layout.address_text(from)} to {map.layout.address_text(to)}.\n"
+  )
+  0
+}
+
+fn explain(refusal: Refusal, map: PointerMap) -> Text {
+  match refusal {
+    :wrong_size => "the map is for an image of {map.image_size} bytes"
+    :wrong_pointer(at) =>
+      "the map doesn't fit this image: the word at 0x{at.hex(6)} misses its target"
+    :no_room => "at that base, the image would run past the last {map.layout.bits()}-bit address"
+  }
+}
+
+fn print(text: Str) { io.with_stdout(add => add(text)) }
+
+fn complain(code: u8, message: Str) -> u8 {
+  io.report(code, "dumpbase: {system.unquoted_line(message)}")
 }
 
 fn main() -> u8 {
   command = cli.read<Command>("dumpbase") catch e { return cli.report(e) }
   match command {
-    :find(image, options) => find(image.path(), options)
+    :find(image, options) => find(image.path(), options.save?.path(), options)
+    :relocate(image, options) =>
+      relocate(image.path(), options.map.path(), options.out.path(), options.to.value)
   } catch e {
-    io.report(error_code, "dumpbase: {system.unquoted_line("{e}")}")
+    match e {
+      Stopped(stopped) => complain(error_code, stopped.message)
+      io.Error(error) => complain(error_code, "{error}")
+    }
   }
 }

@@ -1,5 +1,7 @@
 // These tests run the real main on a simulated machine.
-import server/scenarios { CommandResult, run_command }
+import server/scenarios {
+  CommandResult, check_all_or_nothing, read_file, read_file_bytes, run_command, write_file,
+}
 import ./samples { Sample }
 
 fn with_image(image: [u8], scene: fn()) {
@@ -60,5 +62,101 @@ test "mistakes on the command line exit with 2" with scenarios {
     expect run_command("find dump --width 24").exit_code == 2
     expect run_command("find dump --base 08000000").exit_code == 2
     expect run_command("find dump --top -1").exit_code == 2
+  })
+}
+
+fn save_map() { expect run_command("find dump --save map").exit_code == 0 }
+
+fn refused(message: Str) -> CommandResult {
+  CommandResult { exit_code: 2, stderr: "dumpbase: {message}\n" }
+}
+
+test "an image moves to a new base, and back" with scenarios {
+  with_image(firmware().image, () => {
+    expect run_command("find dump --save map --top 0 --cite 0").stdout == """
+      Decided: 32-bit big-endian at 0x08000000.
+
+      Saved a map of 20 pointers, and left out 0 with too little support.
+
+      """
+
+    expect run_command("relocate dump --map map --to 0x20001000 -o moved")
+      == CommandResult { stdout: "Moved 20 pointers from base 0x08000000 to 0x20001000.\n" }
+    expect run_command("find moved").stdout.starts_with("Decided: 32-bit big-endian at 0x20001000.")
+
+    expect run_command("relocate moved --map map --to 0x08000000 -o back").exit_code == 0
+    expect read_file_bytes("back") == firmware().image
+  })
+}
+
+test "a number that only looks like a pointer at the new base survives the way back"
+    with scenarios {
+  var sample = firmware()
+  sample.image.truncate(0x110 + 20 * 4)
+  sample.add_word(0x2000_0010)
+  with_image(sample.image, () => {
+    save_map()
+    expect run_command("relocate dump --map map --to 0x20000000 -o moved").exit_code == 0
+    expect run_command("find moved").stdout.contains("(10 of 21)")
+    expect run_command("relocate moved --map map --to 0x08000000 -o back").exit_code == 0
+    expect read_file_bytes("back") == sample.image
+  })
+}
+
+test "a close contest saves no map" with scenarios {
+  var sample = firmware()
+  for at in sample.pointers.list() {
+    sample.add_word(sample.layout.load(sample.image, at) + 0x1_0000)
+  }
+
+  with_image(sample.image, () => {
+    expect run_command("find dump --save map --top 0 --cite 0") == CommandResult {
+      exit_code: 1,
+      stdout: "Undecided: a close contest between 32-bit big-endian at 0x08000000"
+        + " and 32-bit big-endian at 0x08010000.\n",
+      stderr: "dumpbase: no map was saved, since nothing was decided\n",
+    }
+
+    expect read_file("map") is none
+    expect run_command("find dump --save map --base 0x08010000").exit_code == 0
+  })
+}
+
+test "no file is overwritten" with scenarios {
+  with_image(firmware().image, () => {
+    save_map()
+    map = read_file("map")
+    file = each("dump", "map")
+    expect run_command("find dump --save {file}").exit_code == 2
+    expect run_command("relocate dump --map map --to 0 -o {file}").exit_code == 2
+    expect read_file_bytes("dump") == firmware().image and read_file("map") == map
+  })
+}
+
+test "relocate says why it refuses, and writes nothing" with scenarios {
+  with_image(firmware().image, () => {
+    save_map()
+    expect run_command("relocate dump --map map --to 0xffffff00 -o out")
+      == refused("at that base, the image would run past the last 32-bit address")
+
+    write_file("other", "short")
+    expect run_command("relocate other --map map --to 0 -o out")
+      == refused("the map is for an image of 368 bytes")
+    expect run_command("relocate dump --map other --to 0 -o out")
+      == refused("line 1 of the map: expected \"dumpbase map 1\"")
+
+    var patched = firmware().image
+    patched[0x117] += 1
+    write_file("patched", patched)
+    expect run_command("relocate patched --map map --to 0 -o out")
+      == refused("the map doesn't fit this image: the word at 0x000114 misses its target")
+    expect read_file_bytes("out") is none
+  })
+}
+
+test "whatever fails, a relocated image is whole or isn't there" with scenarios {
+  with_image(firmware().image, () => {
+    save_map()
+    check_all_or_nothing("relocate dump --map map --to 0 -o moved")
   })
 }

@@ -74,7 +74,7 @@ fn words_inside(survey: Survey, clues: Clues, base: u64) -> List<Word> {
   layout = clues.layout
   image = survey.image[..]
   var words = List<Word>()
-  for at in 0..=image.size - layout.bytes by clues.step {
+  for at in clues.skew..=image.size - layout.bytes by clues.step {
     value = layout.load(image, at)
     if (value >= base) & (value -% base < u64(image.size))
         and survey.could_point(at, layout.bytes) {

@@ -2,7 +2,7 @@ import ./samples { Sample, odd_base }
 
 fn cited_in(sample: Sample) -> List<Pointer> {
   survey = Survey(sample.image)
-  follow(survey, Clues(survey, sample.layout, false), sample.base).pointers
+  follow(survey, Clues(survey, sample.layout), sample.base).pointers
 }
 
 test "a pointer to a string's start is cited, and one a byte off isn't" {

@@ -123,3 +123,32 @@ test "records alone decide on a round base" {
   sample.add_table(sample.add_records(40))
   expect_found(sample)
 }
+
+test "strings that start with their length don't decide on a base that's just short of round" {
+  var sample = Sample(:be32, 0x0040_0000)
+  sample.add_table(sample.add_strings(40).map(text => text - 1))
+  ranking = ranked(sample)
+  expect ranking.findings[0].base == 0x003f_ffff and ranking.verdict() == :unanchored
+  expect ranked(sample, Search { base: 0x003f_ffff }).verdict() == :decided
+}
+
+test "two bases that share their low half, but not their targets, are a close contest" {
+  var sample = Sample(each(Layout.le32, :be32, :le64, :be64), 0x1000)
+  strings = sample.add_strings(60)
+  sample.add_table(strings[..31])
+  sample.base += u64(1) << (sample.layout.bits() - 4)
+  sample.add_table(strings[31..])
+
+  ranking = ranked(sample)
+  expect ranking.verdict() == :close_contest
+  expect ranking.findings[..2].map(finding => finding.base).sorted() == [0x1000, sample.base]
+}
+
+test "a dump that begins halfway through a word is read in whole words" {
+  var sample = Sample(each(Layout.le32, :be32, :le64, :be64), 0x1000)
+  sample.add_table(sample.add_strings(60))
+  half = sample.layout.bytes / 2
+  sample.image.remove_range(0, half)
+  sample.base += u64(half)
+  expect_found(sample)
+}

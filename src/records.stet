@@ -14,9 +14,9 @@ const blank: u16 = 0
 type Lanes { values: List<u16>, bytes: Size, per_word: Size } where bytes > 0, per_word > 0
 
 // Returns where each record starts, in order. That's a guess, since a record's first fields may
-// look like whatever comes before the array.
-pub fn find(survey: Survey, word_bytes: Size) -> List<Size> {
-  lanes = Lanes(survey, word_bytes)
+// look like whatever comes before the array. The first word is at the offset `skew`.
+pub fn find(survey: Survey, word_bytes: Size, skew: Size = 0) -> List<Size> {
+  lanes = Lanes(survey, word_bytes, skew)
   var starts = List<Size>()
   var lane: Size = 0
   var taken: Size = 0  // The words before this lane belong to earlier arrays.
@@ -38,7 +38,7 @@ pub fn find(survey: Survey, word_bytes: Size) -> List<Size> {
         first -= lanes.per_word
       }
 
-      for record in 0..count { starts.push((first + record * spacing) * lanes.bytes) }
+      for record in 0..count { starts.push(skew + (first + record * spacing) * lanes.bytes) }
     }
 
     taken = first + count * spacing
@@ -48,12 +48,13 @@ pub fn find(survey: Survey, word_bytes: Size) -> List<Size> {
   starts
 }
 
-fn Lanes.new(survey: Survey, word_bytes: Size) -> Lanes {
+fn Lanes.new(survey: Survey, word_bytes: Size, skew: Size) -> Lanes {
   bytes = if word_bytes == 2 { 1 } else { 2 }
   all_ones = if bytes == 1 { 0xff } else { 0xffff }
   per_word = word_bytes / bytes
-  values = List.filled_by(survey.image.size / word_bytes * per_word, lane => {
-    at = lane * bytes
+  words = max(survey.image.size - skew, 0) / word_bytes
+  values = List.filled_by(words * per_word, lane => {
+    at = skew + lane * bytes
     value = if bytes == 1 { u16(survey.image[at]) } else { survey.image.load_le16(at) }
     if value != all_ones and survey.contents[at..at + bytes].has(:other) { value } else { blank }
   })

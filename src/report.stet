@@ -1,7 +1,8 @@
 // Words a ranking for the person at the terminal.
 import unicode
+import ./finding { Finding }
 import ./pointers { Pointer }
-import ./ranking { Finding, Ranking }
+import ./ranking { Ranking }
 import ./survey { Survey }
 import ./verdict
 
@@ -38,7 +39,7 @@ pub fn headline(ranking: Ranking) -> Text {
     :close_contest => contest(ranking.findings[0], ranking.findings[1])
     :unanchored => {
       leader = describe(ranking.findings[0])
-      "Undecided: {leader} leads, but no strings bear it out, so it may be off by part of a record."
+      "Undecided: {leader} leads, but may be a few bytes off. --base confirms it."
     }
     :width_in_doubt => {
       twin = ranking.leaders_twin() else panic("only a twin puts the width in doubt")

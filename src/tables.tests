@@ -6,7 +6,7 @@ import ./survey { Survey }
 // How many pointers are in tables, and how many targets those pin down.
 fn checked(sample: Sample) -> (Int, Size) {
   survey = Survey(sample.image)
-  evidence = pointers.follow(survey, Clues(survey, sample.layout, false), sample.base)
+  evidence = pointers.follow(survey, Clues(survey, sample.layout), sample.base)
   (evidence.pointers.count(pointer => pointer.support is :table), evidence.pinned_by_tables)
 }
 

@@ -28,7 +28,13 @@ pub data Tally { standing_out: List<u64> = [], most_voted: List<u64> = [], shift
 pub fn Tally.nominees(self) -> List<u64> { @standing_out + @most_voted }
 
 // `values` and `targets` are in order, with no repeats. `budget` is roughly a number of votes.
-pub fn run(values: [u64], targets: [Size], max_base: u64, budget: Int) -> Tally {
+pub fn run(
+  values: [u64],
+  targets: [Size],
+  max_base: u64,
+  budget: Int,
+  is_plausible: fn(u64) -> Bool,
+) -> Tally {
   if targets.size < min_votes { return Tally {} }
 
   reach = targets[targets.size - 1]
@@ -45,6 +51,7 @@ pub fn run(values: [u64], targets: [Size], max_base: u64, budget: Int) -> Tally 
       for i, votes in block {
         if votes < max(crowd, min_votes) { continue }
         base = (first_slot + u64(start + i)) << shift
+        if not is_plausible(base) { continue }
         by_votes.offer(base, votes)
         by_lead.offer(base, (votes - crowd).pow(2) / (votes + crowd))
       }

@@ -53,20 +53,20 @@ fn addresses(base: u64, targets: [Size]) -> List<u64> { targets.map(target => ba
 
 test "two bases in one block are both nominated" {
   values = in_order(addresses(0x1000, scattered) + addresses(0x1009, scattered))
-  expect run(values, scattered, any_base, plenty).standing_out[..2] == [0x1000, 0x1009]
+  expect run(values, scattered, any_base, plenty, _ => true).standing_out[..2] == [0x1000, 0x1009]
 }
 
 test "a base that stands out is nominated, though a crowd of small numbers has more votes" {
   targets = scattered + List.filled_by(30, i => Size(1000 + 7 * i))
   values = List.filled_by(3000, i => u64(i + 1)) + addresses(0x800_0001, scattered)
-  expect run(values, targets, any_base, plenty).standing_out[0] == 0x800_0001
+  expect run(values, targets, any_base, plenty, _ => true).standing_out[0] == 0x800_0001
 }
 
 test "a small budget limits the vote to aligned bases" {
   values = addresses(0x1001, scattered) + addresses(0x5000, scattered)
-  expect run(values, scattered, any_base, plenty).shift == 0
-  expect run(values, scattered, any_base, 0)
+  expect run(values, scattered, any_base, plenty, _ => true).shift == 0
+  expect run(values, scattered, any_base, 0, _ => true)
     == Tally { standing_out: [0x5000], most_voted: [0x5000], shift: 12 }
 }
 
-expect run([1, 2, 3], [], any_base, plenty).nominees() == []
+expect run([1, 2, 3], [], any_base, plenty, _ => true).nominees() == []

@@ -8,7 +8,7 @@ pub type Verdict =
   | too_weak        // nothing scores enough
   | close_contest   // another interpretation scores more than half as much as the leader
   | width_in_doubt  // the leader's pointers read nearly as well at another width
-  | unanchored      // the leader may be off by part of a record
+  | unanchored      // the leader may be a few bytes off
 
 // `scores` has every interpretation's, with the leader's first.
 pub fn decide(scores: [Size], has_twin: Bool, is_anchored: Bool) -> Verdict {

@@ -1,0 +1,62 @@
+// Scores one interpretation of an image.
+import ./clues { Clues }
+import ./layout { Layout }
+import ./nominees { round_base }
+import ./pointers
+import ./survey { Survey }
+import ./votes { Votes }
+
+// Pointers to this many strings, beyond those that chance would give, fix a base to the byte.
+const anchoring_strings = 4
+
+// The most bytes that a string's length is expected to take up before its text.
+const max_length_prefix: u64 = 4
+
+// An interpretation, and what speaks for it.
+pub data Finding {
+  layout: Layout,
+  skew: Size,  // the offset of the first word that was tried
+  base: u64,
+  strings: Votes,
+  records: Votes,
+  table_entries: Size,
+  pinned_by_tables: Size,
+  list_links: Size,
+  list_nodes: Size,
+}
+
+pub fn examine(survey: Survey, clues: Clues, base: u64) -> Finding {
+  evidence = pointers.follow(survey, clues, base)
+  Finding {
+    layout: clues.layout,
+    skew: clues.skew,
+    base,
+    strings: votes.weigh(clues.values, base, clues.strings),
+    records: votes.weigh(clues.values, base, clues.records),
+    table_entries: evidence.pointers.count(pointer => pointer.support is :table),
+    pinned_by_tables: evidence.pinned_by_tables,
+    list_links: evidence.pointers.count(pointer => pointer.support is :list),
+    list_nodes: evidence.list_nodes,
+  }
+}
+
+pub fn Finding.score(self) -> Size {
+  // Where a record starts is less certain than where a string does.
+  for_votes = @strings.points + @records.points.ceil_div(2)
+  for_votes + check_points(@pinned_by_tables) + check_points(@list_nodes)
+}
+
+// What a check is worth, when it has passed for this many targets. A structure is one piece of
+// evidence however long it is, so each doubling adds only three points.
+fn check_points(targets: Size) -> Size {
+  if targets == 0 { 0 } else { 3 * u64(targets).bit_width() - 1 }
+}
+
+// Whether the base can be trusted to the byte. If targets start earlier than they seem to, it's
+// too low by as much, and a mistake like that would hardly make it round. Where a record starts is
+// always a guess, and a string may start with its length.
+pub fn Finding.is_anchored(self) -> Bool {
+  past_round = @base % round_base
+  past_round == 0
+    or (@strings.beyond_chance >= anchoring_strings and past_round < round_base - max_length_prefix)
+}

@@ -1,0 +1,34 @@
+const head = "dumpbase map 1\nlayout le32\nsize 0x20\n"
+
+test "a map reads back as it was written" (layout: Layout, steps: List<(u16, u32)>, base: u64) {
+  var words: List<Word> = [Word { at: 0, target: 0 }]
+  for (gap, target) in steps {
+    words.push(Word { at: words[words.size - 1].at + layout.bytes + gap, target })
+  }
+
+  map = PointerMap { layout, image_size: 1 << 40, words }
+  expect parse(write(map, base)) == map
+}
+
+test "comments, blank lines and CR LF are ignored" {
+  expect parse("# mine\r\n{head}\r\n0x1c 31  # the last word\r\n#0x0 0x0")
+    == PointerMap { layout: :le32, image_size: 32, words: [Word { at: 28, target: 31 }] }
+}
+
+fn mistake_in(text: Str) -> (Size, Problem)? {
+  _ = parse(text) catch bad { return (bad.number, bad.problem) }
+  none
+}
+
+test mistake_in {
+  ""                              => (1, :not_a_map)
+  "dumpbase map 2\n"              => (1, :not_a_map)
+  "dumpbase map 1\nlayout le24\n" => (2, :bad_layout)
+  "dumpbase map 1\nlayout le32\nsize 0xffffffffffffffff" => (3, :bad_size)
+  head                            => (4, :bad_pointer)
+  "{head}0 4\n8"                  => (5, :bad_pointer)
+  "{head}29 0"                    => (4, :outside_image)
+  "{head}0 32"                    => (4, :outside_image)
+  "{head}0 8\n3 8"                => (5, :out_of_order)
+  "{head}0 8\n4 8"                => none
+}

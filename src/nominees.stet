@@ -1,0 +1,70 @@
+// Picks the bases that are worth a closer look under one layout.
+import parallel
+import ./clues { Clues }
+import ./gaps
+import ./tally
+
+// A base that's a multiple of this is taken to be no accident.
+pub const round_base: u64 = 256
+
+const page_size: u64 = 4096
+
+pub data Nominees {
+  bases: List<u64>,  // which may repeat
+  alignment: Size,   // every base that's a multiple of this was in the vote
+}
+
+// `budget` is roughly how many votes each kind of target may be given.
+pub fn pick(clues: Clues, image_size: Size, budget: Int) -> Nominees {
+  require image_size > 0, clues.layout.fits(0, image_size)
+
+  // The two kinds vote apart, so that a mass of records can't drown out a few strings.
+  max_base = clues.layout.max_address - u64(image_size - 1)
+  (by_strings, by_records) = parallel.both_complete(
+    () => tally.run(
+      clues.values,
+      clues.strings.offsets,
+      max_base,
+      budget,
+      base => is_plausible(base, image_size),
+    ),
+    () => tally.run(
+      clues.values,
+      clues.records.offsets,
+      max_base,
+      budget,
+      base => is_plausible(base, image_size),
+    ),
+  )
+
+  var bases = by_strings.nominees() + by_records.nominees()
+  if by_strings.shift > 0 {
+    bases.append(
+      gaps.nominate(
+        clues.values,
+        clues.strings.offsets,
+        base => base <= max_base and is_plausible(base, image_size),
+      )
+    )
+  }
+
+  // Pointers into the middle of an array tie for more bases than can be nominated. Real bases tend
+  // to be round, so the round ones among them get a hearing too.
+  for base in by_records.most_voted {
+    for step in [round_base, page_size] {
+      if base.checked_add(step / 2) is some(above) and above.round_down(step) <= max_base {
+        bases.push(above.round_down(step))
+      }
+    }
+  }
+
+  Nominees { bases, alignment: 1 << max(by_strings.shift, by_records.shift) }
+}
+
+// Symbol tables and the like hold 32-bit offsets into a pool of strings. Read together with the
+// field beside it, such an offset passes for a 64-bit pointer, under a base that's short of a
+// multiple of 4 GiB by the pool's own offset. A real image that crosses such a line is rare, and
+// would start on a page.
+fn is_plausible(base: u64, image_size: Size) -> Bool {
+  base % page_size == 0 or Int(base % (1 << 32)) + image_size <= 1 << 32
+}

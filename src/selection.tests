@@ -1,0 +1,47 @@
+import ./layout { Layout }
+import ./ranking { Search }
+import ./samples { Sample, odd_base }
+
+fn selected(sample: Sample, with_lone: Bool, search: Search = Search {}) -> List<Size> {
+  survey = Survey(sample.image)
+  select(survey, ranking.rank(survey, search), with_lone).map.words.map(word => word.at)
+}
+
+test "the pointers in tables and lists are chosen, and lone ones on request" {
+  layout = each(Layout.all)
+  var sample = Sample(layout, odd_base(layout))
+  strings = sample.add_strings(40)
+  sample.add_table(strings)
+  sample.link(sample.add_records(10))
+  supported = sample.pointers.sorted()
+
+  sample.add_noise(200)  // Any closer, and the pointer could be in step with the records' links.
+  sample.add_table(strings[..1])
+  expect selected(sample, false) == supported
+  expect selected(sample, true) == sample.pointers.sorted()
+}
+
+test "nothing is chosen from a close contest" {
+  var sample = Sample(:le32, 0x0800_0000)
+  strings = sample.add_strings(40)
+  sample.add_table(strings)
+  sample.base = 0x0900_0000
+  sample.add_table(strings[..38])
+  expect selected(sample, each(false, true)) fails :undecided
+}
+
+test "lone pointers can decide the base, and still not be chosen" {
+  var sample = Sample(:be32, 0x0800_0000)
+  for target in sample.add_strings(40) {
+    sample.add_pointer(target)
+    sample.add_noise(100)
+  }
+
+  expect selected(sample, false) fails :none_supported
+  expect selected(sample, true) == sample.pointers
+}
+
+test "words that share bytes are left out" {
+  cited = [0, 4, 7, 11, 15].map(at => Pointer { at, target: 0, kind: :string, support: :table })
+  expect List.filled_by(5, i => overlaps_another(cited, i, 4)) == [false, true, true, false, false]
+}

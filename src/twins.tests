@@ -1,0 +1,29 @@
+import ./votes { Votes }
+
+fn at(layout: Layout, base: u64) -> Finding {
+  Finding {
+    layout,
+    skew: 0,
+    base,
+    strings: Votes {},
+    records: Votes {},
+    table_entries: 0,
+    pinned_by_tables: 0,
+    list_links: 0,
+    list_nodes: 0,
+  }
+}
+
+test winner {
+  100, 100 => :wide
+  90, 100  => :wide
+  89, 100  => :in_doubt
+  51, 100  => :in_doubt
+  50, 100  => :narrow
+}
+
+expect are_twins(at(:le64, 0xffff_ffff_8000_0000), at(:le32, 0x8000_0000))
+expect are_twins(at(:be64, 0x1000), at(:be32, 0xffc))
+expect not are_twins(at(:le64, 0x1000), at(:be32, 0x1000))
+expect not are_twins(at(:le64, 0x1000), at(:le32, 0x2000))
+expect not are_twins(at(:le32, 0x1000), at(:le64, 0x1000))
