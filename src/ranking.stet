@@ -7,7 +7,7 @@ import ./nominees { Nominees }
 import ./pointers { Pointer }
 import ./survey { Survey }
 import ./twins
-import ./verdict { Verdict }
+import ./verdict { Standing, Verdict }
 
 // About a second's work, for each layout and kind of target.
 const vote_budget = 500_000_000
@@ -69,9 +69,18 @@ fn rank_by(take all_clues: List<Clues>, survey: Survey, search: Search) -> Ranki
 }
 
 pub fn Ranking.verdict(self) -> Verdict {
+  claim if result is :decided {
+    @findings.size > 0
+      and @findings[0].score() >= 12
+      and every i in 1..@findings.size { @findings[0].score() >= 2 * @findings[i].score() }
+  }
+
   is_anchored = @is_base_given or @findings.first() is some(leader) and leader.is_anchored()
   verdict.decide(
-    @findings.map(finding => finding.score()),
+    @findings.map(finding => Standing {
+      score: finding.score(),
+      strings: finding.strings.beyond_chance,
+    }),
     @leaders_twin() is not none,
     is_anchored,
   )

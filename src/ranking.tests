@@ -57,7 +57,7 @@ test "two bases with about as many pointers are a close contest" {
   sample.add_table(strings[..46])
 
   ranking = ranked(sample)
-  expect ranking.verdict() == :close_contest
+  expect ranking.verdict() == :close_contest(1)
   expect ranking.findings[..2].map(finding => finding.base) == [0x0800_0000, 0x2000_0000]
 
   // Naming the base settles it.
@@ -71,7 +71,7 @@ test "pointers at odd offsets are found on request" {
   sample.add_table(strings)
 
   // At aligned offsets, the table's bytes make several smaller tables in the other byte order.
-  expect ranked(sample).verdict() == :close_contest
+  expect ranked(sample).verdict() == :close_contest(1)
   expect_found(sample, Search { is_unaligned: true })
 }
 
@@ -140,7 +140,7 @@ test "two bases that share their low half, but not their targets, are a close co
   sample.add_table(strings[31..])
 
   ranking = ranked(sample)
-  expect ranking.verdict() == :close_contest
+  expect ranking.verdict() == :close_contest(1)
   expect ranking.findings[..2].map(finding => finding.base).sorted() == [0x1000, sample.base]
 }
 
@@ -151,4 +151,17 @@ test "a dump that begins halfway through a word is read in whole words" {
   sample.image.remove_range(0, half)
   sample.base += u64(half)
   expect_found(sample)
+}
+
+test "a rival with as many pointers is a close contest, though small numbers cost it points" {
+  var sample = Sample(:be32, 0x0800_0000)
+  strings = sample.add_strings(80)
+  sample.add_table(strings[..40])
+  sample.base = 0
+  sample.add_table(strings[40..])
+  for _ in 0..500 { sample.add_word(u64(sample.rng.below(2000))) }
+
+  ranking = ranked(sample)
+  expect ranking.findings[0].score() >= 2 * ranking.findings[1].score()
+  expect ranking.verdict() == :close_contest(1)
 }

@@ -5,28 +5,44 @@ pub const min_score = 12
 
 pub type Verdict =
   | decided
-  | too_weak        // nothing scores enough
-  | close_contest   // another interpretation scores more than half as much as the leader
-  | width_in_doubt  // the leader's pointers read nearly as well at another width
-  | unanchored      // the leader may be a few bytes off
+  | too_weak                    // nothing scores enough
+  | close_contest(rival: Size)  // the interpretation at this index is too close to the leader
+  | width_in_doubt              // the leader's pointers read nearly as well at another width
+  | unanchored                  // the leader may be a few bytes off
 
-// `scores` has every interpretation's, with the leader's first.
-pub fn decide(scores: [Size], has_twin: Bool, is_anchored: Bool) -> Verdict {
+// `strings` is how many strings it finds pointers to, beyond those that chance would give.
+pub data Standing { score: Size, strings: Size }
+
+// Noise around a rival's pointers can cost it most of its points. So one that has half of what it
+// takes to win is also compared by its strings.
+fn is_close(leader: Standing, rival: Standing) -> Bool {
+  2 * rival.score > leader.score
+    or (2 * rival.score >= min_score and 3 * rival.strings > 2 * leader.strings)
+}
+
+// `standings` has every interpretation's, with the leader's first.
+pub fn decide(standings: [Standing], has_twin: Bool, is_anchored: Bool) -> Verdict {
   claim (result is :decided)
-    == (scores.size > 0
-      and scores[0] >= 12
+    == (standings.size > 0
+      and standings[0].score >= 12
       and not has_twin
       and is_anchored
-      and every other in scores[1..] { scores[0] >= 2 * other })
+      and every rival in standings[1..] {
+        standings[0].score >= 2 * rival.score
+          and (rival.score < 6 or 2 * standings[0].strings >= 3 * rival.strings)
+      })
 
   // The harm: naming a winner when another has nearly as much going for it, or more.
   claim if result is :decided {
-    every other in scores[1..] { other + 6 <= scores[0] }
+    every rival in standings[1..] { rival.score + 6 <= standings[0].score }
   }
 
-  [leader, ..] = scores else return :too_weak
-  if leader < min_score { return :too_weak }
+  [leader, ..] = standings else return :too_weak
+  if leader.score < min_score { return :too_weak }
   if has_twin { return :width_in_doubt }
-  if scores[1..].any(other => 2 * other > leader) { return :close_contest }
+  if standings[1..].find_where(rival => is_close(leader, rival)) is some(i) {
+    return :close_contest(i + 1)
+  }
+
   if is_anchored { :decided } else { :unanchored }
 }

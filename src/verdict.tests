@@ -1,11 +1,21 @@
-test decide {
-  [], false, true          => :too_weak
-  [11], false, true        => :too_weak
-  [12], false, true        => :decided
-  [40, 20, 3], false, true => :decided
-  [40, 21], false, true    => :close_contest
-  [40, 40], false, true    => :close_contest
-  [40, 3, 90], false, true => :close_contest
-  [40, 3], true, true      => :width_in_doubt
-  [40, 3], false, false    => :unanchored
+// Each pair is a score and a number of strings.
+fn on_points(pairs: [(Size, Size)]) -> Verdict {
+  decide(pairs.map(((score, strings)) => Standing { score, strings }), false, true)
+}
+
+test on_points {
+  []                            => :too_weak
+  [(11, 50)]                    => :too_weak
+  [(12, 0)]                     => :decided
+  [(40, 30), (20, 20), (5, 99)] => :decided
+  [(40, 30), (21, 0)]           => :close_contest(1)
+  [(40, 30), (40, 30)]          => :close_contest(1)
+  [(40, 30), (3, 0), (90, 0)]   => :close_contest(2)
+  [(40, 30), (9, 9), (6, 21)]   => :close_contest(2)
+}
+
+test "a clear lead isn't enough if the width or the last few bytes are in doubt" {
+  standings = [Standing { score: 40, strings: 30 }]
+  expect decide(standings, true, true) == :width_in_doubt
+  expect decide(standings, false, false) == :unanchored
 }
