@@ -31,18 +31,35 @@ pub fn rank(survey: Survey, search: Search) -> Ranking {
   layouts = Layout.all.filter(layout => search.allows(layout, survey.image.size))
   grid: Grid = if search.is_unaligned { :every_byte } else { :aligned(0) }
   usual = parallel.map(layouts, layout => Clues(survey, layout, grid))
-  ranking = rank_by(usual, survey, search)
+  var ranking = rank_by(usual, survey, search)
   if search.is_unaligned { return ranking }
 
   // If the dump began partway through a word, what leads now may be only pieces of the pointers.
-  // But its base has the right low bits, which say where whole words start.
-  base = search.base else ranking.findings.first()?.base else return ranking
-  skewed = layouts.filter_map(layout => {
-    skew = Size((u64(0) -% base) % u64(layout.bytes))
-    if skew == 0 { none } else { Clues(survey, layout, :aligned(skew)) }
-  })
+  // But its base has the right low bits, which say where whole words start. Each round tries a new
+  // skew, so there can't be many.
+  loop {
+    base = search.base else ranking.promising_base() else return ranking
+    skewed = layouts.filter_map(layout => {
+      skew = Size((u64(0) -% base) % u64(layout.bytes))
+      if ranking.clues_for(layout, skew) is none {
+        Clues(survey, layout, :aligned(skew))
+      } else {
+        none
+      }
+    })
 
-  if skewed.is_empty() { ranking } else { rank_by(take ranking.clues + skewed, survey, search) }
+    if skewed.is_empty() { return ranking }
+    ranking = rank_by(take ranking.clues + skewed, survey, search)
+  }
+}
+
+fn Ranking.promising_base(self) -> u64? {
+  leader = try @findings.first()
+  if verdict.is_promising(leader.score()) { leader.base } else { none }
+}
+
+fn Ranking.clues_for(self, layout: Layout, skew: Size) -> read Clues? {
+  @clues.first_where(clues => clues.layout == layout and clues.skew == skew)
 }
 
 fn rank_by(take all_clues: List<Clues>, survey: Survey, search: Search) -> Ranking {
@@ -99,7 +116,7 @@ pub fn Ranking.cite(self, survey: Survey, finding: Finding) -> List<Pointer> {
     pointers.reaches(survey.image, finding.layout, finding.base, pointer.at, pointer.target)
   }
 
-  clues = @clues.first_where(clues => clues.layout == finding.layout and clues.skew == finding.skew)
+  clues = @clues_for(finding.layout, finding.skew)
     else panic("a finding comes from one of the ranking's sets of clues")
   pointers.follow(survey, clues, finding.base).pointers
 }

@@ -165,3 +165,29 @@ test "a rival with as many pointers is a close contest, though small numbers cos
   expect ranking.findings[0].score() >= 2 * ranking.findings[1].score()
   expect ranking.verdict() == :close_contest(1)
 }
+
+type Cut = Size where it < 8
+type Background = zeros | noise | small_numbers
+
+test "wherever a dump begins, and whatever surrounds its pointers, no wrong answer is decided" (
+  layout: Layout,
+  cut: Cut,
+  background: Background,
+  seed: u16,
+) {
+  var sample = Sample(layout, odd_base(layout), seed)
+  var strings = sample.add_strings(sample.rng.between(30, 60))
+  sample.rng.shuffle(edit strings)
+  sample.add_table(strings)
+  for _ in 0..200 {
+    sample.add_word(match background {
+      :zeros => 0
+      :noise => sample.rng.next() & layout.max_address
+      :small_numbers => u64(sample.rng.below(2000))
+    })
+  }
+
+  sample.image.remove_range(0, cut)
+  sample.base += u64(cut)
+  if cut == 0 or ranked(sample).verdict() is :decided { expect_found(sample) }
+}

@@ -21,7 +21,7 @@ fn is_wider(wide: Layout, narrow: Layout) -> Bool {
 pub fn base_to_try(wide: Finding, narrow: Layout, image_size: Size) -> u64? {
   base = wide.base & narrow.max_address
   is_possible = is_wider(wide.layout, narrow) and narrow.fits(base, image_size)
-  if is_possible and 2 * wide.score() >= verdict.min_score { base } else { none }
+  if is_possible and verdict.is_promising(wide.score()) { base } else { none }
 }
 
 // Drops each finding that's only another one, read at the wrong width.

@@ -13,11 +13,13 @@ pub type Verdict =
 // `strings` is how many strings it finds pointers to, beyond those that chance would give.
 pub data Standing { score: Size, strings: Size }
 
-// Noise around a rival's pointers can cost it most of its points. So one that has half of what it
-// takes to win is also compared by its strings.
+pub fn is_promising(score: Size) -> Bool { 2 * score >= min_score }
+
+// Noise around a rival's pointers can cost it most of its points. So a promising one is also
+// compared by its strings.
 fn is_close(leader: Standing, rival: Standing) -> Bool {
   2 * rival.score > leader.score
-    or (2 * rival.score >= min_score and 3 * rival.strings > 2 * leader.strings)
+    or (is_promising(rival.score) and 3 * rival.strings > 2 * leader.strings)
 }
 
 // `standings` has every interpretation's, with the leader's first.
