@@ -94,10 +94,7 @@ pub fn Ranking.verdict(self) -> Verdict {
 
   is_anchored = @is_base_given or @findings.first() is some(leader) and leader.is_anchored()
   verdict.decide(
-    @findings.map(finding => Standing {
-      score: finding.score(),
-      strings: finding.strings.beyond_chance,
-    }),
+    @findings.map(finding => Standing { score: finding.score(), strings: finding.strings.count }),
     @leaders_twin() is not none,
     is_anchored,
   )

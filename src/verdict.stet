@@ -10,10 +10,11 @@ pub type Verdict =
   | width_in_doubt              // the leader's pointers read nearly as well at another width
   | unanchored                  // the leader may be a few bytes off
 
-// `strings` is how many strings it finds pointers to, beyond those that chance would give.
+// `strings` is how many strings it finds pointers to.
 pub data Standing { score: Size, strings: Size }
 
-pub fn is_promising(score: Size) -> Bool { 2 * score >= min_score }
+// Random bytes hardly ever give a base this much.
+pub fn is_promising(score: Size) -> Bool { 3 * score >= min_score }
 
 // Noise around a rival's pointers can cost it most of its points. So a promising one is also
 // compared by its strings.
@@ -31,7 +32,7 @@ pub fn decide(standings: [Standing], has_twin: Bool, is_anchored: Bool) -> Verdi
       and is_anchored
       and every rival in standings[1..] {
         standings[0].score >= 2 * rival.score
-          and (rival.score < 6 or 2 * standings[0].strings >= 3 * rival.strings)
+          and (rival.score < 4 or 2 * standings[0].strings >= 3 * rival.strings)
       })
 
   // The harm: naming a winner when another has nearly as much going for it, or more.

@@ -7,11 +7,11 @@ test on_points {
   []                            => :too_weak
   [(11, 50)]                    => :too_weak
   [(12, 0)]                     => :decided
-  [(40, 30), (20, 20), (5, 99)] => :decided
+  [(40, 30), (20, 20), (3, 99)] => :decided
   [(40, 30), (21, 0)]           => :close_contest(1)
   [(40, 30), (40, 30)]          => :close_contest(1)
   [(40, 30), (3, 0), (90, 0)]   => :close_contest(2)
-  [(40, 30), (9, 9), (6, 21)]   => :close_contest(2)
+  [(40, 30), (9, 9), (4, 21)]   => :close_contest(2)
 }
 
 test "a clear lead isn't enough if the width or the last few bytes are in doubt" {
