@@ -191,3 +191,13 @@ test "wherever a dump begins, and whatever surrounds its pointers, no wrong answ
   sample.base += u64(cut)
   if cut == 0 or ranked(sample).verdict() is :decided { expect_found(sample) }
 }
+
+test "pointers with zeros beside them aren't wide, if only about half are aligned for that" {
+  var sample = Sample(:le32, 0x0800_0000)
+  for target in sample.add_strings(41) {
+    sample.add_pointer(target)
+    for _ in 0..2 { sample.add_word(0) }
+  }
+
+  expect_found(sample)
+}

@@ -51,7 +51,7 @@ fn explained(finding: Finding) -> Size {
 fn winner(by_wide: Size, by_narrow: Size) -> Winner {
   if 10 * by_wide >= 9 * by_narrow {
     :wide
-  } else if 2 * by_wide <= by_narrow {
+  } else if 5 * by_wide <= 3 * by_narrow {
     :narrow
   } else {
     :in_doubt

@@ -18,8 +18,8 @@ test winner {
   100, 100 => :wide
   90, 100  => :wide
   89, 100  => :in_doubt
-  51, 100  => :in_doubt
-  50, 100  => :narrow
+  61, 100  => :in_doubt
+  60, 100  => :narrow
 }
 
 expect are_twins(at(:le64, 0xffff_ffff_8000_0000), at(:le32, 0x8000_0000))
