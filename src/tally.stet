@@ -7,8 +7,10 @@
 // A base with fewer votes is never nominated.
 const min_votes = 3
 
-// Bases that are aligned to a page of 4 KiB are always tried, whatever that costs.
+// Bases that are aligned to a page of 4 KiB are always tried. If that takes more votes than this,
+// a sample of the values casts them.
 const page_shift = 12
+const max_page_votes = 4_000_000_000
 
 // Bases are counted a window at a time, so that the counters stay in the processor's cache.
 const window_size = 1 << 16
@@ -38,8 +40,10 @@ pub fn run(
   if targets.size < min_votes { return Tally {} }
 
   reach = targets[targets.size - 1]
-  voters = with_company(values, reach)
-  shift = finest_shift(voters, targets, budget)
+  var voters = with_company(values, reach)
+  Plan { shift, one_in } = plan(voters, targets, budget)
+  if one_in > 1 { voters.retain(value => is_drawn(value, one_in)) }
+
   var by_votes = Leaders { room: nominees_by_votes }, by_lead = Leaders { room: nominees_by_lead }
   count_votes(voters, targets, shift, max_base, (first_slot, counts) => {
     for start in 0..counts.size by block_size {
@@ -75,7 +79,10 @@ fn with_company(values: [u64], reach: Size) -> List<u64> {
   kept
 }
 
-fn finest_shift(values: [u64], targets: [Size], budget: Int) -> Shift {
+// Only one value in `one_in` votes, and only for multiples of `1 << shift`.
+data Plan { shift: Shift, one_in: u64 }
+
+fn plan(values: [u64], targets: [Size], budget: Int) -> Plan {
   reach = targets[targets.size - 1]
   var bases_voted_for: i128 = 0
   for i in 1..values.size {
@@ -87,6 +94,12 @@ fn finest_shift(values: [u64], targets: [Size], budget: Int) -> Shift {
   for value in values { value_counts[Int(value % (1 << page_shift))] += 1 }
   for target in targets { target_counts[target % (1 << page_shift)] += 1 }
 
+  var page_votes: i128 = 0
+  for low in 0..1 << page_shift { page_votes += i128(value_counts[low]) * target_counts[low] }
+  if page_votes > max_page_votes {
+    return Plan { shift: page_shift, one_in: u64(page_votes / max_page_votes) + 1 }
+  }
+
   for shift in reverse 0..page_shift {
     // Besides the votes, there are the counters to scan and a search by each value in each window.
     searches = i128(values.size) * ((reach >> shift) / window_size)
@@ -97,10 +110,15 @@ fn finest_shift(values: [u64], targets: [Size], budget: Int) -> Shift {
       cost += i128(value_counts[low]) * target_counts[low]
     }
 
-    if cost > budget { return shift + 1 }
+    if cost > budget { return Plan { shift: shift + 1, one_in: 1 } }
   }
 
-  0
+  Plan { shift: 0, one_in: 1 }
+}
+
+// Draws by a hash, since taking every nth value could fall in step with an array.
+fn is_drawn(value: u64, one_in: u64) -> Bool {
+  ((value *% 0x9e37_79b9_7f4a_7c15) >> 32) % one_in == 0
 }
 
 // Passes `visit` the votes for runs of bases, in order, and skips only bases that have none. A

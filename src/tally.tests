@@ -70,3 +70,10 @@ test "a small budget limits the vote to aligned bases" {
 }
 
 expect run([1, 2, 3], [], any_base, plenty, _ => true).nominees() == []
+
+test "only a sample votes if even the aligned bases would take too long" {
+  targets = List.filled_by(100_000, i => Size(4096 * i))
+  values = addresses(0x1000, targets)
+  expect plan(values, targets, plenty) == Plan { shift: 12, one_in: 3 }
+  expect 33_000 < values.count(value => is_drawn(value, 3)) < 33_700
+}
