@@ -68,6 +68,8 @@ fn Lanes.spacing(self, lane: Size) -> Size? {
   if value == blank { return none }
 
   ahead = @values[lane..].first_items(max_record_bytes / @bytes + 1)
+  if not has_lane(ahead[1..], value) { return none }
+
   var spacing: Size = 0
   loop {
     spacing += 1 + try ahead[spacing + 1..].find_unit(value)
@@ -76,6 +78,13 @@ fn Lanes.spacing(self, lane: Size) -> Size? {
       return spacing
     }
   }
+}
+
+// Most lanes have no match nearby, and this finds that out a whole vector at a time.
+simd fn has_lane(lanes: [u16], value: u16) -> Bool {
+  var found: u16 = 0
+  for lane in lanes { found |= u16(lane == value) }
+  found != 0
 }
 
 fn Lanes.repeats(self, lane: Size, spacing: Size) -> Size {
