@@ -1,0 +1,62 @@
+#!/usr/bin/env python3
+"""Runs $PROGRAM on a 32 MiB image whose base isn't aligned, checks every pointer that it cites
+against the image's bytes, and relocates the image there and back."""
+import os
+import random
+import subprocess
+
+PROGRAM = os.environ["PROGRAM"]
+SIZE = 32 << 20
+BASE = 0x8123_4568
+
+
+def run(*arguments):
+    return subprocess.run([PROGRAM, *arguments], check=True, stdout=subprocess.PIPE, text=True).stdout
+
+
+def read(name):
+    with open(name, "rb") as file:
+        return file.read()
+
+
+rng = random.Random(1)
+image = bytearray(rng.randbytes(SIZE // 2) + bytes(4))
+strings = []
+for _ in range(50_000):
+    strings.append(len(image))
+    image += bytes(rng.sample(range(ord("0"), ord("z") + 1), rng.randint(6, 40))) + b"\0"
+image += bytes(-len(image) % 4)
+
+planted = {}
+for target in rng.sample(strings, 30_000):
+    planted[len(image)] = target
+    image += (BASE + target).to_bytes(4, "big")
+
+# The rest is filler, and each word of it is a string's address.
+filler_start = len(image)
+image += (BASE + strings[0]).to_bytes(4, "big") * ((SIZE - len(image)) // 4)
+with open("dump", "wb") as file:
+    file.write(image)
+
+report = run("find", "dump", "--cite", "1000000", "--save", "map")
+assert report.startswith(f"Decided: 32-bit big-endian at {BASE:#x}.\n"), report[:1000]
+
+cited = {}
+for line in report.splitlines():
+    if line.startswith("0x"):
+        at, value, target = (int(field, 16) for field in line.split()[:3])
+        assert int.from_bytes(image[at : at + 4], "big") == value == BASE + target, line
+        assert at < filler_start, line
+        cited[at] = target
+assert planted.items() <= cited.items()
+
+# Words in the random half hit strings by luck. They're cited as lone pointers, and don't move.
+assert len(cited) > len(planted)
+expected = bytearray(image)
+for at, target in planted.items():
+    expected[at : at + 4] = (0x1000 + target).to_bytes(4, "big")
+
+run("relocate", "dump", "--map", "map", "--to", "0x1000", "-o", "moved")
+assert read("moved") == expected
+run("relocate", "moved", "--map", "map", "--to", hex(BASE), "-o", "back")
+assert read("back") == image
