@@ -66,6 +66,12 @@ fn find(image_file: Path, map_path: Path?, options: Find) -> u8 {
     is_unaligned: options.unaligned,
   }
 
+  if search.layouts(survey.image.size).is_empty() {
+    fail Stopped {
+      message: "the image would run past the last address, at the width or base given",
+    }
+  }
+
   ranked = ranking.rank(survey, search)
   print(report.write(survey, ranked, options.top, options.cite))
   path = map_path else return if ranked.verdict() is :decided { 0 } else { undecided_code }
@@ -80,9 +86,8 @@ fn find(image_file: Path, map_path: Path?, options: Find) -> u8 {
   }
 
   io.save_new(path, map_file.write(chosen.map, chosen.base))
-  print(
-    "\nSaved a map of {chosen.map.words.size.with_noun("pointer", "pointers")}, and left out {chosen.left_out} with too little support.\n"
-  )
+  print("\nSaved a map of {pointer_count(chosen.map)}, ")
+  print("and left out {chosen.left_out} with too little support.\n")
   0
 }
 
@@ -100,12 +105,12 @@ fn relocate(image_file: Path, map_path: Path, out: Path, to: u64) -> u8 {
   }
 
   io.save_new(out, moved)
-  count = map.words.size.with_noun("pointer", "pointers")
-  print(
-    "Moved {count} from base {map.layout.address_text(from)} to {map.layout.address_text(to)}.\n"
-  )
+  (from_text, to_text) = (map.layout.address_text(from), map.layout.address_text(to))
+  print("Moved {pointer_count(map)} from base {from_text} to {to_text}.\n")
   0
 }
+
+fn pointer_count(map: PointerMap) -> Text { map.words.size.with_noun("pointer", "pointers") }
 
 fn explain(refusal: Refusal, map: PointerMap) -> Text {
   match refusal {

@@ -160,3 +160,10 @@ test "whatever fails, a relocated image is whole or isn't there" with scenarios 
     check_all_or_nothing("relocate dump --map map --to 0 -o moved")
   })
 }
+
+test "a width or a base that has no room for the image is refused" with scenarios {
+  with_image(List.filled(0x1_0001, u8(0)), () => {
+    expect run_command(each("find dump --width 16", "find dump --base 0xffffffffffff0000"))
+      == refused("the image would run past the last address, at the width or base given")
+  })
+}

@@ -28,7 +28,7 @@ pub type Ranking {
 }
 
 pub fn rank(survey: Survey, search: Search) -> Ranking {
-  layouts = Layout.all.filter(layout => search.allows(layout, survey.image.size))
+  layouts = search.layouts(survey.image.size)
   grid: Grid = if search.is_unaligned { :every_byte } else { :aligned(0) }
   usual = parallel.map(layouts, layout => Clues(survey, layout, grid))
   var ranking = rank_by(usual, survey, search)
@@ -118,14 +118,17 @@ pub fn Ranking.cite(self, survey: Survey, finding: Finding) -> List<Pointer> {
   pointers.follow(survey, clues, finding.base).pointers
 }
 
-fn Search.allows(self, layout: Layout, image_size: Size) -> Bool {
-  (@bits is none or @bits == layout.bits())
-    and (@order is none or @order == layout.order)
-    and image_size > 0
-    and layout.fits(@base else 0, image_size)
+// The layouts that the user allows, and that have room for the image.
+pub fn Search.layouts(self, image_size: Size) -> List<Layout> {
+  Layout.all.filter(layout => {
+    (@bits is none or @bits == layout.bits())
+      and (@order is none or @order == layout.order)
+      and layout.fits(@base else 0, image_size)
+  })
 }
 
 fn nominate(clues: Clues, search: Search, image_size: Size) -> Nominees {
   if search.base is some(base) { return Nominees { bases: [base], alignment: 1 } }
+  if image_size == 0 { return Nominees { bases: [], alignment: 1 } }
   nominees.pick(clues, image_size, vote_budget)
 }

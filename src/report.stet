@@ -11,10 +11,8 @@ const max_quoted_bytes = 40
 pub fn write(survey: Survey, ranking: Ranking, max_findings: Size, max_pointers: Size) -> Text {
   var report = "{headline(ranking)}\n"
   if ranking.verdict() is not :decided and ranking.alignment > 1 {
-    report.add(
-      "The image is large, so only multiples of {ranking.alignment} were sure to be tried. "
-    )
-    report.add("--base tries any other.\n")
+    report.add("The image is large, so only multiples of {ranking.alignment} were sure to be ")
+    report.add("tried as the base. --base tries any other.\n")
   }
 
   leader = ranking.findings.first() else return report
@@ -32,7 +30,7 @@ pub fn write(survey: Survey, ranking: Ranking, max_findings: Size, max_pointers:
   report
 }
 
-pub fn headline(ranking: Ranking) -> Text {
+fn headline(ranking: Ranking) -> Text {
   match ranking.verdict() {
     :decided => "Decided: {describe(ranking.findings[0])}."
     :too_weak => "Undecided: no interpretation has the {verdict.min_score} points that it takes."
