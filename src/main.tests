@@ -167,3 +167,38 @@ test "a width or a base that has no room for the image is refused" with scenario
       == refused("the image would run past the last address, at the width or base given")
   })
 }
+
+test "the report names lists, records and lone pointers" with scenarios {
+  var sample = firmware()
+  nodes = sample.add_records(each(4, 8))
+  sample.link(nodes)
+  sample.add_noise(200)
+  sample.add_table([0x10])
+  with_image(sample.image, () => {
+    report = run_command("find dump --cite 99").stdout
+    kind = if nodes.size == 4 { "list node" } else { "record" }
+    expect report.contains("0x000174  0x08000180  0x000180  list     {kind}\n")
+    expect report.ends_with("0x08000010  0x000010  lone     string \"boot failed\"\n")
+  })
+}
+
+test "the report says why it's undecided" with scenarios {
+  var sample = Sample(:le64, 0x40_0000)
+  strings = sample.add_strings(60)
+  sample.add_table(strings[..42])
+  sample.layout = :le32
+  sample.add_table(strings[42..])
+
+  var counted = Sample(:be32, 0x40_0000)
+  counted.add_table(counted.add_strings(40).map(text => text - 1))
+  with_image(sample.image, () => {
+    expect run_command("find dump --top 0 --cite 0").stdout
+      == "Undecided: a close contest between 32-bit little-endian at 0x00400000 and 64-bit"
+        + " little-endian at 0x0000000000400000. They differ only in width, which --width settles.\n"
+
+    write_file("counted", counted.image)
+    expect run_command("find counted --top 0 --cite 0").stdout
+      == "Undecided: 32-bit big-endian at 0x003fffff leads, but may be a few bytes off."
+        + " --base confirms it.\n"
+  })
+}

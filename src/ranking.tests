@@ -201,3 +201,21 @@ test "pointers with zeros beside them aren't wide, if only about half are aligne
 
   expect_found(sample)
 }
+
+test "filler is no evidence, even if each run of it spells a different string's address" {
+  layout = each(Layout.all)
+  var sample = Sample(layout, odd_base(layout))
+  for target in sample.add_strings(60) { sample.add_table([target; 4]) }
+  expect ranked(sample, Search { base: sample.base }).findings == []
+  expect ranked(sample).verdict() == :too_weak
+}
+
+test "zeros and filler after an image change nothing that's found" (layout: Layout, word: u64) {
+  var sample = Sample(layout, odd_base(layout))
+  sample.add_table(sample.add_strings(30))
+  before = ranked(sample).findings[0]
+
+  for _ in 0..100 { sample.add_word(word & layout.max_address) }
+  for _ in 0..100 { sample.add_word(0) }
+  expect ranked(sample).findings[0] == before
+}
