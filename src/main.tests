@@ -202,3 +202,24 @@ test "the report says why it's undecided" with scenarios {
         + " --base confirms it.\n"
   })
 }
+
+test "--order rules out the other byte order" with scenarios {
+  with_image(firmware().image, () => {
+    expect run_command("find dump --order big").exit_code == 0
+    expect run_command("find dump --order little").exit_code == 1
+  })
+}
+
+test "a map of lone pointers takes --lone" with scenarios {
+  var sample = Sample(:le32, 0x0800_0000)
+  for target in sample.add_strings(40) {
+    sample.add_pointer(target)
+    sample.add_noise(100)
+  }
+
+  with_image(sample.image, () => {
+    without = run_command("find dump --save map")
+    expect without.exit_code == 2 and without.stderr.contains("no pointer is well supported")
+    expect run_command("find dump --save map --lone").stdout.contains("Saved a map of 40 pointers")
+  })
+}

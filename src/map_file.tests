@@ -32,3 +32,9 @@ test mistake_in {
   "{head}0 8\n3 8"                => (5, :out_of_order)
   "{head}0 8\n4 8"                => none
 }
+
+test "a line with the wrong words is refused" {
+  expect mistake_in("dumpbase map 1\nsize 32") == (2, :bad_layout)
+  expect mistake_in("dumpbase map 1\nlayout le32\n0 4") == (3, :bad_size)
+  expect mistake_in(head + each("x 4", "4 -1", "0 4 8")) == (4, :bad_pointer)
+}
