@@ -28,7 +28,7 @@ pub spec fn reaches(image: [u8], layout: Layout, base: Int, at: Int, target: Int
 }
 
 // Whether the word at `at` is more than zeros, all ones, filler or text.
-spec fn is_evidence(survey: Survey, layout: Layout, at: Int) -> Bool {
+pub spec fn is_evidence(survey: Survey, layout: Layout, at: Int) -> Bool {
   0 <= at
     and at + layout.bytes <= survey.image.size
     and (any i in at..at + layout.bytes { survey.image[i] != 0 })

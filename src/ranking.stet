@@ -111,6 +111,7 @@ pub fn Ranking.leaders_twin(self) -> Finding? {
 pub fn Ranking.cite(self, survey: Survey, finding: Finding) -> List<Pointer> {
   claim every pointer in result {
     pointers.reaches(survey.image, finding.layout, finding.base, pointer.at, pointer.target)
+      and pointers.is_evidence(survey, finding.layout, pointer.at)
   }
 
   clues = @clues_for(finding.layout, finding.skew)

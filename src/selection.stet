@@ -13,6 +13,10 @@ pub data Selection { map: PointerMap, base: u64, left_out: Size }
 pub fn select(survey: Survey, ranking: Ranking, with_lone: Bool) -> Selection fails NoMap {
   claim if succeeds { ranking.verdict() is :decided }
   claim if succeeds {
+    result.base == ranking.findings[0].base and result.map.layout == ranking.findings[0].layout
+  }
+
+  claim if succeeds {
     every word in result.map.words {
       reaches(survey.image, result.map.layout, result.base, word.at, word.target)
     }
