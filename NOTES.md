@@ -1,5 +1,10 @@
 # Notes
 
+## Open questions about the spec
+- **Must the way back work from the moved image alone?** A second search can find other pointers than the first did, so it couldn't be exact. Relocating takes a map that `find --save` wrote, and the round trip holds when the same map is used both ways.
+- **Which pointers are "well supported"?** Those in a table or a mutually linked list. A lone word that hits a target may be luck, so it's cited, but moved only with `--lone`.
+- **How close is a "close contest"?** A rival has more than half of the leader's points. Or it has 4 points, and more than two thirds as many strings. A rival whose pointers are lost among small numbers, as at base 0, may score too little to count.
+
 ## Rules that must always hold
 1. Every pointer that I'm shown reaches exactly its stated target: read with that width and byte order, the word is the base plus the target's offset.
 2. Zeros and repeated filler never count as evidence, as pointers or as targets.
@@ -7,3 +12,18 @@
 4. Relocating to another base and back gives me the original bytes.
 5. Relocating changes only the listed pointers, and each still reaches the same target.
 6. My dump is never overwritten, and nor is any other file.
+
+## Other rules
+- An image is one unbroken range of addresses, and has to fit in the address space. So 16 bits are tried only up to 64 KiB.
+- Filler is a pattern of up to 64 bytes that's repeated three times or more, over at least 8 bytes. A word of one repeated byte isn't a pointer either, though at 16 bits that only rules out 0 and 0xffff.
+- A string is printable ASCII: 4 bytes and a NUL, or 12 without. UTF-16, and strings with nothing between them, aren't found.
+- Records are six or more in a row, of up to 256 bytes each, with a field that stays the same in part. One is taken to start at that field, or at the small numbers just before it.
+- A table is evenly spaced pointers, at most 16 words apart, to four or more targets. A list has four or more nodes, with both links in a node's first 8 words.
+- A value votes once, however often it's stored.
+- If the same pointers read well at two widths, the wider wins if it explains nine tenths of them, and the narrower if that's three fifths or less. In between, it's undecided. So 64-bit code at a low base, which holds many 32-bit addresses, may need `--width`.
+- A base that isn't a multiple of 256 is undecided if fewer than four strings bear it out, or if it's up to 4 bytes short of one, as happens when strings start with their length. `--base` lifts both.
+- In a large image the vote covers only aligned bases, and always the multiples of 4,096, if need be by a sample of the values. Others are found only where neighboring strings are all pointed at. An undecided report says when this applied.
+- A 64-bit base that isn't a multiple of 4,096 isn't proposed if the image would cross a multiple of 4 GiB.
+- Words are read at multiples of their width from the file's start, and also where the leading base would align them. A dump that starts at an odd address may need `--unaligned`.
+- Pointers that share bytes are left out of a map.
+- An address is hexadecimal after 0x, or else decimal with no leading 0.
