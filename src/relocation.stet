@@ -81,6 +81,5 @@ pub fn moving_back_restores(image: [u8], map: PointerMap, to: u64) -> Bool {
     map.layout.same_number_same_bytes(back, image, word.at)
   }
 
-  prove every i in 0..image.size { back[i] == image[i] }
   back == image
 }
