@@ -223,3 +223,24 @@ test "a map of lone pointers takes --lone" with scenarios {
     expect run_command("find dump --save map --lone").stdout.contains("Saved a map of 40 pointers")
   })
 }
+
+test "a rival that was dropped as a twin still stops a leader that explains far less"
+    with scenarios {
+  // Each 16-bit pointer has a small number before it, and so reads as 32 bits at one of five bases.
+  // Together those explain every pointer, but the best of them has only half.
+  var sample = Sample(:be16, 0x4000)
+  for i, target in sample.add_strings(48) {
+    sample.add_word(if i % 2 == 0 { 1 } else { u64(2 + i % 8) })
+    sample.add_pointer(target)
+  }
+
+  with_image(sample.image, () => {
+    expect run_command("find dump --top 0 --cite 0") == CommandResult {
+      exit_code: 1,
+      stdout: "Undecided: a close contest between 32-bit big-endian at 0x00014000"
+        + " and 16-bit big-endian at 0x4000.\n",
+    }
+
+    expect run_command("find dump --width 16").exit_code == 0
+  })
+}

@@ -23,6 +23,7 @@ pub data Search {
 pub type Ranking {
   pub readonly findings: List<Finding>,  // best first, and none that scores 0
   pub readonly alignment: Size,          // every base that's a multiple of this was in the vote
+  pub readonly examined: List<Finding>,  // all of them, even those that aren't worth listing
   clues: List<Clues>,
   is_base_given: Bool,
 }
@@ -78,13 +79,37 @@ fn rank_by(take all_clues: List<Clues>, survey: Survey, search: Search) -> Ranki
   // An interpretation that was examined at two skews keeps its better showing.
   examined.sort_by(finding => -finding.score())
   var seen = Set<(Layout, u64)>()
-  examined.retain(finding => seen.add((finding.layout, finding.base)))
+  distinct = examined.filter(finding => seen.add((finding.layout, finding.base)))
 
-  findings = twins.without_losers(examined).filter(finding => finding.score() > 0)
+  findings = twins.without_losers(distinct).filter(finding => finding.score() > 0)
   alignment = nominations.map(nomination => nomination.alignment).max() else 1
-  Ranking { findings, alignment, clues: all_clues, is_base_given: search.base is not none }
+  Ranking {
+    findings,
+    alignment,
+    examined,
+    clues: all_clues,
+    is_base_given: search.base is not none,
+  }
 }
 
+spec fn is_no_threat(leader: Finding, other: Finding) -> Bool {
+  (other.layout == leader.layout and other.base == leader.base)
+    or twins.is_misreading(leader, other)
+    or (leader.score() >= 2 * other.score()
+      and (other.score() < 4 or 2 * leader.strings.count >= 3 * other.strings.count))
+}
+
+// The findings, and then the others that the leader has to beat although they aren't listed.
+pub fn Ranking.contenders(self) -> List<Finding> {
+  leader = @findings.first() else return []
+  @findings + @examined.filter(other => {
+    (other.layout != leader.layout or other.base != leader.base)
+      and not @findings.has(other)
+      and not twins.accounts_for(leader, other)
+  })
+}
+
+// A rival's index is among the contenders.
 pub fn Ranking.verdict(self) -> Verdict {
   claim if result is :decided {
     @findings.size > 0
@@ -92,9 +117,15 @@ pub fn Ranking.verdict(self) -> Verdict {
       and every i in 1..@findings.size { @findings[0].score() >= 2 * @findings[i].score() }
   }
 
+  // The harm: winning because a close rival was dropped from the list.
+  claim if result is :decided {
+    every other in @examined { is_no_threat(@findings[0], other) }
+  }
+
   is_anchored = @is_base_given or @findings.first() is some(leader) and leader.is_anchored()
   verdict.decide(
-    @findings.map(finding => Standing { score: finding.score(), strings: finding.strings.count }),
+    @contenders()
+      .map(finding => Standing { score: finding.score(), strings: finding.strings.count }),
     @leaders_twin() is not none,
     is_anchored,
   )

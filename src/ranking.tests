@@ -219,3 +219,17 @@ test "zeros and filler after an image change nothing that's found" (layout: Layo
   for _ in 0..100 { sample.add_word(0) }
   expect ranked(sample).findings[0] == before
 }
+
+test "a rival doesn't vanish by losing to several weak twins of its own" {
+  var sample = Sample(:be16, 0x9000)
+  sample.add_table(sample.add_strings(48))
+  sample.base = 0x4000
+  for target in sample.add_strings(48) {
+    sample.add_word(u64(sample.rng.between(1, 4)))
+    sample.add_pointer(target)
+  }
+
+  ranking = ranked(sample)
+  expect not ranking.findings.any(finding => finding.base == 0x4000)
+  expect ranking.verdict() is :close_contest(rival) and ranking.contenders()[rival].base == 0x4000
+}

@@ -34,7 +34,7 @@ fn headline(ranking: Ranking) -> Text {
   match ranking.verdict() {
     :decided => "Decided: {describe(ranking.findings[0])}."
     :too_weak => "Undecided: no interpretation has the {verdict.min_score} points that it takes."
-    :close_contest(rival) => contest(ranking.findings[0], ranking.findings[rival])
+    :close_contest(rival) => contest(ranking.findings[0], ranking.contenders()[rival])
     :unanchored => {
       leader = describe(ranking.findings[0])
       "Undecided: {leader} leads, but may be a few bytes off. --base confirms it."

@@ -7,8 +7,26 @@ import ./verdict
 
 type Winner = wide | narrow | in_doubt
 
+// Whether `narrow` reads the low part of `wide`'s addresses, to within a word.
+pub spec fn is_low_part(wide: Finding, narrow: Finding) -> Bool {
+  low_part = wide.base % if narrow.layout.bytes == 2 { 0x1_0000 } else { 0x1_0000_0000 }
+  wide.layout.bytes > narrow.layout.bytes
+    and wide.layout.order == narrow.layout.order
+    and narrow.base <= low_part < narrow.base + wide.layout.bytes
+}
+
+// Whether `other` is no more than `leader`, read at the wrong width.
+pub spec fn is_misreading(leader: Finding, other: Finding) -> Bool {
+  ours = leader.strings.beyond_chance + leader.records.beyond_chance + leader.list_links
+  theirs = other.strings.beyond_chance + other.records.beyond_chance + other.list_links
+  (is_low_part(leader, other) and 5 * ours > 3 * theirs)
+    or (is_low_part(other, leader) and 5 * theirs <= 3 * ours)
+}
+
 // Their bases may differ by part of a word, since a record is taken to start at a whole one.
 pub fn are_twins(wide: Finding, narrow: Finding) -> Bool {
+  claim result == is_low_part(wide, narrow)
+
   gap = i128(wide.base & narrow.layout.max_address) - narrow.base
   is_wider(wide.layout, narrow.layout) and 0 <= gap < wide.layout.bytes
 }
@@ -26,10 +44,25 @@ pub fn base_to_try(wide: Finding, narrow: Layout, image_size: Size) -> u64? {
 
 // Drops each finding that's only another one, read at the wrong width.
 pub fn without_losers(findings: [Finding]) -> List<Finding> {
+  claim every finding in result { findings.has(finding) }
+  claim every finding in findings {
+    result.has(finding)
+      or any other in findings { is_low_part(other, finding) or is_low_part(finding, other) }
+  }
+
   findings.filter(finding => not findings.any(other => {
     (are_twins(other, finding) and contest(findings, other.layout, finding) is :wide)
       or (are_twins(finding, other) and contest(findings, finding.layout, other) is :narrow)
   }))
+}
+
+// Whether a finding that was dropped can be ignored, given who leads. It may have lost to some
+// other twin, or to several of which the leader is only a small part.
+pub fn accounts_for(leader: Finding, dropped: Finding) -> Bool {
+  claim result == is_misreading(leader, dropped)
+
+  (are_twins(leader, dropped) and not is_narrow(explained(leader), explained(dropped)))
+    or (are_twins(dropped, leader) and is_narrow(explained(dropped), explained(leader)))
 }
 
 // A narrow finding faces all its twins of one layout together. If two wide bases have the same low
@@ -51,9 +84,11 @@ fn explained(finding: Finding) -> Size {
 fn winner(by_wide: Size, by_narrow: Size) -> Winner {
   if 10 * by_wide >= 9 * by_narrow {
     :wide
-  } else if 5 * by_wide <= 3 * by_narrow {
+  } else if is_narrow(by_wide, by_narrow) {
     :narrow
   } else {
     :in_doubt
   }
 }
+
+fn is_narrow(by_wide: Size, by_narrow: Size) -> Bool { 5 * by_wide <= 3 * by_narrow }

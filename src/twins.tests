@@ -27,3 +27,15 @@ expect are_twins(at(:be64, 0x1000), at(:be32, 0xffc))
 expect not are_twins(at(:le64, 0x1000), at(:be32, 0x1000))
 expect not are_twins(at(:le64, 0x1000), at(:le32, 0x2000))
 expect not are_twins(at(:le32, 0x1000), at(:le64, 0x1000))
+
+fn with_links(layout: Layout, base: u64, list_links: Size) -> Finding {
+  Finding { ..at(layout, base), list_links }
+}
+
+test accounts_for {
+  with_links(:le64, 0x1000, 61), with_links(:le32, 0x1000, 100) => true
+  with_links(:le64, 0x1000, 60), with_links(:le32, 0x1000, 100) => false
+  with_links(:le32, 0x1000, 100), with_links(:le64, 0x1000, 60) => true
+  with_links(:le32, 0x1000, 100), with_links(:le64, 0x1000, 61) => false
+  with_links(:le64, 0x1000, 100), with_links(:le32, 0x2000, 1)  => false
+}
