@@ -57,6 +57,7 @@ fn check_points(targets: Size) -> Size {
 // always a guess, and a string may start with its length.
 pub fn Finding.is_anchored(self) -> Bool {
   past_round = @base % round_base
-  past_round == 0
-    or (@strings.beyond_chance >= anchoring_strings and past_round < round_base - max_length_prefix)
+  past_round == 0 or (@has_strings() and past_round < round_base - max_length_prefix)
 }
+
+pub fn Finding.has_strings(self) -> Bool { @strings.beyond_chance >= anchoring_strings }

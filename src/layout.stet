@@ -27,6 +27,9 @@ pub fn Layout.fits(self, base: u64, image_size: Size) -> Bool {
   i128(base) + image_size <= i128(@max_address) + 1
 }
 
+// The offset of the first word that has an aligned address, in an image that starts at `base`.
+pub fn Layout.aligned_skew(self, base: u64) -> Size { Size((u64(0) -% base) % u64(@bytes)) }
+
 // The number that a word's bytes spell. Claims use this, and the code uses `load`.
 pub spec fn Layout.spelled(self, image: [u8], at: Int) -> Int {
   word = image[at..at + @bytes]

@@ -21,10 +21,10 @@ pub data Search {
 }
 
 pub type Ranking {
-  pub readonly findings: List<Finding>,  // best first, and none that scores 0
-  pub readonly alignment: Size,          // every base that's a multiple of this was in the vote
-  pub readonly examined: List<Finding>,  // all of them, even those that aren't worth listing
-  clues: List<Clues>,
+  pub readonly findings: List<Finding> = [],  // best first, and none that scores 0
+  pub readonly examined: List<Finding> = [],  // all of them, even those that aren't worth listing
+  pub readonly alignment: Size = 1,           // each multiple of this was in the vote as a base
+  clues: List<Clues> = [],
   is_base_given: Bool,
 }
 
@@ -32,64 +32,84 @@ pub fn rank(survey: Survey, search: Search) -> Ranking {
   layouts = search.layouts(survey.image.size)
   grid: Grid = if search.is_unaligned { :every_byte } else { :aligned(0) }
   usual = parallel.map(layouts, layout => Clues(survey, layout, grid))
-  var ranking = rank_by(usual, survey, search)
+  var ranking = Ranking { is_base_given: search.base is not none }
+  ranking.add_clues(usual, survey, search)
   if search.is_unaligned { return ranking }
 
   // If the dump began partway through a word, what leads now may be only pieces of the pointers.
-  // But its base has the right low bits, which say where whole words start. Each round tries a new
-  // skew, so there can't be many.
+  // Each round tries a new skew, so there can't be many.
   loop {
-    base = search.base else ranking.promising_base() else return ranking
-    skewed = layouts.filter_map(layout => {
-      skew = Size((u64(0) -% base) % u64(layout.bytes))
-      if ranking.clues_for(layout, skew) is none {
-        Clues(survey, layout, :aligned(skew))
-      } else {
-        none
+    var skewed = List<Clues>()
+    for layout in layouts {
+      for skew in ranking.skews_to_try(layout, search) {
+        if ranking.clues_for(layout, skew) is none {
+          skewed.push(Clues(survey, layout, :aligned(skew)))
+        }
       }
-    })
+    }
 
     if skewed.is_empty() { return ranking }
-    ranking = rank_by(take ranking.clues + skewed, survey, search)
+    ranking.add_clues(skewed, survey, search)
   }
 }
 
-fn Ranking.promising_base(self) -> u64? {
-  leader = try @findings.first()
-  if verdict.is_promising(leader.score()) { leader.base } else { none }
+// The low bits of the leader's base say where whole words start, if its strings bear them out.
+// Records don't, since a narrow reading takes a record to start partway through a wider word.
+fn Ranking.skews_to_try(self, layout: Layout, search: Search) -> List<Size> {
+  if search.base is some(base) { return [layout.aligned_skew(base)] }
+  leader = @findings.first() else return []
+  if not verdict.is_promising(leader.score()) { return [] }
+
+  may_be_a_part = twins.is_wider(layout, leader.layout) and not leader.has_strings()
+
+  // One byte off, some 16-bit pointers pass for the other byte order, but too few to win the vote.
+  may_be_swapped = layout.bytes == 2
+    and leader.layout.bytes == 2
+    and leader.strings.points + leader.records.points == 0
+  List.filled_by(layout.bytes, skew => Size(skew)).filter(skew => {
+    skew == layout.aligned_skew(leader.base)
+      or (may_be_a_part and skew % leader.layout.bytes == leader.skew)
+      or may_be_swapped
+  })
 }
 
 fn Ranking.clues_for(self, layout: Layout, skew: Size) -> read Clues? {
   @clues.first_where(clues => clues.layout == layout and clues.skew == skew)
 }
 
-fn rank_by(take all_clues: List<Clues>, survey: Survey, search: Search) -> Ranking {
-  all_clues.sort_by(clues => -clues.layout.bytes)
-  nominations = parallel.map(all_clues, clues => nominate(clues, search, survey.image.size))
+// Holds a vote under each new set of clues, and ranks its nominees along with the earlier ones.
+fn Ranking.add_clues(edit self, take new_clues: List<Clues>, survey: Survey, search: Search) {
+  nominations = List.filled(@clues.size, Nominees { bases: [], alignment: @alignment })
+    + parallel.map(new_clues, clues => nominate(clues, search, survey.image.size))
+  @clues.append(new_clues)
+  @alignment = nominations.map(nomination => nomination.alignment).max() else 1
 
   // The widest layouts go first, so that a promising finding's narrow twins always get a hearing.
-  var examined = List<Finding>()
-  for i, clues in all_clues {
-    twin_bases =
-      examined.filter_map(wide => twins.base_to_try(wide, clues.layout, survey.image.size))
-    bases = Set.of(nominations[i].bases + twin_bases).keys()
-    examined.append(parallel.map(bases, base => examine(survey, clues, base)))
+  for bytes in [8, 4, 2] {
+    for i, clues in @clues {
+      if clues.layout.bytes != bytes { continue }
+      twin_bases =
+        @examined.filter_map(wide => twins.base_to_try(wide, clues.layout, survey.image.size))
+      bases = Set.of(nominations[i].bases + twin_bases)
+        .keys()
+        .filter(base => not was_examined(@examined, clues, base))
+      @examined.append(parallel.map(bases, base => examine(survey, clues, base)))
+    }
   }
 
+  @findings = worth_listing(@examined)
+}
+
+fn was_examined(examined: [Finding], clues: Clues, base: u64) -> Bool {
+  examined.any(done => (done.layout, done.skew, done.base) == (clues.layout, clues.skew, base))
+}
+
+fn worth_listing(examined: [Finding]) -> List<Finding> {
   // An interpretation that was examined at two skews keeps its better showing.
-  examined.sort_by(finding => -finding.score())
+  var best_first = examined.sorted_by(finding => -finding.score())
   var seen = Set<(Layout, u64)>()
-  distinct = examined.filter(finding => seen.add((finding.layout, finding.base)))
-
-  findings = twins.without_losers(distinct).filter(finding => finding.score() > 0)
-  alignment = nominations.map(nomination => nomination.alignment).max() else 1
-  Ranking {
-    findings,
-    alignment,
-    examined,
-    clues: all_clues,
-    is_base_given: search.base is not none,
-  }
+  best_first.retain(finding => seen.add((finding.layout, finding.base)))
+  twins.without_losers(best_first).filter(finding => finding.score() > 0)
 }
 
 spec fn is_no_threat(leader: Finding, other: Finding) -> Bool {

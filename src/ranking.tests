@@ -233,3 +233,30 @@ test "a rival doesn't vanish by losing to several weak twins of its own" {
   expect not ranking.findings.any(finding => finding.base == 0x4000)
   expect ranking.verdict() is :close_contest(rival) and ranking.contenders()[rival].base == 0x4000
 }
+
+test "pointers to records aren't taken for their low halves, in a dump that begins mid-word" {
+  var sample = Sample(each(Layout.be32, :be64), 0x7dd1_2d00)
+  records = sample.add_records(40)
+  is_list = each(false, true)
+  if is_list { sample.link(records) } else { sample.add_table(records) }
+  half = sample.layout.bytes / 2
+  sample.image.remove_range(0, half)
+
+  // A list also holds together at a round base that's less than a field away.
+  ranking = ranked(sample)
+  expect ranking.verdict() == if is_list { :close_contest(1) } else { :unanchored }
+  expect (ranking.findings[0].layout, ranking.findings[0].base)
+    == (sample.layout, sample.base + u64(half))
+}
+
+test "16-bit pointers aren't taken for the other byte order, in a dump that begins mid-word" {
+  var sample = Sample(:be16, 0xc000, 1_006_315)  // Few seeds give the other order 12 points.
+  var records = sample.add_records(39)
+  sample.rng.shuffle(edit records)
+  sample.add_table(records)
+  sample.image.remove_range(0, 7)
+
+  ranking = ranked(sample)
+  expect ranking.verdict() == :close_contest(1)
+  expect (ranking.findings[0].layout, ranking.findings[0].base) == (:be16, 0xc007)
+}

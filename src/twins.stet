@@ -31,7 +31,7 @@ pub fn are_twins(wide: Finding, narrow: Finding) -> Bool {
   is_wider(wide.layout, narrow.layout) and 0 <= gap < wide.layout.bytes
 }
 
-fn is_wider(wide: Layout, narrow: Layout) -> Bool {
+pub fn is_wider(wide: Layout, narrow: Layout) -> Bool {
   wide.bytes > narrow.bytes and wide.order == narrow.order
 }
 
