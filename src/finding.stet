@@ -17,6 +17,7 @@ pub data Finding {
   layout: Layout,
   skew: Size,  // the offset of the first word that was tried
   base: u64,
+  is_misaligned: Bool = false,  // whether its words should have aligned addresses, and don't
   strings: Votes,
   records: Votes,
   table_entries: Size,
@@ -31,6 +32,7 @@ pub fn examine(survey: Survey, clues: Clues, base: u64) -> Finding {
     layout: clues.layout,
     skew: clues.skew,
     base,
+    is_misaligned: clues.step > 1 and clues.skew != clues.layout.aligned_skew(base),
     strings: votes.weigh(clues.values, base, clues.strings),
     records: votes.weigh(clues.values, base, clues.records),
     table_entries: evidence.pointers.count(pointer => pointer.support is :table),

@@ -260,3 +260,11 @@ test "16-bit pointers aren't taken for the other byte order, in a dump that begi
   expect ranking.verdict() == :close_contest(1)
   expect (ranking.findings[0].layout, ranking.findings[0].base) == (:be16, 0xc007)
 }
+
+test "zeros beside aligned pointers don't decide on wider ones that aren't aligned" {
+  var sample = with_lone_pointers(each(Layout.be16, :be32), 0x9800)
+  sample.image.remove_range(0, sample.layout.bytes)
+  sample.base += u64(sample.layout.bytes)
+  expect ranked(sample).verdict() == :width_in_doubt
+  expect_found(sample, Search { bits: sample.layout.bits() })
+}

@@ -69,7 +69,14 @@ pub fn accounts_for(leader: Finding, dropped: Finding) -> Bool {
 // half, it collects the pointers of both, and would beat each alone.
 fn contest(findings: [Finding], wide: Layout, narrow: Finding) -> Winner {
   wide_twins = findings.filter(other => other.layout == wide and are_twins(other, narrow))
-  winner(wide_twins.sum(explained), explained(narrow))
+  solid = wide_twins.filter(other => not adds_only_zeros(other, narrow))
+  by_all = winner(wide_twins.sum(explained), explained(narrow))
+  if by_all == winner(solid.sum(explained), explained(narrow)) { by_all } else { :in_doubt }
+}
+
+// Zeros beside the pointers are no evidence for a wide word that isn't even aligned.
+fn adds_only_zeros(wide: Finding, narrow: Finding) -> Bool {
+  wide.base == narrow.base and wide.is_misaligned and not narrow.is_misaligned
 }
 
 // Links are counted as well as votes, since a node's two links cast only one vote, and a tag beside
