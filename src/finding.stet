@@ -58,8 +58,17 @@ fn check_points(targets: Size) -> Size {
 // too low by as much, and a mistake like that would hardly make it round. Where a record starts is
 // always a guess, and a string may start with its length.
 pub fn Finding.is_anchored(self) -> Bool {
+  if @rests_on_lists() { return false }
+
   past_round = @base % round_base
   past_round == 0 or (@has_strings() and past_round < round_base - max_length_prefix)
 }
 
 pub fn Finding.has_strings(self) -> Bool { @strings.beyond_chance >= anchoring_strings }
+
+// A list holds together under bases that are some bytes off too, with its nodes starting in the
+// padding before them. So it can only confirm a base that the vote has found.
+fn Finding.rests_on_lists(self) -> Bool {
+  @strings.points < anchoring_strings
+    and 2 * (@strings.beyond_chance + @records.beyond_chance) < @list_nodes
+}

@@ -268,3 +268,17 @@ test "zeros beside aligned pointers don't decide on wider ones that aren't align
   expect ranked(sample).verdict() == :width_in_doubt
   expect_found(sample, Search { bits: sample.layout.bits() })
 }
+
+test "a list doesn't decide on a round base by starting its nodes in the zeros before them" {
+  var sample = Sample(:le64, 0x2000_0ff8)
+  var nodes = sample.add_records(8)[..3].list()
+  for _ in 0..40 {
+    sample.add_noise(sample.rng.below(60))
+    nodes.append(sample.add_records(1))
+  }
+
+  sample.link(nodes)
+  ranking = ranked(sample)
+  expect ranking.findings[0].base == 0x2000_1000 and ranking.verdict() == :unanchored
+  expect_found(sample, Search { base: sample.base })
+}
