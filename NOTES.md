@@ -3,7 +3,7 @@
 ## Open questions about the spec
 - **Must the way back work from the moved image alone?** A second search can find other pointers than the first did, so it couldn't be exact. Relocating takes a map that `find --save` wrote, and the round trip holds when the same map is used both ways.
 - **Which pointers are "well supported"?** Those in a table or a mutually linked list. A lone word that hits a target may be luck, so it's cited, but moved only with `--lone`.
-- **How close is a "close contest"?** A rival has more than half of the leader's points. Or it has 4 points, and more than two thirds as many strings. A rival whose pointers are lost among small numbers, as at base 0, may score too little to count.
+- **How close is a "close contest"?** A rival has more than half of the leader's points. Or it has 4 points, and more than two thirds as many strings, or strings and linked records together. A rival whose pointers are lost among small numbers, as at base 0, may score too little to count.
 
 ## Rules that must always hold
 1. Every pointer that I'm shown reaches exactly its stated target: read with that width and byte order, the word is the base plus the target's offset.

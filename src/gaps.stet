@@ -3,14 +3,12 @@
 // Strings that lie side by side are often all pointed at. Then the gaps between neighboring values
 // are the strings' lengths, whatever the base is. So a value need only vote for the few targets
 // that are followed by the same gaps as it is.
+import ./tally
 
 const gaps_compared = 3
 
 // A series of gaps that's more common than this says too little to be worth its votes.
 const max_matches = 16
-
-const min_votes = 3
-const max_nominees = 4
 
 // `values` and `targets` are in order, with no repeats.
 pub fn nominate(values: [u64], targets: [Size], is_possible: fn(u64) -> Bool) -> List<u64> {
@@ -30,16 +28,7 @@ pub fn nominate(values: [u64], targets: [Size], is_possible: fn(u64) -> Bool) ->
     }
   }
 
-  votes.sort()
-  var tallies = List<(u64, Size)>(), start = 0
-  for end in 1..=votes.size {
-    if votes.get(end) == votes[start] { continue }
-    if end - start >= min_votes { tallies.push((votes[start], end - start)) }
-    start = end
-  }
-
-  tallies.sort_by(((_, count)) => -count)
-  tallies.first_items(max_nominees).map(((base, _)) => base)
+  tally.most_common(votes)
 }
 
 // The first few gaps between these numbers, a byte each, if they're that small.

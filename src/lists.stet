@@ -5,7 +5,7 @@ import ./clues { Clues }
 import ./pointers { Word }
 
 // Both links have to be among a node's first few words.
-const max_link_words = 8
+pub const max_link_words = 8
 
 const min_nodes = 4
 

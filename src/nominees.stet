@@ -2,6 +2,8 @@
 import parallel
 import ./clues { Clues }
 import ./gaps
+import ./links
+import ./survey { Survey }
 import ./tally
 
 // A base that's a multiple of this is taken to be no accident.
@@ -15,8 +17,10 @@ pub data Nominees {
 }
 
 // `budget` is roughly how many votes each kind of target may be given.
-pub fn pick(clues: Clues, image_size: Size, budget: Int) -> Nominees {
-  require image_size > 0, clues.layout.fits(0, image_size)
+pub fn pick(survey: Survey, clues: Clues, budget: Int) -> Nominees {
+  require survey.image.size > 0, clues.layout.fits(0, survey.image.size)
+
+  image_size = survey.image.size
 
   // The two kinds vote apart, so that a mass of records can't drown out a few strings.
   max_base = clues.layout.max_address - u64(image_size - 1)
@@ -47,6 +51,10 @@ pub fn pick(clues: Clues, image_size: Size, budget: Int) -> Nominees {
       )
     )
   }
+
+  bases.append(
+    links.nominate(survey, clues, base => base <= max_base and is_plausible(base, image_size))
+  )
 
   // Pointers into the middle of an array tie for more bases than can be nominated. Real bases tend
   // to be round, so the round ones among them get a hearing too.

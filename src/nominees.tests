@@ -3,7 +3,8 @@ import ./samples { Sample, odd_base }
 import ./survey { Survey }
 
 fn picked(sample: Sample, budget: Int) -> Nominees {
-  pick(Clues(Survey(sample.image), sample.layout), sample.image.size, budget)
+  survey = Survey(sample.image)
+  pick(survey, Clues(survey, sample.layout), budget)
 }
 
 test "a base that isn't aligned is picked even if there's no time for a full vote" {

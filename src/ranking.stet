@@ -80,7 +80,7 @@ fn Ranking.clues_for(self, layout: Layout, skew: Size) -> read Clues? {
 // Holds a vote under each new set of clues, and ranks its nominees along with the earlier ones.
 fn Ranking.add_clues(edit self, take new_clues: List<Clues>, survey: Survey, search: Search) {
   nominations = List.filled(@clues.size, Nominees { bases: [], alignment: @alignment })
-    + parallel.map(new_clues, clues => nominate(clues, search, survey.image.size))
+    + parallel.map(new_clues, clues => nominate(survey, clues, search))
   @clues.append(new_clues)
   @alignment = nominations.map(nomination => nomination.alignment).max() else 1
 
@@ -144,8 +144,11 @@ pub fn Ranking.verdict(self) -> Verdict {
 
   is_anchored = @is_base_given or @findings.first() is some(leader) and leader.is_anchored()
   verdict.decide(
-    @contenders()
-      .map(finding => Standing { score: finding.score(), strings: finding.strings.count }),
+    @contenders().map(finding => Standing {
+      score: finding.score(),
+      strings: finding.strings.count,
+      linked: min(finding.list_nodes, finding.records.count),
+    }),
     @leaders_twin() is not none,
     is_anchored,
   )
@@ -179,8 +182,8 @@ pub fn Search.layouts(self, image_size: Size) -> List<Layout> {
   })
 }
 
-fn nominate(clues: Clues, search: Search, image_size: Size) -> Nominees {
+fn nominate(survey: Survey, clues: Clues, search: Search) -> Nominees {
   if search.base is some(base) { return Nominees { bases: [base], alignment: 1 } }
-  if image_size == 0 { return Nominees { bases: [], alignment: 1 } }
-  nominees.pick(clues, image_size, vote_budget)
+  if survey.image.is_empty() { return Nominees { bases: [], alignment: 1 } }
+  nominees.pick(survey, clues, vote_budget)
 }

@@ -282,3 +282,18 @@ test "a list doesn't decide on a round base by starting its nodes in the zeros b
   expect ranking.findings[0].base == 0x2000_1000 and ranking.verdict() == :unanchored
   expect_found(sample, Search { base: sample.base })
 }
+
+test "two bases with a list each are a close contest, though small numbers crowd the vote" {
+  var sample = Sample(:be32, each(0x350, 0x4caf_af00))
+  for base in [sample.base, 0] {
+    sample.base = base
+    var nodes = sample.add_records(40)
+    sample.rng.shuffle(edit nodes)
+    sample.link(nodes)
+  }
+
+  for _ in 0..200 { sample.add_word(u64(sample.rng.below(2000))) }
+  ranking = ranked(sample)
+  expect ranking.verdict() == :close_contest(1)
+  expect ranking.findings.count(finding => finding.list_nodes == 40) == 2
+}

@@ -65,6 +65,19 @@ pub fn run(
   Tally { standing_out: by_lead.bases(), most_voted: by_votes.bases(), shift }
 }
 
+// The nominees among votes that are few enough to list, each as the base that it's for.
+pub fn most_common(take votes: List<u64>) -> List<u64> {
+  votes.sort()
+  var leaders = Leaders { room: nominees_by_votes }, start = 0
+  for end in 1..=votes.size {
+    if votes.get(end) == votes[start] { continue }
+    if end - start >= min_votes { leaders.offer(votes[start], end - start) }
+    start = end
+  }
+
+  leaders.bases()
+}
+
 // Drops the values that are too far from any others to share a base with enough of them.
 fn with_company(values: [u64], reach: Size) -> List<u64> {
   var kept = List<u64>(), next = 0
@@ -117,7 +130,7 @@ fn plan(values: [u64], targets: [Size], budget: Int) -> Plan {
 }
 
 // Draws by a hash, since taking every nth value could fall in step with an array.
-fn is_drawn(value: u64, one_in: u64) -> Bool {
+pub fn is_drawn(value: u64, one_in: u64) -> Bool {
   ((value *% 0x9e37_79b9_7f4a_7c15) >> 32) % one_in == 0
 }
 

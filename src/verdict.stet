@@ -10,17 +10,20 @@ pub type Verdict =
   | width_in_doubt              // the leader's pointers read nearly as well at another width
   | unanchored                  // the leader may be a few bytes off
 
-// `strings` is how many strings it finds pointers to.
-pub data Standing { score: Size, strings: Size }
+// `strings` is how many strings it finds pointers to, and `linked` how many records it finds in
+// lists.
+pub data Standing { score: Size, strings: Size, linked: Size = 0 }
 
 // Random bytes hardly ever give a base this much.
 pub fn is_promising(score: Size) -> Bool { 3 * score >= min_score }
 
 // Noise around a rival's pointers can cost it most of its points. So a promising one is also
-// compared by its strings.
+// compared by its strings, and by those together with its linked records.
 fn is_close(leader: Standing, rival: Standing) -> Bool {
   2 * rival.score > leader.score
     or (is_promising(rival.score) and 3 * rival.strings > 2 * leader.strings)
+    or (is_promising(rival.score)
+      and 3 * (rival.strings + rival.linked) > 2 * (leader.strings + leader.linked))
 }
 
 // `standings` has every interpretation's, with the leader's first.
@@ -33,6 +36,9 @@ pub fn decide(standings: [Standing], has_twin: Bool, is_anchored: Bool) -> Verdi
       and every rival in standings[1..] {
         standings[0].score >= 2 * rival.score
           and (rival.score < 4 or 2 * standings[0].strings >= 3 * rival.strings)
+          and (rival.score < 4
+            or 2 * (standings[0].strings + standings[0].linked)
+              >= 3 * (rival.strings + rival.linked))
       })
 
   // The harm: naming a winner when another has nearly as much going for it, or more.

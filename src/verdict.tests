@@ -19,3 +19,11 @@ test "a clear lead isn't enough if the width or the last few bytes are in doubt"
   expect decide(standings, true, true) == :width_in_doubt
   expect decide(standings, false, false) == :unanchored
 }
+
+test "a promising rival is also compared by its linked records" {
+  leader = Standing { score: 40, strings: 10, linked: 20 }
+  expect decide([leader, Standing { score: 4, strings: 0, linked: 21 }], false, true)
+    == :close_contest(1)
+  expect decide([leader, Standing { score: 4, strings: 0, linked: 20 }], false, true) == :decided
+  expect decide([leader, Standing { score: 3, strings: 0, linked: 21 }], false, true) == :decided
+}
