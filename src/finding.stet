@@ -58,7 +58,7 @@ fn check_points(targets: Size) -> Size {
 // too low by as much, and a mistake like that would hardly make it round. Where a record starts is
 // always a guess, and a string may start with its length.
 pub fn Finding.is_anchored(self) -> Bool {
-  if @rests_on_lists() { return false }
+  if @rests_on_lists() or @rests_on_tables() { return false }
 
   past_round = @base % round_base
   past_round == 0 or (@has_strings() and past_round < round_base - max_length_prefix)
@@ -72,3 +72,7 @@ fn Finding.rests_on_lists(self) -> Bool {
   @strings.points < anchoring_strings
     and 2 * (@strings.beyond_chance + @records.beyond_chance) < @list_nodes
 }
+
+// If no vote sets a base apart, it was nominated for being round, and a rival that has just as good
+// a table may not have been.
+fn Finding.rests_on_tables(self) -> Bool { @strings.points + @records.points + @list_nodes == 0 }

@@ -41,7 +41,8 @@ pub fn pick(survey: Survey, clues: Clues, budget: Int) -> Nominees {
     ),
   )
 
-  var bases = by_strings.nominees() + by_records.nominees()
+  // The bases around one array can take all the places by votes, so each peak gets one too.
+  var bases = by_strings.nominees() + by_records.nominees() + by_records.peaks
   if by_strings.shift > 0 {
     bases.append(
       gaps.nominate(

@@ -62,10 +62,11 @@ fn Ranking.skews_to_try(self, layout: Layout, search: Search) -> List<Size> {
 
   may_be_a_part = twins.is_wider(layout, leader.layout) and not leader.has_strings()
 
-  // One byte off, some 16-bit pointers pass for the other byte order, but too few to win the vote.
+  // One byte off, some 16-bit pointers pass for the other byte order, but fail its checks.
   may_be_swapped = layout.bytes == 2
     and leader.layout.bytes == 2
-    and leader.strings.points + leader.records.points == 0
+    and not leader.has_strings()
+    and leader.pinned_by_tables + leader.list_nodes < leader.records.count
   List.filled_by(layout.bytes, skew => Size(skew)).filter(skew => {
     skew == layout.aligned_skew(leader.base)
       or (may_be_a_part and skew % leader.layout.bytes == leader.skew)

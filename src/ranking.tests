@@ -279,7 +279,10 @@ test "a list doesn't decide on a round base by starting its nodes in the zeros b
 
   sample.link(nodes)
   ranking = ranked(sample)
-  expect ranking.findings[0].base == 0x2000_1000 and ranking.verdict() == :unanchored
+  expect ranking.findings.first_where(finding => finding.base == 0x2000_1000) is some(round)
+    and round.score() >= 12
+    and not round.is_anchored()
+  expect ranking.verdict() == :close_contest(1)
   expect_found(sample, Search { base: sample.base })
 }
 

@@ -21,11 +21,17 @@ const crowd_rank = 5
 
 const nominees_by_votes = 4
 const nominees_by_lead = 8
+const nominees_by_peak = 8
 
 // Only bases that are multiples of `1 << shift` are tried.
 pub type Shift = Int where 0 <= it <= page_shift
 
-pub data Tally { standing_out: List<u64> = [], most_voted: List<u64> = [], shift: Shift = 0 }
+pub data Tally {
+  standing_out: List<u64> = [],
+  most_voted: List<u64> = [],
+  peaks: List<u64> = [],  // the most voted of those that lead their own block and the two beside it
+  shift: Shift = 0,
+}
 
 pub fn Tally.nominees(self) -> List<u64> { @standing_out + @most_voted }
 
@@ -45,6 +51,7 @@ pub fn run(
   if one_in > 1 { voters.retain(value => is_drawn(value, one_in)) }
 
   var by_votes = Leaders { room: nominees_by_votes }, by_lead = Leaders { room: nominees_by_lead }
+  var by_peak = Leaders { room: nominees_by_peak }
   count_votes(voters, targets, shift, max_base, (first_slot, counts) => {
     for start in 0..counts.size by block_size {
       block = counts[start..].first_items(block_size)
@@ -52,17 +59,24 @@ pub fn run(
       if highest(block) <= max(floor, min_votes - 1) { continue }
 
       crowd = crowd_level(block)
+      peak = highest(counts[max(start - block_size, 0)..min(start + 2 * block_size, counts.size)])
       for i, votes in block {
         if votes < max(crowd, min_votes) { continue }
         base = (first_slot + u64(start + i)) << shift
         if not is_plausible(base) { continue }
         by_votes.offer(base, votes)
+        if votes == peak { by_peak.offer(base, votes) }
         by_lead.offer(base, (votes - crowd).pow(2) / (votes + crowd))
       }
     }
   })
 
-  Tally { standing_out: by_lead.bases(), most_voted: by_votes.bases(), shift }
+  Tally {
+    standing_out: by_lead.bases(),
+    most_voted: by_votes.bases(),
+    peaks: by_peak.bases(),
+    shift,
+  }
 }
 
 // The nominees among votes that are few enough to list, each as the base that it's for.

@@ -66,7 +66,7 @@ test "a small budget limits the vote to aligned bases" {
   values = addresses(0x1001, scattered) + addresses(0x5000, scattered)
   expect run(values, scattered, any_base, plenty, _ => true).shift == 0
   expect run(values, scattered, any_base, 0, _ => true)
-    == Tally { standing_out: [0x5000], most_voted: [0x5000], shift: 12 }
+    == Tally { standing_out: [0x5000], most_voted: [0x5000], peaks: [0x5000], shift: 12 }
 }
 
 expect run([1, 2, 3], [], any_base, plenty, _ => true).nominees() == []

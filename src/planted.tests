@@ -1,0 +1,153 @@
+// Plants pointers in drawn images, and compares what's decided with what was planted.
+import ./layout { Layout }
+import ./ranking { Search }
+import ./samples { Sample, odd_base }
+import ./survey { Survey }
+
+type Place = zero | low | round | odd | top
+type Shape = table | structures | lone | record_table | list | ring | scattered_list
+type Background = zeros | filler | noise | small_numbers
+type Cut = Size where it < 8
+type Count = Size where 30 <= it <= 50
+
+data Plan {
+  layout: Layout,
+  place: Place,
+  shape: Shape,
+  background: Background,
+  cut: Cut,      // how many bytes the dump lacks at its start
+  count: Count,  // how many targets each base has
+  seed: u32,
+}
+
+// The layout and the base that are decided, if any are.
+fn answer(sample: Sample) -> (Layout, u64)? {
+  ranked = ranking.rank(Survey(sample.image), Search {})
+  if ranked.verdict() is not :decided { return none }
+  (ranked.findings[0].layout, ranked.findings[0].base)
+}
+
+// A rival gets as many pointers as the plan's own base, in the same shape.
+fn planted(plan: Plan, rival: Place? = none) -> Sample {
+  var sample = Sample(plan.layout, 0, plan.seed)
+  if rival is some(place) {
+    sample.move_to(place)
+    sample.plant(plan.shape, plan.count)
+  }
+
+  rivals_base = sample.base
+  sample.move_to(plan.place)
+  if rival is not none and sample.base == rivals_base { sample.base ^= 0x8000 }
+  sample.plant(plan.shape, plan.count)
+  sample.finish(plan.background, plan.cut)
+  sample
+}
+
+test "whatever holds the pointers, and wherever the base is, no wrong answer is decided" (
+  plan: Plan,
+) {
+  sample = planted(plan)
+  expect (answer(sample) else (plan.layout, sample.base)) == (plan.layout, sample.base)
+}
+
+test "two bases with the same evidence are never decided" (plan: Plan, rival: Place) {
+  expect answer(planted(plan, rival)) is none
+}
+
+test "each shape that casts votes is decided at a round base" {
+  (layout, place) = (each(Layout.all), each(Place.zero, :round))
+  shape = each(Shape.table, :structures, :lone, :record_table, :list, :ring)
+  sample = planted(Plan { layout, place, shape, background: :noise, cut: 0, count: 40, seed: 1 })
+  expect answer(sample) == (layout, sample.base)
+}
+
+fn is_decided(
+  layout: Layout,
+  places: (Place, Place?),
+  shape: Shape,
+  background: Background,
+  cut: Cut,
+  count: Count,
+  seed: u32,
+) -> Bool {
+  plan = Plan { layout, place: places.0, shape, background, cut, count, seed }
+  answer(planted(plan, places.1)) is not none
+}
+
+// These were drawn, and wrongly decided: a rival that small numbers crowded out of the vote, a
+// round base with only a table, and 16-bit pointers that were read in the other byte order.
+test is_decided {
+  :be32, (:round, :zero), :record_table, :small_numbers, 0, 46, 1_000_052 => false
+  :be64, (:low, :zero), :record_table, :filler, 0, 49, 1_019_365          => false
+  :be16, (:zero, none), :list, :noise, 7, 40, 1_027_598                   => false
+}
+
+// Each image is smaller than this.
+const room: u64 = 0x4000
+
+fn Sample.move_to(edit self, place: Place) {
+  @base = match place {
+    :zero => 0
+    :low => u64(8 * @rng.between(1, 512))
+    :round => (@rng.next() % (@layout.max_address - room)).round_down(256)
+    :odd => (@rng.next() % (@layout.max_address - room)).round_down(8)
+    :top => @layout.max_address - room + 1
+  }
+}
+
+fn Sample.plant(edit self, shape: Shape, count: Size) {
+  var targets = match shape {
+    :table | :structures | :lone => @add_strings(count)
+    :record_table | :list | :ring => @add_records(count)
+    :scattered_list => @add_scattered_records(count)
+  }
+
+  @rng.shuffle(edit targets)
+  match shape {
+    :table | :record_table => @add_table(targets)
+    :structures => @add_structures(targets)
+    :lone => for target in targets {
+      @add_pointer(target)
+      @add_noise(@rng.below(60))
+    }
+    :list | :scattered_list => @link(targets)
+    :ring => @link(targets, is_ring: true)
+  }
+}
+
+fn Sample.add_scattered_records(edit self, count: Size) -> List<Size> {
+  var starts = List<Size>()
+  for _ in 0..count {
+    starts.append(@add_records(1))
+    @add_noise(@rng.below(60))
+  }
+
+  starts
+}
+
+// Each structure has a pointer, an id and up to three small numbers.
+fn Sample.add_structures(edit self, targets: [Size]) {
+  numbers = @rng.below(4)
+  for id, target in targets {
+    @add_pointer(target)
+    @add_word(u64(id))
+    for _ in 0..numbers { @add_word(u64(@rng.below(4))) }
+  }
+
+  @pad()
+}
+
+fn Sample.finish(edit self, background: Background, cut: Cut) {
+  pattern = @layout.load(@image, @pointers[0])
+  for _ in 0..200 {
+    @add_word(match background {
+      :zeros => 0
+      :filler => pattern
+      :noise => @rng.next() & @layout.max_address
+      :small_numbers => u64(@rng.below(2000))
+    })
+  }
+
+  @image.remove_range(0, cut)
+  @base += u64(cut)
+}
