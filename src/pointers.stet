@@ -27,19 +27,10 @@ pub spec fn reaches(image: [u8], layout: Layout, base: Int, at: Int, target: Int
     and layout.spelled(image, at) == base + target
 }
 
-// Whether the word at `at` is more than zeros, all ones, filler or text.
-pub spec fn is_evidence(survey: Survey, layout: Layout, at: Int) -> Bool {
-  0 <= at
-    and at + layout.bytes <= survey.image.size
-    and (any i in at..at + layout.bytes { survey.image[i] != 0 })
-    and (any i in at..at + layout.bytes { survey.image[i] != 0xff })
-    and (any i in at..at + layout.bytes { survey.contents[i] is :other })
-}
-
 pub fn follow(survey: Survey, clues: Clues, base: u64) -> Evidence {
   claim every pointer in result.pointers {
     reaches(survey.image, clues.layout, base, pointer.at, pointer.target)
-      and is_evidence(survey, clues.layout, pointer.at)
+      and survey.is_evidence(pointer.at, clues.layout.bytes)
   }
 
   words = words_inside(survey, clues, base)
@@ -68,7 +59,7 @@ pub fn follow(survey: Survey, clues: Clues, base: u64) -> Evidence {
 fn words_inside(survey: Survey, clues: Clues, base: u64) -> List<Word> {
   claim every word in result {
     reaches(survey.image, clues.layout, base, word.at, word.target)
-      and is_evidence(survey, clues.layout, word.at)
+      and survey.is_evidence(word.at, clues.layout.bytes)
   }
 
   layout = clues.layout

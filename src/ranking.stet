@@ -166,7 +166,7 @@ pub fn Ranking.leaders_twin(self) -> Finding? {
 pub fn Ranking.cite(self, survey: Survey, finding: Finding) -> List<Pointer> {
   claim every pointer in result {
     pointers.reaches(survey.image, finding.layout, finding.base, pointer.at, pointer.target)
-      and pointers.is_evidence(survey, finding.layout, pointer.at)
+      and survey.is_evidence(pointer.at, finding.layout.bytes)
   }
 
   clues = @clues_for(finding.layout, finding.skew)

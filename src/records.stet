@@ -11,16 +11,35 @@ const max_record_bytes = 256
 // Stands for a lane that says nothing, because it's zero, all ones, filler or text.
 const blank: u16 = 0
 
-type Lanes { values: List<u16>, bytes: Size, per_word: Size } where bytes > 0, per_word > 0
+type Lanes { values: List<u16>, bytes: Size, per_word: Size }
+  where bytes is 1 | 2, per_word is 2 | 4
+
+// Whether a record could start here. Its first fields may be zeros or filler, but it has one that
+// isn't, and the record before or after it has the same bytes there.
+pub spec fn starts_record(survey: Survey, start: Int) -> Bool {
+  any size in 1..257 {
+    any field in start..start + size { is_steady_field(survey, field, size) }
+  }
+}
+
+spec fn is_steady_field(survey: Survey, at: Int, record_size: Int) -> Bool {
+  (survey.is_evidence(at, 1) or survey.is_evidence(at, 2))
+    and (survey.image.get(at - record_size) == survey.image[at]
+      or survey.image.get(at + record_size) == survey.image[at])
+}
 
 // Returns where each record starts, in order. That's a guess, since a record's first fields may
 // look like whatever comes before the array. The first word is at the offset `skew`.
 pub fn find(survey: Survey, word_bytes: Size, skew: Size = 0) -> List<Size> {
+  claim every start in result { starts_record(survey, start) }
+
   lanes = Lanes(survey, word_bytes, skew)
   var starts = List<Size>()
   var lane: Size = 0
   var taken: Size = 0  // The words before this lane belong to earlier arrays.
   while lane < lanes.values.size {
+    invariant every start in starts { starts_record(survey, start) }
+
     // A lane just before an array can match at a multiple of the array's own spacing.
     if lanes.spacing(lane) is not some(spacing)
         or lanes.spacing(lane + spacing) is some(next) and next < spacing {
@@ -35,10 +54,21 @@ pub fn find(survey: Survey, word_bytes: Size, skew: Size = 0) -> List<Size> {
     if spacing > lanes.per_word {
       earliest = max(taken, first + lanes.per_word - spacing)
       while first > earliest and lanes.is_number_field(first - lanes.per_word, spacing, count) {
+        invariant lane - spacing < first <= lane and first % lanes.per_word == 0
+
+        prove lane - spacing < first - lanes.per_word by { cases lanes.per_word == 2 }
         first -= lanes.per_word
       }
 
-      for record in 0..count { starts.push(skew + (first + record * spacing) * lanes.bytes) }
+      for record in 0..count {
+        invariant every start in starts { starts_record(survey, start) }
+
+        spec field = lane + record * spacing
+        prove lanes.values.get(field) == lanes.values[lane]
+        prove record == 0 or lanes.values.get(lane + (record - 1) * spacing) == lanes.values[lane]
+        proof lanes.steady_lane_makes_record(survey, skew, first + record * spacing, field, spacing)
+        starts.push(skew + (first + record * spacing) * lanes.bytes)
+      }
     }
 
     taken = first + count * spacing
@@ -49,6 +79,8 @@ pub fn find(survey: Survey, word_bytes: Size, skew: Size = 0) -> List<Size> {
 }
 
 fn Lanes.new(survey: Survey, word_bytes: Size, skew: Size) -> Lanes {
+  claim result.are_from(survey, skew)
+
   bytes = if word_bytes == 2 { 1 } else { 2 }
   all_ones = if bytes == 1 { 0xff } else { 0xffff }
   per_word = word_bytes / bytes
@@ -64,6 +96,13 @@ fn Lanes.new(survey: Survey, word_bytes: Size, skew: Size) -> Lanes {
 
 // The shortest whole number of words, counted in lanes, at which this lane repeats often enough.
 fn Lanes.spacing(self, lane: Size) -> Size? {
+  claim if result is some(spacing) {
+    @values[lane] != blank
+      and @values.get(lane + spacing) == @values[lane]
+      and 0 < spacing <= max_record_bytes / @bytes
+      and spacing % @per_word == 0
+  }
+
   value = @values[lane]
   if value == blank { return none }
 
@@ -88,6 +127,8 @@ simd fn has_lane(lanes: [u16], value: u16) -> Bool {
 }
 
 fn Lanes.repeats(self, lane: Size, spacing: Size) -> Size {
+  claim every record in 0..result { @values.get(lane + record * spacing) == @values[lane] }
+
   var count: Size = 1
   while @values.get(lane + count * spacing) == @values[lane] { count += 1 }
   count
@@ -102,4 +143,29 @@ fn Lanes.is_number_field(self, lane: Size, spacing: Size, count: Size) -> Bool {
 
 fn Lanes.lanes_in_use(self, lane: Size) -> Int {
   @values[lane..lane + @per_word].count(value => value != blank)
+}
+
+spec fn Lanes.are_from(self, survey: Survey, skew: Int) -> Bool {
+  every lane, value in @values {
+    value == blank
+      or (survey.is_evidence(skew + lane * @bytes, @bytes)
+        and survey.image[skew + lane * @bytes] == value % 256)
+  }
+}
+
+proof fn Lanes.steady_lane_makes_record(
+  self,
+  survey: Survey,
+  skew: Int,
+  first: Int,
+  field: Int,
+  spacing: Int,
+) {
+  require @are_from(survey, skew), first <= field < first + spacing, spacing <= 256 / @bytes
+  require 0 <= field < @values.size, @values[field] != blank
+  require @values.get(field - spacing) == @values[field]
+    or @values.get(field + spacing) == @values[field]
+  claim starts_record(survey, skew + first * @bytes)
+
+  prove is_steady_field(survey, skew + field * @bytes, spacing * @bytes)
 }

@@ -17,6 +17,25 @@ pub type Survey {
   pub readonly strings: List<Size>,      // where each string starts, in order
 }
   claim @contents.size == @image.size
+  claim every at in 0..@image.size { (@contents[at] is :filler) == filler.is_filler(@image, at) }
+  claim every start in @strings { starts_string(@image, start) }
+
+// Whether four printable bytes start here, none of which is filler.
+pub spec fn starts_string(image: [u8], start: Int) -> Bool {
+  0 <= start and start + 4 <= image.size and every at in start..start + 4 {
+    image[at] is ' '..='~' | '\t' | '\n' | '\r' and not filler.is_filler(image, at)
+  }
+}
+
+// Whether the bytes at `at` are more than zeros, all ones, filler or text.
+pub spec fn Survey.is_evidence(self, at: Int, bytes: Int) -> Bool {
+  0 <= at
+    and at + bytes <= @image.size
+    and (any i in at..at + bytes { @image[i] != 0 })
+    and (any i in at..at + bytes { @image[i] != 0xff })
+    and (bytes <= 2 or any i in at..at + bytes { @image[i] != @image[at] })
+    and (any i in at..at + bytes { not filler.is_filler(@image, i) and @contents[i] is :other })
+}
 
 pub fn Survey.new(take image: List<u8>) -> Survey {
   claim result.image == old image
@@ -24,7 +43,11 @@ pub fn Survey.new(take image: List<u8>) -> Survey {
   is_filler = filler.find(image)
   var contents = is_filler.map(it_is => if it_is { Content.filler } else { Content.other })
   var strings = List<Size>(), start: Size = 0
-  for end in 0..=image.size {
+  for end in 0..image.size + 1 {
+    invariant every at in 0..image.size { (contents[at] is :filler) == is_filler[at] }
+    invariant every at in start..end { printable.has(image[at]) and not is_filler[at] }
+    invariant every earlier in strings { starts_string(image, earlier) }
+
     if end < image.size and printable.has(image[end]) & (not is_filler[end]) { continue }
 
     length = end - start
@@ -55,6 +78,7 @@ fn is_text(string: [u8]) -> Bool {
 // 256 is such a pair.
 pub inline fn Survey.could_point(self, at: Size, bytes: Size) -> Bool {
   require bytes > 0, at + bytes <= @image.size
+  claim result == @is_evidence(at, bytes)
 
   first = @image[at]
   is_blank = @image[at..at + bytes].all(byte => byte == first) and (bytes > 2 or first is 0 | 0xff)
