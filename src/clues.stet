@@ -3,7 +3,7 @@
 import bitset { BitSet }
 import sorted/numbers
 import ./layout { Layout }
-import ./records
+import ./records { starts_record }
 import ./survey { Survey }
 
 // What starts at a target. A node is known only by its links, and so only once there's a base.
@@ -11,9 +11,12 @@ pub type Kind = string | record | node
 
 // A set of offsets, kept both in order and for quick lookup.
 pub type Targets { pub readonly offsets: List<Size>, members: BitSet }
+  claim every i in 1..@offsets.size { @offsets[i - 1] < @offsets[i] }
+  claim every offset: Size { @members.has(offset) == @offsets.has(offset) }
 
 pub fn Targets.new(take offsets: List<Size>) -> Targets {
-  require offsets.is_sorted()
+  require every i in 1..offsets.size { offsets[i - 1] < offsets[i] }
+  claim result.offsets == old offsets
 
   members = BitSet.of(offsets)
   Targets { offsets, members }
@@ -40,8 +43,24 @@ pub type Clues {
   pub readonly records: Targets,  // without those that start with a string
 } where step > 0
 
+// Whether all that can vote or be voted for is more than zeros and filler in this image.
+pub spec fn Clues.are_from(self, survey: Survey) -> Bool {
+  (every value in @values { is_stored(survey, @layout, value) })
+    and @strings.offsets == survey.strings
+    and every start in @records.offsets { starts_record(survey, start) }
+}
+
+// Whether some word that counts as evidence spells this value.
+pub spec fn is_stored(survey: Survey, layout: Layout, value: Int) -> Bool {
+  opaque
+  any at in 0..survey.image.size {
+    survey.is_evidence(at, layout.bytes) and layout.spelled(survey.image, at) == value
+  }
+}
+
 pub fn Clues.new(survey: Survey, layout: Layout, grid: Grid = :aligned(0)) -> Clues {
   claim result.layout == layout
+  claim result.are_from(survey)
 
   (skew, step) = match grid {
     :every_byte => (0, 1)
@@ -50,6 +69,8 @@ pub fn Clues.new(survey: Survey, layout: Layout, grid: Grid = :aligned(0)) -> Cl
 
   var values = List<u64>()
   for at in skew..=survey.image.size - layout.bytes by step {
+    invariant every value in values { is_stored(survey, layout, value) }
+
     if survey.could_point(at, layout.bytes) { values.push(layout.load(survey.image, at)) }
   }
 

@@ -27,6 +27,15 @@ pub data Finding {
 }
 
 pub fn examine(survey: Survey, clues: Clues, base: u64) -> Finding {
+  proved require clues.are_from(survey)
+  claim result.layout == clues.layout and result.skew == clues.skew and result.base == base
+  claim result.strings.points
+    <= result.strings.count
+    <= clues.values.count(value => votes.is_address(value, base, clues.strings))
+  claim result.records.points
+    <= result.records.count
+    <= clues.values.count(value => votes.is_address(value, base, clues.records))
+
   evidence = pointers.follow(survey, clues, base)
   Finding {
     layout: clues.layout,
@@ -43,6 +52,9 @@ pub fn examine(survey: Survey, clues: Clues, base: u64) -> Finding {
 }
 
 pub fn Finding.score(self) -> Size {
+  claim result >= @strings.points
+  claim (result == 0) == (@strings.points + @records.points + @pinned_by_tables + @list_nodes == 0)
+
   // Where a record starts is less certain than where a string does.
   for_votes = @strings.points + @records.points.ceil_div(2)
   for_votes + check_points(@pinned_by_tables) + check_points(@list_nodes)

@@ -3,7 +3,7 @@
 //
 // If two records point at each other, then each link's value plus its own record's offset is the
 // same sum, whatever the base is.
-import ./clues { Clues }
+import ./clues { Clues, is_stored }
 import ./lists { max_link_words }
 import ./survey { Survey }
 import ./tally
@@ -32,6 +32,10 @@ pub fn nominate(survey: Survey, clues: Clues, is_possible: fn(u64) -> Bool) -> L
 
 // Draws by the sum, so that a pair's links are kept or dropped together.
 fn possible_links(survey: Survey, clues: Clues, one_in: u64) -> List<Link> {
+  claim every link in result {
+    is_stored(survey, clues.layout, link.value) and clues.records.offsets.has(link.record)
+  }
+
   bytes = clues.layout.bytes
   var links = List<Link>()
   for i, record in clues.records.offsets {

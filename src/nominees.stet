@@ -19,26 +19,18 @@ pub data Nominees {
 // `budget` is roughly how many votes each kind of target may be given.
 pub fn pick(survey: Survey, clues: Clues, budget: Int) -> Nominees {
   require survey.image.size > 0, clues.layout.fits(0, survey.image.size)
+  proved require clues.are_from(survey)
+  claim before gaps.nominate(values, targets, _) {
+    values == clues.values and targets == clues.strings.offsets
+  }
 
   image_size = survey.image.size
 
   // The two kinds vote apart, so that a mass of records can't drown out a few strings.
   max_base = clues.layout.max_address - u64(image_size - 1)
   (by_strings, by_records) = parallel.both_complete(
-    () => tally.run(
-      clues.values,
-      clues.strings.offsets,
-      max_base,
-      budget,
-      base => is_plausible(base, image_size),
-    ),
-    () => tally.run(
-      clues.values,
-      clues.records.offsets,
-      max_base,
-      budget,
-      base => is_plausible(base, image_size),
-    ),
+    () => vote(clues, clues.strings.offsets, image_size, max_base, budget),
+    () => vote(clues, clues.records.offsets, image_size, max_base, budget),
   )
 
   // The bases around one array can take all the places by votes, so each peak gets one too.
@@ -68,6 +60,15 @@ pub fn pick(survey: Survey, clues: Clues, budget: Int) -> Nominees {
   }
 
   Nominees { bases, alignment: 1 << max(by_strings.shift, by_records.shift) }
+}
+
+fn vote(clues: Clues, starts: [Size], image_size: Size, max_base: u64, budget: Int) -> tally.Tally {
+  proved require starts == clues.strings.offsets or starts == clues.records.offsets
+
+  // Only the clues are in the vote, so zeros and filler aren't.
+  claim before tally.run(values, targets, _, _, _) { values == clues.values and targets == starts }
+
+  tally.run(clues.values, starts, max_base, budget, base => is_plausible(base, image_size))
 }
 
 // Symbol tables and the like hold 32-bit offsets into a pool of strings. Read together with the

@@ -28,6 +28,7 @@ pub spec fn reaches(image: [u8], layout: Layout, base: Int, at: Int, target: Int
 }
 
 pub fn follow(survey: Survey, clues: Clues, base: u64) -> Evidence {
+  proved require clues.are_from(survey)
   claim every pointer in result.pointers {
     reaches(survey.image, clues.layout, base, pointer.at, pointer.target)
       and survey.is_evidence(pointer.at, clues.layout.bytes)

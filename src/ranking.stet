@@ -28,7 +28,13 @@ pub type Ranking {
   is_base_given: Bool,
 }
 
+pub spec fn Ranking.is_of(self, survey: Survey) -> Bool {
+  every clues in @clues { clues.are_from(survey) }
+}
+
 pub fn rank(survey: Survey, search: Search) -> Ranking {
+  claim result.is_of(survey)
+
   layouts = search.layouts(survey.image.size)
   grid: Grid = if search.is_unaligned { :every_byte } else { :aligned(0) }
   usual = parallel.map(layouts, layout => Clues(survey, layout, grid))
@@ -80,6 +86,9 @@ fn Ranking.clues_for(self, layout: Layout, skew: Size) -> read Clues? {
 
 // Holds a vote under each new set of clues, and ranks its nominees along with the earlier ones.
 fn Ranking.add_clues(edit self, take new_clues: List<Clues>, survey: Survey, search: Search) {
+  proved require @is_of(survey), every clues in new_clues { clues.are_from(survey) }
+  claim @is_of(survey)
+
   nominations = List.filled(@clues.size, Nominees { bases: [], alignment: @alignment })
     + parallel.map(new_clues, clues => nominate(survey, clues, search))
   @clues.append(new_clues)
@@ -164,6 +173,7 @@ pub fn Ranking.leaders_twin(self) -> Finding? {
 }
 
 pub fn Ranking.cite(self, survey: Survey, finding: Finding) -> List<Pointer> {
+  proved require @is_of(survey)
   claim every pointer in result {
     pointers.reaches(survey.image, finding.layout, finding.base, pointer.at, pointer.target)
       and survey.is_evidence(pointer.at, finding.layout.bytes)
@@ -184,6 +194,8 @@ pub fn Search.layouts(self, image_size: Size) -> List<Layout> {
 }
 
 fn nominate(survey: Survey, clues: Clues, search: Search) -> Nominees {
+  proved require clues.are_from(survey)
+
   if search.base is some(base) { return Nominees { bases: [base], alignment: 1 } }
   if survey.image.is_empty() { return Nominees { bases: [], alignment: 1 } }
   nominees.pick(survey, clues, vote_budget)

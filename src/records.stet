@@ -17,6 +17,7 @@ type Lanes { values: List<u16>, bytes: Size, per_word: Size }
 // Whether a record could start here. Its first fields may be zeros or filler, but it has one that
 // isn't, and the record before or after it has the same bytes there.
 pub spec fn starts_record(survey: Survey, start: Int) -> Bool {
+  opaque
   any size in 1..257 {
     any field in start..start + size { is_steady_field(survey, field, size) }
   }

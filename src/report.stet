@@ -9,6 +9,8 @@ import ./verdict
 const max_quoted_bytes = 40
 
 pub fn write(survey: Survey, ranking: Ranking, max_findings: Size, max_pointers: Size) -> Text {
+  proved require ranking.is_of(survey)
+
   var report = "{headline(ranking)}\n"
   if ranking.verdict() is not :decided and ranking.alignment > 1 {
     report.add("The image is large, so only multiples of {ranking.alignment} were sure to be ")

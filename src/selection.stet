@@ -11,6 +11,7 @@ pub data Selection { map: PointerMap, base: u64, left_out: Size }
 // A pointer is well supported if it's in a table or a list. A lone one may be a number that hits a
 // target by luck, and rewriting that would damage code or data.
 pub fn select(survey: Survey, ranking: Ranking, with_lone: Bool) -> Selection fails NoMap {
+  proved require ranking.is_of(survey)
   claim if succeeds { ranking.verdict() is :decided }
   claim if succeeds {
     result.base == ranking.findings[0].base and result.map.layout == ranking.findings[0].layout

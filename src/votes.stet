@@ -14,20 +14,38 @@ pub data Votes {
   points: Size = 0,
 }
 
+pub spec fn is_address(value: u64, base: u64, targets: Targets) -> Bool {
+  any offset in targets.offsets { value == base + offset }
+}
+
 // `values` are in order, with no repeats.
 pub fn weigh(values: [u64], base: u64, targets: Targets) -> Votes {
+  // Each vote takes a value that's exactly a target's address, and earns a point at most.
+  claim result.count <= values.count(value => is_address(value, base, targets))
+  claim result.points <= result.count
+
   offsets = targets.offsets[..]
   last = offsets.last() else return Votes {}
 
   // For each base close by, its votes, and those of them that `base` has too.
   var votes = [0; 2 * nearby + 1], shared = [0; 2 * nearby + 1]
   var first_near = 0
-  for value in values[values.partition_point(value => i128(value) - base < -nearby)..] {
+  lowest = values.partition_point(value => i128(value) - base < -nearby)
+  for i, value in values[lowest..] {
+    invariant votes[nearby] <= values[..lowest + i].count(other => is_address(other, base, targets))
+
     if i128(value) - base > last + nearby { break }
     offset = Int(i128(value) - base)
     is_hit = targets.has(offset)
     while offsets[first_near] < offset - nearby { first_near += 1 }
-    for target in offsets[first_near..] {
+    spec before = votes[nearby]
+    for k, target in offsets[first_near..] {
+      invariant votes[nearby] == before
+        or (votes[nearby] == before + 1
+          and is_address(value, base, targets)
+          and k > 0
+          and offset <= offsets[first_near + k - 1])
+
       if target > offset + nearby { break }
       votes[offset - target + nearby] += 1
       shared[offset - target + nearby] += Int(is_hit)
