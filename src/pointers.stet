@@ -27,6 +27,12 @@ pub spec fn reaches(image: [u8], layout: Layout, base: Int, at: Int, target: Int
     and layout.spelled(image, at) == base + target
 }
 
+pub spec fn is_in_order(words: [Word]) -> Bool {
+  every j in 0..words.size {
+    every i in 0..j { words[i].at < words[j].at }
+  }
+}
+
 pub fn follow(survey: Survey, clues: Clues, base: u64) -> Evidence {
   proved require clues.are_from(survey)
   claim every pointer in result.pointers {
@@ -58,6 +64,7 @@ pub fn follow(survey: Survey, clues: Clues, base: u64) -> Evidence {
 
 // Every word that could be a pointer and is an address inside the image, in order.
 fn words_inside(survey: Survey, clues: Clues, base: u64) -> List<Word> {
+  claim is_in_order(result)
   claim every word in result {
     reaches(survey.image, clues.layout, base, word.at, word.target)
       and survey.is_evidence(word.at, clues.layout.bytes)
@@ -67,6 +74,8 @@ fn words_inside(survey: Survey, clues: Clues, base: u64) -> List<Word> {
   image = survey.image[..]
   var words = List<Word>()
   for at in clues.skew..=image.size - layout.bytes by clues.step {
+    invariant is_in_order(words) and every word in words { word.at < at }
+
     value = layout.load(image, at)
     if (value >= base) & (value -% base < u64(image.size))
         and survey.could_point(at, layout.bytes) {

@@ -2,7 +2,7 @@
 // The words may be side by side, or one field of an array of structures.
 import bitset { BitSet }
 import ./clues { Clues }
-import ./pointers { Word }
+import ./pointers { Word, is_in_order }
 import ./votes { nearby }
 
 const min_targets = 4
@@ -13,29 +13,76 @@ pub data Tables {
   pinned: Size,     // how many targets are reached from a table that fits no base close by
 }
 
-// `hits` are the words that reach a target, in order.
+// `length` offsets, which start at `first` and are `spacing` apart.
+data Run { first: Size, spacing: Size, length: Size } where spacing > 0
+
+spec fn Run.has(self, at: Int) -> Bool {
+  @first <= at < @first + @length * @spacing and (at - @first) % @spacing == 0
+}
+
+// Whether one of `hits` is at each of the run's offsets, and four of those have different targets.
+spec fn is_table(hits: [Word], run: Run) -> Bool {
+  (every k in 0..run.length {
+    any hit in hits { hit.at == run.first + k * run.spacing }
+  })
+    and any targets: List<Size> {
+      targets.size >= 4
+        and (every i in 1..targets.size { targets[i - 1] < targets[i] })
+        and every target in targets {
+          any hit in hits { run.has(hit.at) and hit.target == target }
+        }
+    }
+}
+
+pub spec fn is_entry(hits: [Word], word_bytes: Int, at: Int) -> Bool {
+  opaque
+  any run: Run {
+    run.spacing <= 16 * word_bytes and run.has(at) and is_table(hits, run)
+  }
+}
+
+// `hits` are the words that reach a target.
 pub fn find(hits: [Word], clues: Clues, base: u64) -> Tables {
+  proved require is_in_order(hits)
+  claim every at: Size {
+    if result.entries.has(at) { is_entry(hits, clues.layout.bytes, at) }
+  }
+
   stored_at = BitSet.of(hits.map(hit => hit.at))
   var entries = BitSet(), pinned = BitSet()
-  for words in 1..=max_spacing_words {
+  for words in 1..max_spacing_words + 1 {
+    invariant every at: Size {
+      if entries.has(at) { is_entry(hits, clues.layout.bytes, at) }
+    }
+
     spacing = words * clues.layout.bytes
     for i, first in hits {
+      invariant every at: Size {
+        if entries.has(at) { is_entry(hits, clues.layout.bytes, at) }
+      }
+
       if stored_at.has(first.at - spacing) { continue }
-      var length = 1
-      while stored_at.has(first.at + length * spacing) { length += 1 }
-      if length < min_targets { continue }
+      run = longest_run(stored_at, first.at, spacing)
+      if run.length < min_targets or longest_run(entries, first.at, spacing) == run { continue }
 
-      table = hits[i..][
-        ..hits[i..].partition_point(hit => hit.at < first.at + length * spacing)
-      ].filter(hit => (hit.at - first.at) % spacing == 0)
-      if table.all(hit => entries.has(hit.at)) { continue }
-
-      var targets = table.map(hit => hit.target)
-      targets.sort()
-      targets.dedup()
+      table = words_in(hits[i..], run)
+      targets = distinct_targets(table)
       if targets.size < min_targets { continue }
 
-      for hit in table { entries.add(hit.at) }
+      prove every target in targets {
+        any hit in hits { run.has(hit.at) and hit.target == target }
+      }
+
+      prove is_table(hits, run)
+      prove every hit in table { is_entry(hits, clues.layout.bytes, hit.at) }
+      for hit in table {
+        invariant every at: Size {
+          if entries.has(at) { is_entry(hits, clues.layout.bytes, at) }
+        }
+
+        entries.add(hit.at)
+      }
+
       if not targets_slide(targets, clues) and not values_slide(targets, clues, base) {
         for target in targets { pinned.add(target) }
       }
@@ -43,6 +90,35 @@ pub fn find(hits: [Word], clues: Clues, base: u64) -> Tables {
   }
 
   Tables { entries, pinned: pinned.count() }
+}
+
+inline fn longest_run(offsets: BitSet, first: Size, spacing: Size) -> Run {
+  claim result.first == first and result.spacing == spacing
+  claim every k in 0..result.length { offsets.has(first + k * spacing) }
+
+  var length: Size = 0
+  while offsets.has(first + length * spacing) { length += 1 }
+  Run { first, spacing, length }
+}
+
+fn words_in(hits: [Word], run: Run) -> List<Word> {
+  proved require is_in_order(hits), every hit in hits { hit.at >= run.first }
+  claim every hit in result { hits.has(hit) and run.has(hit.at) }
+
+  end = hits.partition_point(hit => hit.at < run.first + run.length * run.spacing)
+  hits[..end].filter(hit => (hit.at - run.first) % run.spacing == 0)
+}
+
+fn distinct_targets(table: [Word]) -> List<Size> {
+  claim every i in 1..result.size { result[i - 1] < result[i] }
+  claim every target in result {
+    any hit in table { hit.target == target }
+  }
+
+  var targets = table.map(hit => hit.target)
+  targets.sort()
+  targets.dedup()
+  targets
 }
 
 // Whether the same words would all reach other targets under a base close by, as they do when

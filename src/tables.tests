@@ -1,3 +1,4 @@
+import random
 import ./layout { Layout }
 import ./pointers
 import ./samples { Sample, odd_base }
@@ -48,4 +49,34 @@ test "a table pins down evenly spaced targets only if it covers them exactly" {
   var longer = copy strings_alone
   longer.add_table(strings + [strings[9] + 16])
   expect checked(longer) == (10, 0)
+}
+
+// Tries every spacing from every hit.
+fn entries_plainly(hits: [Word], word_bytes: Size) -> List<Size> {
+  var entries = Set<Size>()
+  for first in hits {
+    for words in 1..=16 {
+      var table = List<Word>()
+      while hits.first_where(hit => hit.at == first.at + table.size * words * word_bytes)
+          is some(next) {
+        table.push(next)
+      }
+
+      if Set.of(table.map(hit => hit.target)).size >= 4 { entries.extend(table.map(hit => hit.at)) }
+    }
+  }
+
+  entries.keys().sorted()
+}
+
+test "it finds the entries that a plain search does" (layout: Layout, seed: u16) {
+  var rng = random.new(seed), offsets = Set<Size>()
+  for _ in 0..rng.between(1, 6) {
+    (first, spacing) = (rng.below(40) * layout.bytes / 2, rng.between(1, 18) * layout.bytes)
+    for k in 0..rng.between(1, 8) { offsets.add(first + k * spacing) }
+  }
+
+  hits = offsets.keys().sorted().map(at => Word { at, target: rng.below(8) })
+  expect find(hits, Clues(Survey([]), layout), 0).entries.list()
+    == entries_plainly(hits, layout.bytes)
 }
