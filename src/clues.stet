@@ -41,7 +41,7 @@ pub type Clues {
   pub readonly values: List<u64>,  // in order, and each only once, however often it's stored
   pub readonly strings: Targets,
   pub readonly records: Targets,  // without those that start with a string
-} where step > 0
+} where step == layout.bytes or (step == 1 and skew == 0)
 
 // Whether all that can vote or be voted for is more than zeros and filler in this image.
 pub spec fn Clues.are_from(self, survey: Survey) -> Bool {
@@ -81,6 +81,14 @@ pub fn Clues.new(survey: Survey, layout: Layout, grid: Grid = :aligned(0)) -> Cl
   starts = records.find(survey, layout.bytes, skew)
   records = Targets(starts.filter(start => not strings.has(start)))
   Clues { layout, skew, step, values, strings, records }
+}
+
+// Whether the word at `at` is one of those that are tried.
+pub spec fn Clues.reads(self, at: Int) -> Bool { at >= @skew and (at - @skew) % @step == 0 }
+
+pub proof fn Clues.next_read_is_a_step_on(self, at: Int) {
+  require @reads(at)
+  claim every other in at + 1..at + @step { not @reads(other) } by { cases @layout }
 }
 
 pub fn Clues.kind_at(self, offset: Int) -> Kind? {

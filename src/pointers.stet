@@ -2,7 +2,8 @@
 import ./clues { Clues, Kind }
 import ./layout { Layout }
 import ./lists
-import ./survey { Survey }
+import ./records { starts_record }
+import ./survey { Survey, starts_string }
 import ./tables
 
 // What a pointer is part of.
@@ -33,29 +34,107 @@ pub spec fn is_in_order(words: [Word]) -> Bool {
   }
 }
 
+// Whether the word at `at` reaches `target`, and is more than zeros, filler or text.
+pub spec fn points_at(survey: Survey, layout: Layout, base: Int, at: Int, target: Int) -> Bool {
+  reaches(survey.image, layout, base, at, target) and survey.is_evidence(at, layout.bytes)
+}
+
+// Whether there's more at `target` than zeros and filler. A node's first fields may be those, but
+// its link isn't.
+pub spec fn is_target(survey: Survey, layout: Layout, target: Int, kind: Kind) -> Bool {
+  match kind {
+    :string => starts_string(survey.image, target)
+    :record => starts_record(survey, target)
+    :node => any at in target..target + 8 * layout.bytes { survey.is_evidence(at, layout.bytes) }
+  }
+}
+
+// Whether the word at `at` is in a table of pointers to strings and records.
+pub spec fn is_in_table(survey: Survey, layout: Layout, base: Int, at: Int) -> Bool {
+  opaque
+  any hits: List<Word> {
+    tables.is_entry(hits, layout.bytes, at) and every hit in hits {
+      points_at(survey, layout, base, hit.at, hit.target)
+        and (starts_string(survey.image, hit.target) or starts_record(survey, hit.target))
+    }
+  }
+}
+
+// Whether the word at `at` is a link in a mutually linked list.
+pub spec fn is_in_list(survey: Survey, layout: Layout, base: Int, at: Int) -> Bool {
+  opaque
+  any words: List<Word> {
+    lists.is_link(words, layout.bytes, at)
+      and every word in words { points_at(survey, layout, base, word.at, word.target) }
+  }
+}
+
+// Whether all that's said of a cited pointer is true of the image.
+pub spec fn Pointer.is_true(self, survey: Survey, layout: Layout, base: Int) -> Bool {
+  points_at(survey, layout, base, @at, @target)
+    and is_target(survey, layout, @target, @kind)
+    and match @support {
+      :lone => true
+      :table => is_in_table(survey, layout, base, @at)
+      :list => is_in_list(survey, layout, base, @at)
+    }
+}
+
 pub fn follow(survey: Survey, clues: Clues, base: u64) -> Evidence {
   proved require clues.are_from(survey)
-  claim every pointer in result.pointers {
-    reaches(survey.image, clues.layout, base, pointer.at, pointer.target)
-      and survey.is_evidence(pointer.at, clues.layout.bytes)
+  claim every pointer in result.pointers { pointer.is_true(survey, clues.layout, base) }
+
+  // No pointer to a known target is left out.
+  claim every at in 0..survey.image.size {
+    every target: Size {
+      if clues.reads(at)
+          and points_at(survey, clues.layout, base, at, target)
+          and clues.kind_at(target) is not none {
+        any pointer in result.pointers { pointer.at == at and pointer.target == target }
+      }
+    }
+  }
+
+  // Zeros and filler earn no points from the checks either.
+  claim before tables.find(given, _, _) {
+    every word in given { points_at(survey, clues.layout, base, word.at, word.target) }
+  }
+
+  claim before lists.find(given, _) {
+    every word in given { points_at(survey, clues.layout, base, word.at, word.target) }
   }
 
   words = words_inside(survey, clues, base)
-  in_tables = tables.find(words.filter(word => clues.kind_at(word.target) is not none), clues, base)
+  hits = words.filter(word => clues.kind_at(word.target) is not none)
+  in_tables = tables.find(hits, clues, base)
   in_lists = lists.find(words, clues)
+  prove every hit in hits {
+    points_at(survey, clues.layout, base, hit.at, hit.target)
+      and (starts_string(survey.image, hit.target) or starts_record(survey, hit.target))
+  }
 
   var pointers = List<Pointer>()
-  for word in words {
+  for i, word in words {
+    invariant every pointer in pointers { pointer.is_true(survey, clues.layout, base) }
+    invariant every done in words[..i] {
+      clues.kind_at(done.target) is none
+        or any pointer in pointers { pointer.at == done.at and pointer.target == done.target }
+    }
+
     is_link = in_lists.links.has(word.at)
     kind = clues.kind_at(word.target) else if is_link { Kind.node } else { continue }
     support: Support = if is_link {
+      proof lists.link_is_answered(words, clues.layout.bytes, word)
+      prove is_in_list(survey, clues.layout, base, word.at)
       :list
     } else if in_tables.entries.has(word.at) {
+      prove is_in_table(survey, clues.layout, base, word.at)
       :table
     } else {
       :lone
     }
 
+    prove is_target(survey, clues.layout, word.target, kind)
     pointers.push(Pointer { at: word.at, target: word.target, kind, support })
   }
 
@@ -65,17 +144,17 @@ pub fn follow(survey: Survey, clues: Clues, base: u64) -> Evidence {
 // Every word that could be a pointer and is an address inside the image, in order.
 fn words_inside(survey: Survey, clues: Clues, base: u64) -> List<Word> {
   claim is_in_order(result)
-  claim every word in result {
-    reaches(survey.image, clues.layout, base, word.at, word.target)
-      and survey.is_evidence(word.at, clues.layout.bytes)
-  }
+  claim every word in result { points_at(survey, clues.layout, base, word.at, word.target) }
+  claim has_all_before(result, survey, clues, base, survey.image.size)
 
   layout = clues.layout
   image = survey.image[..]
   var words = List<Word>()
   for at in clues.skew..=image.size - layout.bytes by clues.step {
     invariant is_in_order(words) and every word in words { word.at < at }
+    invariant has_all_before(words, survey, clues, base, at)
 
+    proof clues.next_read_is_a_step_on(at)
     value = layout.load(image, at)
     if (value >= base) & (value -% base < u64(image.size))
         and survey.could_point(at, layout.bytes) {
@@ -84,4 +163,14 @@ fn words_inside(survey: Survey, clues: Clues, base: u64) -> List<Word> {
   }
 
   words
+}
+
+spec fn has_all_before(words: [Word], survey: Survey, clues: Clues, base: Int, end: Int) -> Bool {
+  every at in 0..end {
+    every target: Size {
+      if clues.reads(at) and points_at(survey, clues.layout, base, at, target) {
+        any word in words { word.at == at and word.target == target }
+      }
+    }
+  }
 }

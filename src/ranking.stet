@@ -174,9 +174,15 @@ pub fn Ranking.leaders_twin(self) -> Finding? {
 
 pub fn Ranking.cite(self, survey: Survey, finding: Finding) -> List<Pointer> {
   proved require @is_of(survey)
-  claim every pointer in result {
-    pointers.reaches(survey.image, finding.layout, finding.base, pointer.at, pointer.target)
-      and survey.is_evidence(pointer.at, finding.layout.bytes)
+  claim every pointer in result { pointer.is_true(survey, finding.layout, finding.base) }
+
+  // No aligned pointer to a string is left out.
+  claim every at in finding.skew..survey.image.size by finding.layout.bytes {
+    every target in survey.strings {
+      if pointers.points_at(survey, finding.layout, finding.base, at, target) {
+        any pointer in result { pointer.at == at and pointer.target == target }
+      }
+    }
   }
 
   clues = @clues_for(finding.layout, finding.skew)

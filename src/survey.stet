@@ -19,11 +19,44 @@ pub type Survey {
   claim @contents.size == @image.size
   claim every at in 0..@image.size { (@contents[at] is :filler) == filler.is_filler(@image, at) }
   claim every start in @strings { starts_string(@image, start) }
+  claim has_strings_before(@strings, @image, @image.size)
 
 // Whether four printable bytes start here, none of which is filler.
 pub spec fn starts_string(image: [u8], start: Int) -> Bool {
-  0 <= start and start + 4 <= image.size and every at in start..start + 4 {
-    image[at] is ' '..='~' | '\t' | '\n' | '\r' and not filler.is_filler(image, at)
+  every at in start..start + 4 { is_character(image, at) }
+}
+
+spec fn is_character(image: [u8], at: Int) -> Bool {
+  0 <= at < image.size
+    and image[at] is ' '..='~' | '\t' | '\n' | '\r'
+    and not filler.is_filler(image, at)
+}
+
+// Whether `starts` has each run of four or more characters whose NUL comes before `limit`.
+spec fn has_strings_before(starts: [Size], image: [u8], limit: Int) -> Bool {
+  opaque
+  every end in 0..limit {
+    every start in 0..end - 3 {
+      if is_terminated_run(image, start, end) {
+        any found in starts { found == start }
+      }
+    }
+  }
+}
+
+spec fn is_terminated_run(image: [u8], start: Int, end: Int) -> Bool {
+  0 <= end < image.size
+    and image[end] == 0
+    and not is_character(image, start - 1)
+    and every at in start..end { is_character(image, at) }
+}
+
+proof fn run_starts_once(image: [u8], start: Int, end: Int) {
+  require start <= end,
+    not is_character(image, start - 1),
+    every at in start..end { is_character(image, at) }
+  claim every other in 0..end {
+    if is_terminated_run(image, other, end) { other == start }
   }
 }
 
@@ -47,9 +80,11 @@ pub fn Survey.new(take image: List<u8>) -> Survey {
     invariant every at in 0..image.size { (contents[at] is :filler) == is_filler[at] }
     invariant every at in start..end { printable.has(image[at]) and not is_filler[at] }
     invariant every earlier in strings { starts_string(image, earlier) }
+    invariant not is_character(image, start - 1) and has_strings_before(strings, image, end)
 
     if end < image.size and printable.has(image[end]) & (not is_filler[end]) { continue }
 
+    proof run_starts_once(image, start, end)
     length = end - start
     shortest = if image.get(end) == 0 { min_terminated_string } else { min_unterminated_string }
     if length >= shortest {
