@@ -34,6 +34,12 @@ pub spec fn is_in_order(words: [Word]) -> Bool {
   }
 }
 
+pub spec fn are_in_order(pointers: [Pointer]) -> Bool {
+  every j in 0..pointers.size {
+    every i in 0..j { pointers[i].at < pointers[j].at }
+  }
+}
+
 // Whether the word at `at` reaches `target`, and is more than zeros, filler or text.
 pub spec fn points_at(survey: Survey, layout: Layout, base: Int, at: Int, target: Int) -> Bool {
   reaches(survey.image, layout, base, at, target) and survey.is_evidence(at, layout.bytes)
@@ -83,6 +89,7 @@ pub spec fn Pointer.is_true(self, survey: Survey, layout: Layout, base: Int) -> 
 pub fn follow(survey: Survey, clues: Clues, base: u64) -> Evidence {
   proved require clues.are_from(survey)
   claim every pointer in result.pointers { pointer.is_true(survey, clues.layout, base) }
+  claim are_in_order(result.pointers)
 
   // No pointer to a known target is left out.
   claim every at in 0..survey.image.size {
@@ -116,6 +123,8 @@ pub fn follow(survey: Survey, clues: Clues, base: u64) -> Evidence {
   var pointers = List<Pointer>()
   for i, word in words {
     invariant every pointer in pointers { pointer.is_true(survey, clues.layout, base) }
+    invariant are_in_order(pointers)
+    invariant every pointer in pointers { i > 0 and pointer.at <= words[i - 1].at }
     invariant every done in words[..i] {
       clues.kind_at(done.target) is none
         or any pointer in pointers { pointer.at == done.at and pointer.target == done.target }

@@ -175,6 +175,7 @@ pub fn Ranking.leaders_twin(self) -> Finding? {
 pub fn Ranking.cite(self, survey: Survey, finding: Finding) -> List<Pointer> {
   proved require @is_of(survey)
   claim every pointer in result { pointer.is_true(survey, finding.layout, finding.base) }
+  claim pointers.are_in_order(result)
 
   // No aligned pointer to a string is left out.
   claim every at in finding.skew..survey.image.size by finding.layout.bytes {
