@@ -2,9 +2,33 @@
 
 pub data Address { value: u64 }
 
+// The number that a text stands for. Claims use this, and the code uses `parse`.
+pub spec fn number(text: [u8]) -> Int? {
+  is_hex = text.size >= 2 and text[0] == '0' and text[1] == 'x'
+  (digits, radix) = if is_hex { (text[2..], 16) } else { (text, 10) }
+  if digits.size == 0 or any c in digits { digit_of(c) >= radix } { return none }
+  if not is_hex and digits.size > 1 and digits[0] == '0' { return none }
+  value_of_digits(digits, radix)
+}
+
+// Writes a number in hexadecimal, with at least `width` digits.
+pub fn hex(value: u64, width: Int) -> Text {
+  claim number(result) == some(value)
+  claim every c in result.bytes { c is '0'..='9' | 'a'..='z' }
+
+  digits = value.hex(width)
+  prove every c in digits.bytes { c is '0'..='9' | 'a'..='f' }
+  text = "0x{digits}"
+  prove text.bytes[2..] == digits
+  text
+}
+
 // Reads hexadecimal after 0x, or else decimal. A decimal number can't begin with 0, since
 // 08000000 was surely meant as hexadecimal.
 pub fn parse(text: Str) -> u64? {
+  claim if result is some(value) { number(text) == some(value) }
+  claim if number(text) is some(value) and value < 1 << 64 { result is not none }
+
   if text.strip_prefix("0x") is some(digits) { return digits.parse_digits_u64(16) }
   if text.size > 1 and text.starts_with("0") { none } else { text.parse_digits_u64(10) }
 }

@@ -6,7 +6,9 @@
 //   0x000110 0x000010  # a pointer's offset, and its target's
 //
 // Blank lines, and whatever follows a #, are ignored.
-import ./address
+part proofs/map_file
+
+import ./address { hex, number }
 import ./layout { Layout }
 import ./pointers { Word }
 import ./relocation { PointerMap }
@@ -22,15 +24,88 @@ pub table Problem | message: Str {
 
 pub data BadLine { number: Size, problem: Problem }
 
+// The fields of each line that has any.
+spec fn rows(text: [u8]) -> List<List<List<u8>>> {
+  decreases text.size
+
+  (line, after) = text.cut('\n')
+  row(line) + if after is some(rest) { rows(rest) } else { [] }
+}
+
+spec fn row(line: [u8]) -> List<List<List<u8>>> {
+  fields = line.cut('#').0.word_list()
+  if fields.size == 0 { [] } else { [fields] }
+}
+
+// Whether a text has this map's heading and its pointers, and nothing else but comments.
+pub spec fn spells(text: [u8], map: PointerMap) -> Bool {
+  opaque
+  lists(rows(text), map.layout, map.image_size, map.words) and rows(text).size == 3 + map.words.size
+}
+
+// Whether these rows begin with a heading and then `words`.
+spec fn lists(all: List<List<List<u8>>>, layout: Layout, image_size: Int, words: [Word]) -> Bool {
+  all.size >= 3 + words.size
+    and all[0] == ["dumpbase".bytes, "map".bytes, "1".bytes]
+    and all[1] == ["layout".bytes, layout.name.bytes]
+    and (all[2].size == 2 and all[2][0] == "size" and number(all[2][1]) == some(image_size))
+    and every i, word in words { is_row_of(all[3 + i], word) }
+}
+
+spec fn is_row_of(fields: List<List<u8>>, word: Word) -> Bool {
+  fields.size == 2 and number(fields[0]) == some(word.at) and number(fields[1]) == some(word.target)
+}
+
+// Nothing calls this. It's here for its claim: every map that's written is read back the same.
+pub fn reads_back(map: PointerMap, base: u64) -> Bool {
+  claim result
+
+  again = parse(write(map, base)) catch _ { return false }
+  again == map
+}
+
 pub fn write(map: PointerMap, base: u64) -> Text {
-  var text = "dumpbase map 1\nlayout {map.layout.name}\nsize 0x{map.image_size.hex(1)}\n"
-  text.add("# The image was found at {map.layout.address_text(base)}.\n")
-  text.add("# Each line has a pointer's offset, and its target's.\n")
-  for word in map.words { text.add("0x{word.at.hex(6)} 0x{word.target.hex(6)}\n") }
+  claim spells(result, map)
+
+  var text = "dumpbase map 1\n"
+  proof rows_of_first_line()
+  add_row(edit text, "layout", map.layout.name)
+  add_row(edit text, "size", hex(u64(map.image_size), 1))
+  add_comment(edit text, "The image was found at {hex(base, 2 * map.layout.bytes)}.")
+  add_comment(edit text, "Each line has a pointer's offset, and its target's.")
+  for i, word in map.words {
+    invariant text.bytes.last() == '\n' and rows(text).size == 3 + i
+    invariant lists(rows(text), map.layout, map.image_size, map.words[..i])
+
+    add_row(edit text, hex(u64(word.at), 6), hex(u64(word.target), 6))
+  }
+
   text
 }
 
+fn add_row(edit text: Text, first: Str, second: Str) {
+  proved require text.bytes.last() == '\n', is_field(first), is_field(second)
+  claim text.bytes.last() == '\n' and rows(text) == rows(old text) + [[first.bytes, second.bytes]]
+
+  proof row_of_two(first, second)
+  proof rows_with_line(text, first.bytes + [' '] + second.bytes)
+  text.add("{first} {second}\n")
+}
+
+fn add_comment(edit text: Text, comment: Str) {
+  proved require text.bytes.last() == '\n', not comment.bytes.has('\n')
+  claim text.bytes.last() == '\n' and rows(text) == rows(old text)
+
+  proof rows_with_line(text, "# ".bytes + comment.bytes)
+  text.add("# {comment}\n")
+}
+
 pub fn parse(text: Str) -> PointerMap fails BadLine {
+  claim if succeeds { spells(text, result) }
+  claim every map: PointerMap {
+    if spells(text, map) { succeeds and result == map }
+  }
+
   var lines = Lines { rest: text }
   ["dumpbase", "map", "1"] = lines.next() else fail lines.bad(:not_a_map)
 
@@ -42,6 +117,9 @@ pub fn parse(text: Str) -> PointerMap fails BadLine {
 
   var words = List<Word>()
   loop {
+    invariant lists(rows(text), layout, image_size, words)
+    invariant lines.remaining() == rows(text)[3 + words.size..]
+
     fields = lines.next()
     if fields.is_empty() and not words.is_empty() { break }
 
@@ -59,13 +137,34 @@ pub fn parse(text: Str) -> PointerMap fails BadLine {
   PointerMap { layout, image_size, words }
 }
 
-fn parse_size(text: Str) -> Size? { Size.of(try address.parse(text)) }
+fn parse_size(text: Str) -> Size? {
+  claim if result is some(size) { number(text) == some(size) }
+  claim every size: Size {
+    if number(text) == some(size) { result == size }
+  }
+
+  Size.of(try address.parse(text))
+}
 
 type Lines { rest: Str?, number: Size = 0 }
 
+spec fn Lines.remaining(self) -> List<List<List<u8>>> {
+  if @rest is some(text) { rows(text) } else { [] }
+}
+
 // The fields of the next line that has any, or none of them at the end of the text.
 fn Lines.next(edit self) -> List<Text> {
+  spec before = (old self).remaining()
+  claim result.is_empty() == (before.size == 0)
+  claim if before.size > 0 {
+    @remaining() == before[1..]
+      and result.size == before[0].size
+      and every i, field in result { field == before[0][i] }
+  }
+
   while @rest is some(text) {
+    invariant @remaining() == before
+
     (line, after) = text.cut('\n')
     @rest = after
     @number += 1

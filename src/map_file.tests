@@ -38,3 +38,16 @@ test "a line with the wrong words is refused" {
   expect mistake_in("dumpbase map 1\nlayout le32\n0 4") == (3, :bad_size)
   expect mistake_in(head + each("x 4", "4 -1", "0 4 8")) == (4, :bad_pointer)
 }
+
+test "a map is written in the form that saved ones have" {
+  map = PointerMap { layout: :be32, image_size: 0x170, words: [Word { at: 0x110, target: 0x10 }] }
+  expect write(map, 0x800_0000) == """
+    dumpbase map 1
+    layout be32
+    size 0x170
+    # The image was found at 0x08000000.
+    # Each line has a pointer's offset, and its target's.
+    0x000110 0x000010
+
+    """
+}
