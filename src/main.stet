@@ -58,6 +58,21 @@ Relocate is cli.Cli {
 type Stopped { message: Text }
 
 fn find(image_file: Path, map_path: Path?, options: Find) -> u8 {
+  // What's saved is the map that was selected for the image in the file.
+  claim before io.save_new(_, saved) {
+    any selection.select(surveyed, _, with_lone) returned selected {
+      with_lone == options.lone
+        and map_file.spells(saved, selected.map)
+        and any io.read(file, _) returned contents {
+          file == image_file and contents == surveyed.image
+        }
+    }
+  }
+
+  claim if succeeds and result == 0 {
+    any ranking.rank(_, _) returned outcome { outcome.verdict() is :decided }
+  }
+
   survey = Survey(io.read(image_file))
   search = Search {
     bits: options.width,
@@ -92,6 +107,18 @@ fn find(image_file: Path, map_path: Path?, options: Find) -> u8 {
 }
 
 fn relocate(image_file: Path, map_path: Path, out: Path, to: u64) -> u8 {
+  // What's saved is the image in the file, moved to `to` by the map that the other file lists.
+  claim before io.save_new(_, saved) {
+    any relocation.relocate(original, by_map, base) returned relocated {
+      saved == relocated
+        and base == to
+        and (any io.read(file, _) returned contents { file == image_file and contents == original })
+        and any io.read_text(file, _) returned text {
+          file == map_path and map_file.spells(text, by_map)
+        }
+    }
+  }
+
   image = io.read(image_file)
   map = map_file.parse(io.read_text(map_path)) catch map_file.BadLine(bad) {
     fail Stopped { message: "line {bad.number} of the map: {bad.problem.message}" }
