@@ -25,11 +25,22 @@ pub type Ranking {
   pub readonly examined: List<Finding> = [],  // all of them, even those that aren't worth listing
   pub readonly alignment: Size = 1,           // each multiple of this was in the vote as a base
   clues: List<Clues> = [],
+  nominations: List<Nominees> = [],  // one for each set of clues
   is_base_given: Bool,
 }
+  // No rival is lost between the vote and the verdict.
+  claim @nominations.size == @clues.size
+  claim every i, clues in @clues { are_examined(@examined, clues, @nominations[i].bases) }
+  claim every finding in @findings { @examined.has(finding) }
 
 pub spec fn Ranking.is_of(self, survey: Survey) -> Bool {
   every clues in @clues { clues.are_from(survey) }
+}
+
+spec fn are_examined(examined: [Finding], clues: Clues, bases: [u64]) -> Bool {
+  every base in bases {
+    any done in examined { done.layout == clues.layout and done.base == base }
+  }
 }
 
 pub fn rank(survey: Survey, search: Search) -> Ranking {
@@ -89,25 +100,42 @@ fn Ranking.add_clues(edit self, take new_clues: List<Clues>, survey: Survey, sea
   proved require @is_of(survey), every clues in new_clues { clues.are_from(survey) }
   claim @is_of(survey)
 
-  nominations = List.filled(@clues.size, Nominees { bases: [], alignment: @alignment })
-    + parallel.map(new_clues, clues => nominate(survey, clues, search))
+  @nominations.append(parallel.map(new_clues, clues => nominate(survey, clues, search)))
   @clues.append(new_clues)
-  @alignment = nominations.map(nomination => nomination.alignment).max() else 1
+  @alignment = @nominations.map(nomination => nomination.alignment).max() else 1
 
   // The widest layouts go first, so that a promising finding's narrow twins always get a hearing.
-  for bytes in [8, 4, 2] {
+  for bytes in reverse 2..9 {
+    invariant every k, other in @clues {
+      if other.layout.bytes >= bytes { are_examined(@examined, other, @nominations[k].bases) }
+    }
+
     for i, clues in @clues {
-      if clues.layout.bytes != bytes { continue }
-      twin_bases =
-        @examined.filter_map(wide => twins.base_to_try(wide, clues.layout, survey.image.size))
-      bases = Set.of(nominations[i].bases + twin_bases)
-        .keys()
-        .filter(base => not was_examined(@examined, clues, base))
-      @examined.append(parallel.map(bases, base => examine(survey, clues, base)))
+      invariant every k, other in @clues {
+        if other.layout.bytes > bytes or (other.layout.bytes == bytes and k < i) {
+          are_examined(@examined, other, @nominations[k].bases)
+        }
+      }
+
+      if clues.layout.bytes == bytes { hear(edit @examined, survey, clues, @nominations[i].bases) }
     }
   }
 
   @findings = worth_listing(@examined)
+}
+
+// Examines these bases and the twins of wider findings, unless that's been done.
+fn hear(edit examined: List<Finding>, survey: Survey, clues: Clues, nominated: [u64]) {
+  proved require clues.are_from(survey)
+  claim (old examined).is_prefix_of(examined) and are_examined(examined, clues, nominated)
+
+  twin_bases = examined.filter_map(wide => twins.base_to_try(wide, clues.layout, survey.image.size))
+  bases =
+    Set.of(nominated + twin_bases).keys().filter(base => not was_examined(examined, clues, base))
+  found = parallel.map(bases, base => examine(survey, clues, base))
+  prove every i, base in bases { found[i].layout == clues.layout and found[i].base == base }
+  prove every base in nominated { was_examined(examined, clues, base) or bases.has(base) }
+  examined.append(found)
 }
 
 fn was_examined(examined: [Finding], clues: Clues, base: u64) -> Bool {
@@ -115,6 +143,8 @@ fn was_examined(examined: [Finding], clues: Clues, base: u64) -> Bool {
 }
 
 fn worth_listing(examined: [Finding]) -> List<Finding> {
+  claim every finding in result { examined.has(finding) }
+
   // An interpretation that was examined at two skews keeps its better showing.
   var best_first = examined.sorted_by(finding => -finding.score())
   var seen = Set<(Layout, u64)>()
@@ -125,8 +155,13 @@ fn worth_listing(examined: [Finding]) -> List<Finding> {
 spec fn is_no_threat(leader: Finding, other: Finding) -> Bool {
   (other.layout == leader.layout and other.base == leader.base)
     or twins.is_misreading(leader, other)
-    or (leader.score() >= 2 * other.score()
-      and (other.score() < 4 or 2 * leader.strings.count >= 3 * other.strings.count))
+    or (leader.score() >= 2 * other.score() and (other.score() < 4 or reaches_more(leader, other)))
+}
+
+spec fn reaches_more(leader: Finding, other: Finding) -> Bool {
+  ours = leader.strings.count + min(leader.list_nodes, leader.records.count)
+  theirs = other.strings.count + min(other.list_nodes, other.records.count)
+  2 * leader.strings.count >= 3 * other.strings.count and 2 * ours >= 3 * theirs
 }
 
 // The findings, and then the others that the leader has to beat although they aren't listed.
