@@ -1,7 +1,11 @@
 // Plants pointers in drawn images, and compares what's decided with what was planted.
+import codec
 import ./layout { Layout }
 import ./ranking { Search }
 import ./samples { Sample, odd_base }
+import ./relocation
+import ./report
+import ./selection
 import ./survey { Survey }
 
 type Place = zero | low | round | odd | top
@@ -59,6 +63,42 @@ test "each shape that casts votes is decided at a round base" {
   shape = each(Shape.table, :structures, :lone, :record_table, :list, :ring)
   sample = planted(Plan { layout, place, shape, background: :noise, cut: 0, count: 40, seed: 1 })
   expect answer(sample) == (layout, sample.base)
+}
+
+test "a map has the planted pointers, and moves them as if they'd been planted there" {
+  (layout, shape) = (each(Layout.all), each(Shape.table, :structures, :record_table, :list, :ring))
+  var here = Sample(layout, 0x8100), there = Sample(layout, 0xc000)
+  here.plant(shape, 40)
+  there.plant(shape, 40)
+
+  survey = Survey(here.image)
+  map = selection.select(survey, ranking.rank(survey, Search {}), false).map
+  expect map.words.map(word => word.at) == here.pointers.sorted()
+  expect relocation.relocate(here.image, map, there.base) == there.image
+}
+
+fn hex_in(field: Str) -> u64 {
+  field.trim_prefix("0x").parse_digits_u64(16) else panic("the report's numbers are hexadecimal")
+}
+
+test "each pointer that's printed reaches its target, going by the printed interpretation" (
+  plan: Plan,
+  is_unaligned: Bool,
+) {
+  survey = Survey(planted(plan).image)
+  text = report.write(survey, ranking.rank(survey, Search { is_unaligned }), 1, 1000)
+  rows = text.lines().map(line => line.words().list())
+  [_, bits, order, base, ..] = (rows.first_where(row => row.first() == "1") else return)
+    else panic("a finding has more columns")
+  bytes = (bits.trim_suffix("-bit").to_int() else panic("a layout begins with its width")) / 8
+  for row in rows {
+    [at, value, target, ..] = row else continue
+    if not at.starts_with("0x") { continue }
+
+    var word = survey.image[Int(hex_in(at))..][..bytes].list()
+    if order == "little-endian" { word.reverse() }
+    expect value == "0x{codec.hex(word)}" and hex_in(value) == hex_in(base) + hex_in(target)
+  }
 }
 
 fn is_decided(

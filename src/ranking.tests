@@ -300,3 +300,18 @@ test "two bases with a list each are a close contest, though small numbers crowd
   expect ranking.verdict() == :close_contest(1)
   expect ranking.findings.count(finding => finding.list_nodes == 40) == 2
 }
+
+test "pointers into filler are no evidence, even if it's made of strings or of records" {
+  layout = each(Layout.all)
+  var sample = Sample(layout, odd_base(layout)), targets = List<Size>()
+  pattern = each("\0\0\0\0", "padding\0", "\u{1}\u{2}\0\0\0\0\0\0\u{3}\0\0\0\0\0\0\0")
+  for run in 0..40 {
+    targets.push(sample.image.size)
+    sample.image.extend(pattern.repeat(2 * sample.rng.between(2, 6)))
+    sample.image.extend([u8(0x80 + run); 8])
+  }
+
+  sample.add_table(targets)
+  expect ranked(sample, Search { base: sample.base }).findings == []
+  expect ranked(sample).verdict() == :too_weak
+}
