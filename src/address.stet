@@ -12,7 +12,8 @@ pub spec fn number(text: [u8]) -> Int? {
 }
 
 // Writes a number in hexadecimal, with at least `width` digits.
-pub fn hex(value: u64, width: Int) -> Text {
+pub fn hex(value: u64, width: Size) -> Text {
+  require width <= 16
   claim number(result) == some(value)
   claim every c in result.bytes { c is '0'..='9' | 'a'..='z' }
 

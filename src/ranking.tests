@@ -1,3 +1,4 @@
+import ./report
 import ./samples { Sample, odd_base }
 
 fn ranked(sample: Sample, search: Search = Search {}) -> Ranking {
@@ -314,4 +315,9 @@ test "pointers into filler are no evidence, even if it's made of strings or of r
   sample.add_table(targets)
   expect ranked(sample, Search { base: sample.base }).findings == []
   expect ranked(sample).verdict() == :too_weak
+}
+
+test "an undecided report says if the vote left some bases out" {
+  ranking = Ranking { alignment: 4096, is_base_given: false }
+  expect report.write(Survey([]), ranking, 5, 10).contains("only multiples of 4096 were sure")
 }

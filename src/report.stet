@@ -118,3 +118,4 @@ fn quoted(bytes: [u8]) -> Text {
 expect quoted("say \"hi\"\n\u{1b}[2J") == `"say \"hi\"\n"`
 expect quoted("a".repeat(40) + "\0") == "\"{"a".repeat(40)}\""
 expect quoted("a".repeat(41)) == "\"{"a".repeat(40)}\"..."
+expect quoted("a\tb\r") == `"a\tb\r"`
