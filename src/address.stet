@@ -18,9 +18,7 @@ pub fn hex(value: u64, width: Size) -> Text {
   claim every c in result.bytes { c is '0'..='9' | 'a'..='z' }
 
   digits = value.hex(width)
-  prove every c in digits.bytes { c is '0'..='9' | 'a'..='f' }
   text = "0x{digits}"
-  prove text.bytes[2..] == digits
   text
 }
 

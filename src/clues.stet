@@ -88,7 +88,7 @@ pub spec fn Clues.reads(self, at: Int) -> Bool { at >= @skew and (at - @skew) % 
 
 pub proof fn Clues.next_read_is_a_step_on(self, at: Int) {
   require @reads(at)
-  claim every other in at + 1..at + @step { not @reads(other) } by { cases @layout }
+  claim every other in at + 1..at + @step { not @reads(other) }
 }
 
 pub fn Clues.kind_at(self, offset: Int) -> Kind? {

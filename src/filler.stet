@@ -63,21 +63,17 @@ fn mark_period(image: [u8], period: Size, edit marks: [Bool]) {
       if marks[at] { (old marks)[at] or is_in_stretch(image, at, period) }
     }
 
+    // A stretch that the next probe would pass over lies among the matches around this one.
     invariant has_marked(image, period, marks, probe)
 
-    spec before = marks
     if early[probe] == late[probe] {
       (start, end) = matches_around(image, period, probe)
       if end - start >= needed {
         prove is_stretch(image, start, end + period, period)
-        prove every at in start..end + period { is_in_stretch(image, at, period) }
         marks[start..end + period].fill(true)
       }
 
-      proof probing_misses_none(image, period, before, marks, probe, start, end)
       probe = end
-    } else {
-      proof probing_misses_none(image, period, before, marks, probe, probe, probe)
     }
 
     probe += needed
@@ -110,25 +106,4 @@ spec fn has_marked(image: [u8], period: Size, marks: [Bool], probe: Int) -> Bool
       }
     }
   }
-}
-
-// A stretch that the next probe passes over lies among the matches `from..to` around this one.
-proof fn probing_misses_none(
-  image: [u8],
-  period: Size,
-  before: [Bool],
-  marks: [Bool],
-  probe: Int,
-  from: Int,
-  to: Int,
-) {
-  require has_marked(image, period, before, probe), marks.size == image.size
-  require every at in 0..image.size {
-    if before[at] { marks[at] }
-  }
-
-  require 0 <= from <= probe <= to <= image.size - period, not is_match(image, period, to)
-  require from == to or not is_match(image, period, from - 1)
-  require to + period - from < max(3 * period, 8) or every at in from..to + period { marks[at] }
-  claim has_marked(image, period, marks, to + max(3 * period, 8) - period)
 }

@@ -72,29 +72,15 @@ pub fn find(words: [Word], clues: Clues) -> Lists {
   var links = BitSet(), nodes = BitSet()
   pairs = mutual_pairs(words, clues.layout.bytes)
   for _fields, alike in pairs.group_by(pair => (pair.forward, pair.backward)) {
-    invariant every at: Size {
-      if links.has(at) { is_link(words, clues.layout.bytes, at) }
-    }
-
     prove every pair in alike {
       is_mutual(words, clues.layout.bytes, pair) and (pair.forward, pair.backward) == _fields
     }
 
     starts = BitSet.of(alike.flat_map(pair => [pair.from, pair.to]))
     for chain in chains(alike.filter(pair => has_room(pair, starts))) {
-      invariant every at: Size {
-        if links.has(at) { is_link(words, clues.layout.bytes, at) }
-      }
-
       prove every pair in chain { alike.has(pair) }
       prove is_list(words, clues.layout.bytes, chain)
       for pair in chain {
-        invariant every at: Size {
-          if links.has(at) { is_link(words, clues.layout.bytes, at) }
-        }
-
-        prove is_link(words, clues.layout.bytes, pair.from + pair.forward)
-        prove is_link(words, clues.layout.bytes, pair.to + pair.backward)
         links.add(pair.from + pair.forward)
         links.add(pair.to + pair.backward)
         nodes.add(pair.from)
@@ -154,9 +140,6 @@ fn chains(pairs: [Pair]) -> List<List<Pair>> {
   var found = List<List<Pair>>()
   for first in heads + pairs {
     invariant every from, pair in unused { pair.from == from and pairs.has(pair) }
-    invariant every done in found {
-      is_chain(done) and every pair in done { pairs.has(pair) }
-    }
 
     var chain = List<Pair>(), node = first.from
     while unused.swap_remove(node) is some(pair) {

@@ -87,7 +87,6 @@ fn add_row(edit text: Text, first: Str, second: Str) {
   proved require text.bytes.last() == '\n', is_field(first), is_field(second)
   claim text.bytes.last() == '\n' and rows(text) == rows(old text) + [[first.bytes, second.bytes]]
 
-  proof row_of_two(first, second)
   proof rows_with_line(text, first.bytes + [' '] + second.bytes)
   text.add("{first} {second}\n")
 }

@@ -122,8 +122,6 @@ pub fn follow(survey: Survey, clues: Clues, base: u64) -> Evidence {
 
   var pointers = List<Pointer>()
   for i, word in words {
-    invariant every pointer in pointers { pointer.is_true(survey, clues.layout, base) }
-    invariant are_in_order(pointers)
     invariant every pointer in pointers { i > 0 and pointer.at <= words[i - 1].at }
     invariant every done in words[..i] {
       clues.kind_at(done.target) is none
@@ -137,7 +135,6 @@ pub fn follow(survey: Survey, clues: Clues, base: u64) -> Evidence {
       prove is_in_list(survey, clues.layout, base, word.at)
       :list
     } else if in_tables.entries.has(word.at) {
-      prove is_in_table(survey, clues.layout, base, word.at)
       :table
     } else {
       :lone

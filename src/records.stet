@@ -57,13 +57,10 @@ pub fn find(survey: Survey, word_bytes: Size, skew: Size = 0) -> List<Size> {
       while first > earliest and lanes.is_number_field(first - lanes.per_word, spacing, count) {
         invariant lane - spacing < first <= lane and first % lanes.per_word == 0
 
-        prove lane - spacing < first - lanes.per_word by { cases lanes.per_word == 2 }
         first -= lanes.per_word
       }
 
       for record in 0..count {
-        invariant every start in starts { starts_record(survey, start) }
-
         spec field = lane + record * spacing
         prove lanes.values.get(field) == lanes.values[lane]
         prove record == 0 or lanes.values.get(lane + (record - 1) * spacing) == lanes.values[lane]

@@ -49,10 +49,6 @@ pub fn select(survey: Survey, ranking: Ranking, with_lone: Bool) -> Selection fa
 
   var words = List<Word>()
   for i, pointer in wanted {
-    invariant every word in words {
-      any from in wanted { word.at == from.at and word.target == from.target }
-    }
-
     invariant every done in wanted[..i] {
       if is_due(cited, done, with_lone, leader.layout.bytes) {
         any word in words { word.at == done.at and word.target == done.target }

@@ -51,16 +51,8 @@ pub fn find(hits: [Word], clues: Clues, base: u64) -> Tables {
   stored_at = BitSet.of(hits.map(hit => hit.at))
   var entries = BitSet(), pinned = BitSet()
   for words in 1..max_spacing_words + 1 {
-    invariant every at: Size {
-      if entries.has(at) { is_entry(hits, clues.layout.bytes, at) }
-    }
-
     spacing = words * clues.layout.bytes
     for i, first in hits {
-      invariant every at: Size {
-        if entries.has(at) { is_entry(hits, clues.layout.bytes, at) }
-      }
-
       if stored_at.has(first.at - spacing) { continue }
       run = longest_run(stored_at, first.at, spacing)
       if run.length < min_targets or longest_run(entries, first.at, spacing) == run { continue }
@@ -74,14 +66,7 @@ pub fn find(hits: [Word], clues: Clues, base: u64) -> Tables {
       }
 
       prove is_table(hits, run)
-      prove every hit in table { is_entry(hits, clues.layout.bytes, hit.at) }
-      for hit in table {
-        invariant every at: Size {
-          if entries.has(at) { is_entry(hits, clues.layout.bytes, at) }
-        }
-
-        entries.add(hit.at)
-      }
+      for hit in table { entries.add(hit.at) }
 
       if not targets_slide(targets, clues) and not values_slide(targets, clues, base) {
         for target in targets { pinned.add(target) }

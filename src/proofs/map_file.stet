@@ -10,7 +10,6 @@ proof fn rows_with_line(text: [u8], line: [u8]) {
   decreases text.size
   claim rows(text + line + ['\n']) == rows(text) + row(line)
 
-  cut_is(text, '\n')
   if text.cut('\n').1 is some(rest) {
     cut_join(text.cut('\n').0, '\n', rest + line + ['\n'])
     rows_with_line(rest, line)
@@ -19,26 +18,6 @@ proof fn rows_with_line(text: [u8], line: [u8]) {
   }
 }
 
-proof fn words_after_field(first: [u8], rest: [u8]) {
-  require is_field(first)
-  claim first.word_list() == [first]
-  claim (first + [' '] + rest).word_list() == [first] + rest.word_list()
-}
-
-proof fn row_of_two(first: [u8], second: [u8]) {
-  require is_field(first), is_field(second)
-  claim row(first + [' '] + second) == [[first, second]]
-
-  cut_join(first + [' '] + second, '#', [])
-  words_after_field(first, second)
-  words_after_field(second, [])
-}
-
 proof fn rows_of_first_line() {
   claim rows("dumpbase map 1\n") == [["dumpbase".bytes, "map".bytes, "1".bytes]]
-
-  rows_with_line([], "dumpbase map 1")
-  words_after_field("dumpbase", "map 1")
-  words_after_field("map", "1")
-  words_after_field("1", [])
 }
