@@ -92,6 +92,8 @@ pub proof fn Clues.next_read_is_a_step_on(self, at: Int) {
 }
 
 pub fn Clues.kind_at(self, offset: Int) -> Kind? {
+  claim (result is not none) == any start in @strings.offsets + @records.offsets { start == offset }
+
   if @strings.has(offset) { :string } else if @records.has(offset) { :record } else { none }
 }
 

@@ -86,21 +86,24 @@ pub spec fn Pointer.is_true(self, survey: Survey, layout: Layout, base: Int) -> 
     }
 }
 
-pub fn follow(survey: Survey, clues: Clues, base: u64) -> Evidence {
-  proved require clues.are_from(survey)
-  claim every pointer in result.pointers { pointer.is_true(survey, clues.layout, base) }
-  claim are_in_order(result.pointers)
-
-  // No pointer to a known target is left out.
-  claim every at in 0..survey.image.size {
+// Whether `cited` has each word that's read, counts as evidence and reaches a known target.
+pub spec fn leaves_none_out(cited: [Pointer], survey: Survey, clues: Clues, base: Int) -> Bool {
+  every at in 0..survey.image.size {
     every target: Size {
       if clues.reads(at)
           and points_at(survey, clues.layout, base, at, target)
           and clues.kind_at(target) is not none {
-        any pointer in result.pointers { pointer.at == at and pointer.target == target }
+        any pointer in cited { pointer.at == at and pointer.target == target }
       }
     }
   }
+}
+
+pub fn follow(survey: Survey, clues: Clues, base: u64) -> Evidence {
+  proved require clues.are_from(survey)
+  claim every pointer in result.pointers { pointer.is_true(survey, clues.layout, base) }
+  claim are_in_order(result.pointers)
+  claim leaves_none_out(result.pointers, survey, clues, base)
 
   // Zeros and filler earn no points from the checks either.
   claim before tables.find(given, _, _) {

@@ -211,6 +211,11 @@ pub fn Ranking.cite(self, survey: Survey, finding: Finding) -> List<Pointer> {
   proved require @is_of(survey)
   claim every pointer in result { pointer.is_true(survey, finding.layout, finding.base) }
   claim pointers.are_in_order(result)
+  claim any used in @clues {
+    used.layout == finding.layout
+      and used.skew == finding.skew
+      and pointers.leaves_none_out(result, survey, used, finding.base)
+  }
 
   // No aligned pointer to a string is left out.
   claim every at in finding.skew..survey.image.size by finding.layout.bytes {
