@@ -3,7 +3,8 @@
 ## Open questions about the spec
 - **Must the way back work from the moved image alone?** A second search can find other pointers than the first did, so it couldn't be exact. Relocating takes a map that `find --save` wrote, and the round trip holds when the same map is used both ways.
 - **Which pointers are "well supported"?** Those in a table or a mutually linked list. A lone word that hits a target may be luck, so it's cited, but moved only with `--lone`.
-- **How close is a "close contest"?** A rival has more than half of the leader's points. Or it has 4 points, and more than two thirds as many strings, or strings and linked records together. A rival whose pointers are lost among small numbers, as at base 0, may score too little to count.
+- **How close is a "close contest"?** A rival has more than half of the leader's points. Or it has 4 points, and more than two thirds as many strings, or strings and linked records together. A rival whose pointers are lost among small numbers, as at base 0, may score too little to count, and one that's never nominated isn't in the contest.
+- **May a target start with zeros or filler?** A string can't. A record or a list's node can, since its first field may well be 0. It counts because of its steady field or its link, which can't be those.
 
 ## Rules that must always hold
 1. Every pointer that I'm shown reaches exactly its stated target: read with that width and byte order, the word is the base plus the target's offset.
@@ -19,6 +20,7 @@
 - A string is printable ASCII: 4 bytes and a NUL, or 12 without. UTF-16, and strings with nothing between them, aren't found.
 - Records are six or more in a row, of up to 256 bytes each, with a field that stays the same in part. One is taken to start at that field, or at the small numbers just before it.
 - A table is evenly spaced pointers, at most 16 words apart, to four or more targets. A list has four or more nodes, with both links in a node's first 8 words.
+- A list whose nodes aren't strings or records casts no votes, so finding its base from it alone takes `--base`.
 - A value votes once, however often it's stored.
 - If the same pointers read well at two widths, the wider wins if it explains nine tenths of them, and the narrower if that's three fifths or less. In between, it's undecided, as it is if the wider only adds zeros to aligned words and isn't aligned itself. So 64-bit code at a low base, which holds many 32-bit addresses, may need `--width`.
 - A reading that lost on width isn't listed. It can still make a close contest, unless the leader is the same pointers at another width, and a wider leader explains over three fifths of them by itself.

@@ -42,20 +42,39 @@ If the answer is undecided, add what you know with `--width`, `--order` or `--ba
 
 ## How it decides
 1. It sets aside zeros, filler and text, and finds where strings and repeated records start.
-2. Each distinct word votes for every base that would make it the address of one of those.
+2. Each distinct word votes for every base that would make it the address of one of those. Records that point at each other also nominate their base.
 3. The leading bases earn a point or so for each vote that sets them apart from every base within 256 bytes, and more for pointer tables and mutually linked lists.
 4. The leader wins if it has 12 points, and twice as many as any other. NOTES.md has the other reasons to be undecided.
 
 On four cores, real programs of 1 to 5 MB take about a second, and one of 110 MB takes about 12. Memory peaks at some 12 times a large image's size, or 40 with `--unaligned` or if it's nearly all pointers.
 
 ## What's proved
-- Each pointer that's cited or put in a map reaches exactly its target: its bytes spell the base plus the target's offset, inside the image. Printing it, and writing and reading the map, are only tested.
-- No cited pointer is all zeros or all ones, or lies wholly in what was found to be filler or text. Finding those is only tested, and so is keeping them out of the vote.
-- An answer is decided only if it has 12 points and twice as many as every other that's ranked, and a map is made only from a decided answer. The scores, and which bases get ranked, are only tested.
-- Relocating changes no byte outside the map's pointers, and each of those reaches the same target at the new base. It succeeds whenever the map describes the image and there's room at that base.
+These hold for every run that doesn't panic.
+
+**Cited pointers**
+- Each pointer that's cited or put in a map reaches exactly its target: its bytes spell the base plus the target's offset, inside the image. Printing it is only tested.
+- One that's said to be in a table or a list is in one, as NOTES.md defines them. That every table and list is noticed is only tested.
+- Each word that's read is cited if it reaches a string or a record that was found, unless it's zeros, filler or text. Every string that ends in a NUL is found. Finding the other strings, all the records and the text is only tested.
+
+**Zeros and filler**
+- The search for filler finds all of it, and nothing else.
+- No word that's cited, put in a map, given to the vote or checked for tables and lists is all zeros, all ones or wholly filler.
+- No target is just zeros and filler. A string starts with four printable bytes that aren't filler. A record or a node may start with filler, but a record has a field in its first 256 bytes that isn't, and a node has such a word among its first 8.
+- A base's votes from strings are no more than the values that are exactly their addresses, and likewise for records. The counting that picks the nominees, and turning votes and checks into a score, are only tested.
+
+**Close contests**
+- Every nominee is examined. An answer is decided only if it has 12 points, and nothing else that was examined is a close rival, as NOTES.md defines that. That includes those that aren't listed. The one exception is the leader's own base at another width, to within a word, when the wider of the two leads with over three fifths of the pointers, or the narrower leads and the wider has no more than that. Which bases are nominated, and what they score, are only tested.
+- `find` exits with 0, or saves a map, only for a decided answer.
+
+**Maps and relocating**
+- Without `--lone`, each pointer in a map is in a table or a list. Each one that's cited as such is in the map, as is each lone one with `--lone`, unless it shares bytes with another of them.
+- The file that `--save` writes reads back as the map that was chosen. Any map's file, even an edited one, is refused or is read as just the pointers that it lists.
+- The file that `relocate` writes differs from the one that it read only in the map's pointers, and each of those reaches the same target at the new base. The move succeeds whenever the map describes the image and there's room at both bases. That there's room at the base that `find` decides on is only tested.
 - Whenever an image can be moved, the same map moves it back, and that restores every byte.
 
-The compiler also checks that the only way it writes a file is to create a new one.
+The compiler also checks that the only way it writes a file is to create a new one. That a map's pointers are in order and don't overlap is checked at run time, and so is the order of the targets.
 
 ## What's only tested
-That the answer is the right one. It's an inference, and can be wrong. The tests plant pointers in every layout, compare the filler search, the vote and its weighing with plain versions, and compare a moved image with a real linker's output. That a map's pointers are in order and don't overlap is checked at run time.
+That the answer is the right one. It's an inference, and can be wrong. The tests plant tables, arrays of structures, lone pointers, lists and rings in every layout, at low, round, odd and high bases, with and without a second base. They compare the vote, its weighing and the search for tables with plain versions, and a moved image with a real linker's output.
+
+In one run of 192,000 images like those in src/planted.tests, 18 were decided wrongly, or despite a second base. None of those had pointers to strings, so doubt an answer that rests on records and lists. A long `stet test --for` may draw such an image.
