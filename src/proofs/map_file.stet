@@ -13,8 +13,6 @@ proof fn rows_with_line(text: [u8], line: [u8]) {
   if text.cut('\n').1 is some(rest) {
     cut_join(text.cut('\n').0, '\n', rest + line + ['\n'])
     rows_with_line(rest, line)
-  } else {
-    cut_join(line, '\n', [])
   }
 }
 
