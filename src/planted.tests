@@ -41,7 +41,10 @@ fn planted(plan: Plan, rival: Place? = none) -> Sample {
 
   rivals_base = sample.base
   sample.move_to(plan.place)
-  if rival is not none and sample.base == rivals_base { sample.base ^= 0x8000 }
+  if rival is not none and sample.base == rivals_base {
+    sample.base = min(sample.base ^ 0x8000, plan.layout.max_address - room + 1)
+  }
+
   sample.plant(plan.shape, plan.count)
   sample.finish(plan.background, plan.cut)
   sample
