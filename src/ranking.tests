@@ -321,3 +321,13 @@ test "an undecided report says if the vote left some bases out" {
   ranking = Ranking { alignment: 4096, is_base_given: false }
   expect report.write(Survey([]), ranking, 5, 10).contains("only multiples of 4096 were sure")
 }
+
+test "a word that's half filler and half zeros is no evidence" {
+  var sample = Sample(:le32, 0x8a12_3400)
+  for target in sample.add_strings(40) {
+    for _ in 0..3 { sample.add_pointer(target) }
+    sample.add_word(0)
+  }
+
+  expect ranked(sample).verdict() == :too_weak
+}
