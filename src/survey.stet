@@ -64,7 +64,7 @@ proof fn run_starts_once(image: [u8], start: Int, end: Int) {
 pub spec fn Survey.is_evidence(self, at: Int, bytes: Int) -> Bool {
   0 <= at
     and at + bytes <= @image.size
-    and (any i in at..at + bytes { @image[i] != 0 })
+    and (any i in at..at + bytes { @image[i] != 0 and not filler.is_filler(@image, i) })
     and (any i in at..at + bytes { @image[i] != 0xff })
     and (bytes <= 2 or any i in at..at + bytes { @image[i] != @image[at] })
     and (any i in at..at + bytes { not filler.is_filler(@image, i) and @contents[i] is :other })
