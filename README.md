@@ -58,7 +58,7 @@ These hold for every run that doesn't panic.
 
 **Zeros and filler**
 - The search for filler finds all of it, and nothing else.
-- No word that's cited, put in a map, given to the vote or checked for tables and lists is all zeros, all ones or wholly filler.
+- No word that's cited, put in a map, given to the vote or checked for tables and lists is all ones, or only zeros and filler.
 - No target is just zeros and filler. A string starts with four printable bytes that aren't filler. A record or a node may start with filler, but a record has a field in its first 256 bytes that isn't, and a node has such a word among its first 8.
 - A base's votes from strings are no more than the values that are exactly their addresses, and likewise for records. The counting that picks the nominees, and turning votes and checks into a score, are only tested.
 

@@ -80,13 +80,12 @@ fn Lanes.new(survey: Survey, word_bytes: Size, skew: Size) -> Lanes {
   claim result.are_from(survey, skew)
 
   bytes = if word_bytes == 2 { 1 } else { 2 }
-  all_ones = if bytes == 1 { 0xff } else { 0xffff }
   per_word = word_bytes / bytes
   words = max(survey.image.size - skew, 0) / word_bytes
   values = List.filled_by(words * per_word, lane => {
     at = skew + lane * bytes
     value = if bytes == 1 { u16(survey.image[at]) } else { survey.image.load_le16(at) }
-    if value != all_ones and survey.contents[at..at + bytes].has(:other) { value } else { blank }
+    if survey.could_point(at, bytes) { value } else { blank }
   })
 
   Lanes { values, bytes, per_word }

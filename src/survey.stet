@@ -106,14 +106,16 @@ fn is_text(string: [u8]) -> Bool {
   })
 }
 
-// Whether the word at `at` could be a pointer, which takes more than filler, text or one repeated
-// byte. But a pair of equal bytes is only ruled out if it's 0 or -1, since one 16-bit pointer in
-// 256 is such a pair.
+// Whether the word at `at` could be a pointer, which takes more than zeros and filler, text, or one
+// repeated byte. But a pair of equal bytes is only ruled out if it's 0 or -1, since one 16-bit
+// pointer in 256 is such a pair.
 pub inline fn Survey.could_point(self, at: Size, bytes: Size) -> Bool {
   require bytes > 0, at + bytes <= @image.size
   claim result == @is_evidence(at, bytes)
 
   first = @image[at]
   is_blank = @image[at..at + bytes].all(byte => byte == first) and (bytes > 2 or first is 0 | 0xff)
-  @contents[at..at + bytes].has(:other) and not is_blank
+  @contents[at..at + bytes].has(:other)
+    and not is_blank
+    and any i in at..at + bytes { @image[i] != 0 and @contents[i] is not :filler }
 }
