@@ -26,3 +26,12 @@ test "filler isn't cited, though it spells a string's address" {
   sample.add_table(sample.add_strings(1).repeat(4))
   expect cited_in(sample) == []
 }
+
+test "a fill that counts from 0 to 255 again and again has no pointers and no targets" {
+  var sample = Sample(:le16, 0x8170)
+  _ = sample.add_strings(1)  // Its address is 0x8180, which the fill spells.
+  fill_start = sample.image.size
+  sample.image.extend(List.filled_by(256, i => u8(i)).repeat(8))
+  sample.add_table(List.filled_by(8, i => Size(fill_start + 256 * i)))
+  expect cited_in(sample) == []
+}
