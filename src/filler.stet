@@ -8,7 +8,7 @@ const min_length = 8
 
 // Whether the bytes in `start..end` are a stretch of filler, whose pattern has `period` bytes.
 spec fn is_stretch(image: [u8], start: Int, end: Int, period: Int) -> Bool {
-  1 <= period <= 64
+  1 <= period <= 256
     and 0 <= start
     and start + max(3 * period, 8) <= end <= image.size
     and every i in start..end - period { image[i] == image[i + period] }
@@ -22,7 +22,7 @@ spec fn is_in_stretch(image: [u8], at: Int, period: Int) -> Bool {
 
 pub spec fn is_filler(image: [u8], at: Int) -> Bool {
   opaque
-  any period in 1..65 { is_in_stretch(image, at, period) }
+  any period in 1..257 { is_in_stretch(image, at, period) }
 }
 
 // Says of each byte whether it's filler.

@@ -12,16 +12,16 @@ test drawn {
   "0000000011111111" => "################"
 }
 
-test "the longest pattern that counts has 64 bytes" {
-  period = each(64, 65)
-  image = List.filled_by(3 * period, i => u8(i % period))
-  expect find(image) == List.filled(image.size, period == 64)
+test "the longest pattern that counts has 256 bytes" {
+  period = each(256, 257)
+  image = List.filled_by(3 * period, i => u8.wrap(i % period))
+  expect find(image) == List.filled(image.size, period == 256)
 }
 
 // Tries every pattern's length at every offset.
 fn find_plainly(image: [u8]) -> List<Bool> {
   var is_filler = List.filled(image.size, false)
-  for period in 1..=64 {
+  for period in 1..=256 {
     length = max(3 * period, 8)
     for start in 0..=image.size - length {
       if image[start..start + length - period] == image[start + period..start + length] {

@@ -1,3 +1,4 @@
+import random
 import ./layout { Layout }
 
 fn starts_among(layout: Layout, words: [u64]) -> List<Size> {
@@ -37,6 +38,14 @@ test "a table of pointers isn't an array of records" {
 }
 
 test "identical records are filler" { expect starts_among(:le32, [tag, 1, 2].repeat(20)) == [] }
+
+test "a repeated pattern is never an array of records, however long it is" {
+  var rng = random.new(1)
+  for period in 1..=600 {
+    survey = Survey(rng.bytes(period).repeat(8))
+    expect [2, 4, 8].all(word_bytes => find(survey, word_bytes).is_empty())
+  }
+}
 
 type Few = u8 where it < 4
 
