@@ -4,6 +4,7 @@
 - **Must the way back work from the moved image alone?** A second search can find other pointers than the first did, so it couldn't be exact. Relocating takes a map that `find --save` wrote, and the round trip holds when the same map is used both ways.
 - **Which pointers are "well supported"?** Those in a table or a mutually linked list. A lone word that hits a target may be luck, so it's cited, but moved only with `--lone`.
 - **How close is a "close contest"?** A rival has more than half of the leader's points. Or it has 4 points, and more than two thirds as many strings, or strings and linked records together. A rival whose pointers are lost among small numbers, as at base 0, may score too little to count, and one that's never nominated isn't in the contest.
+- **How long may filler's pattern be?** 256 bytes, as a record may. A longer one counts as data. With no limit, a ROM that's mirrored three times in its dump would be all filler.
 - **May a target start with zeros or filler?** A string can't. A record or a list's node can, since its first field may well be 0. It counts because of its steady field or its link, which can't be those.
 
 ## Rules that must always hold
@@ -16,7 +17,7 @@
 
 ## Other rules
 - An image is one unbroken range of addresses, and has to fit in the address space. So 16 bits are tried only up to 64 KiB.
-- Filler is a pattern of up to 64 bytes that's repeated three times or more, over at least 8 bytes. A word of one repeated byte isn't a pointer either, though at 16 bits that only rules out 0 and 0xffff.
+- Filler is a pattern of up to 256 bytes that's repeated three times or more, over at least 8 bytes. A word of one repeated byte isn't a pointer either, though at 16 bits that only rules out 0 and 0xffff.
 - A string is printable ASCII: 4 bytes and a NUL, or 12 without. UTF-16, and strings with nothing between them, aren't found.
 - Records are six or more in a row, of up to 256 bytes each, with a field that stays the same in part. One is taken to start at that field, or at the small numbers just before it.
 - A table is evenly spaced pointers, at most 16 words apart, to four or more targets. A list has four or more nodes, with both links in a node's first 8 words.

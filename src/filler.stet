@@ -2,7 +2,7 @@
 
 // Filler repeats a pattern of up to `max_period` bytes at least `min_repeats` times, and is at
 // least `min_length` bytes long. Its last repeat may be cut short.
-const max_period = 64
+const max_period = 256  // as long as a record, or a pattern could pass for an array of them
 const min_repeats = 3
 const min_length = 8
 

@@ -39,11 +39,16 @@ test "a table of pointers isn't an array of records" {
 
 test "identical records are filler" { expect starts_among(:le32, [tag, 1, 2].repeat(20)) == [] }
 
-test "a repeated pattern is never an array of records, however long it is" {
+test "a repeated pattern is never an array of records of its own length" {
   var rng = random.new(1)
   for period in 1..=600 {
     survey = Survey(rng.bytes(period).repeat(8))
-    expect [2, 4, 8].all(word_bytes => find(survey, word_bytes).is_empty())
+    expect find(survey, 4).is_empty() and find(survey, 8).is_empty()
+
+    // A longer pattern isn't filler, and its two halves may share a byte, which is a field here.
+    starts = find(survey, 2)
+    expect starts.is_empty()
+      or (period > max_record_bytes and 2 * (starts[1] - starts[0]) == period)
   }
 }
 
