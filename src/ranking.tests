@@ -331,3 +331,9 @@ test "a word that's half filler and half zeros is no evidence" {
 
   expect ranked(sample).verdict() == :too_weak
 }
+
+test "strings that start with a 64-bit length don't decide on a base that's 8 bytes too low" {
+  var sample = Sample(:le64, 0x40_0000)
+  sample.add_table(sample.add_strings(40).map(text => text - 8))
+  expect ranked(sample).verdict() == :unanchored
+}
