@@ -337,3 +337,11 @@ test "strings that start with a 64-bit length don't decide on a base that's 8 by
   sample.add_table(sample.add_strings(40).map(text => text - 8))
   expect ranked(sample).verdict() == :unanchored
 }
+
+test "no header of up to two words, such as a count and a length, decides on a base that's off" {
+  layout = each(Layout.all)
+  header = each(1..=2 * layout.bytes)
+  var sample = Sample(layout, 0x9000)
+  sample.add_table(sample.add_strings(40).map(text => text - header))
+  expect ranked(sample).verdict() is not :decided
+}
