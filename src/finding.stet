@@ -9,8 +9,8 @@ import ./votes { Votes }
 // Pointers to this many strings, beyond those that chance would give, fix a base to the byte.
 const anchoring_strings = 4
 
-// The most bytes that a string's length is expected to take up before its text.
-const max_length_prefix: u64 = 4
+// The most words that are expected before a string's text, such as its length and a count of uses.
+const max_header_words = 2
 
 // An interpretation, and what speaks for it.
 pub data Finding {
@@ -73,7 +73,8 @@ pub fn Finding.is_anchored(self) -> Bool {
   if @rests_on_lists() or @rests_on_tables() { return false }
 
   past_round = @base % round_base
-  past_round == 0 or (@has_strings() and past_round < round_base - max_length_prefix)
+  max_header = u64(max_header_words * @layout.bytes)
+  past_round == 0 or (@has_strings() and past_round < round_base - max_header)
 }
 
 pub fn Finding.has_strings(self) -> Bool { @strings.beyond_chance >= anchoring_strings }
