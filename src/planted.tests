@@ -125,6 +125,10 @@ test is_decided {
   :be16, (:zero, none), :list, :noise, 7, 40, 1_027_598                   => false
 }
 
+test "links with printable bytes aren't the strings that bear out a base a word too low" {
+  expect not is_decided(:be64, (:odd, none), :scattered_list, :noise, 0, 31, 243_376)
+}
+
 // Each image is smaller than this.
 const room: u64 = 0x4000
 
