@@ -18,7 +18,7 @@
 ## Other rules
 - An image is one unbroken range of addresses, and has to fit in the address space. So 16 bits are tried only up to 64 KiB.
 - Filler is a pattern of up to 256 bytes that's repeated three times or more, over at least 8 bytes. A word of one repeated byte isn't a pointer either, though at 16 bits that only rules out 0 and 0xffff.
-- A string is printable ASCII: 4 bytes and a NUL, or 12 without. UTF-16, and strings with nothing between them, aren't found.
+- A string is printable ASCII: 4 bytes and a NUL, or 12 without. UTF-16, and strings with nothing between them, aren't found. One whose first 4 bytes are all in a word that points into the image draws no votes.
 - Records are six or more in a row, of up to 256 bytes each, with a field that stays the same in part. One is taken to start at that field, or at the small numbers just before it.
 - A table is evenly spaced pointers, at most 16 words apart, to four or more targets. A list has four or more nodes, with both links in a node's first 8 words.
 - A list whose nodes aren't strings or records casts no votes, so finding its base from it alone takes `--base`.

@@ -1,9 +1,9 @@
 // Scores one interpretation of an image.
-import ./clues { Clues }
+import ./clues { Clues, Targets }
 import ./layout { Layout }
 import ./nominees { round_base }
 import ./pointers
-import ./survey { Survey }
+import ./survey { Survey, min_terminated_string }
 import ./votes { Votes }
 
 // Pointers to this many strings, beyond those that chance would give, fix a base to the byte.
@@ -37,17 +37,30 @@ pub fn examine(survey: Survey, clues: Clues, base: u64) -> Finding {
     <= clues.values.count(value => votes.is_address(value, base, clues.records))
 
   evidence = pointers.follow(survey, clues, base)
+  strings =
+    Targets(clues.strings.offsets.filter(start => not is_in_an_address(survey, clues, base, start)))
   Finding {
     layout: clues.layout,
     skew: clues.skew,
     base,
     is_misaligned: clues.step > 1 and clues.skew != clues.layout.aligned_skew(base),
-    strings: votes.weigh(clues.values, base, clues.strings),
+    strings: votes.weigh(clues.values, base, strings),
     records: votes.weigh(clues.values, base, clues.records),
     table_entries: evidence.pointers.count(pointer => pointer.support is :table),
     pinned_by_tables: evidence.pinned_by_tables,
     list_links: evidence.pointers.count(pointer => pointer.support is :list),
     list_nodes: evidence.list_nodes,
+  }
+}
+
+// Whether the first bytes of a string are all in one word that points into the image. Then it's a
+// pointer that happens to be printable, and says nothing of where an object starts.
+fn is_in_an_address(survey: Survey, clues: Clues, base: u64, start: Size) -> Bool {
+  layout = clues.layout
+  first = max(start + min_terminated_string - layout.bytes, clues.skew)
+  any at in first..min(start, survey.image.size - layout.bytes) + 1 {
+    (at - clues.skew) % clues.step == 0
+      and 0 <= i128(layout.load(survey.image, at)) - base < survey.image.size
   }
 }
 

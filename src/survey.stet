@@ -2,7 +2,7 @@
 import ./filler
 
 // A string is a run of printable ASCII. Short runs are common in any data, so they need a NUL.
-const min_terminated_string = 4
+pub const min_terminated_string = 4
 const min_unterminated_string = 12
 
 const min_text = 8
