@@ -345,3 +345,25 @@ test "no header of up to two words, such as a count and a length, decides on a b
   sample.add_table(sample.add_strings(40).map(text => text - header))
   expect ranked(sample).verdict() is not :decided
 }
+
+// A table of pointers to strings, and to records whose fields are half a pointer wide.
+fn with_small_records(wide: Layout, narrow: Layout, base: u64, strings: Size) -> Sample {
+  var sample = Sample(narrow, base)
+  var targets = sample.add_strings(strings)
+  for _ in 0..40 {
+    targets.push(sample.image.size)
+    sample.add_word(0xc0de)
+    sample.add_word(sample.rng.next() & narrow.max_address)
+  }
+
+  sample.pad()
+  sample.layout = wide
+  sample.add_table(targets)
+  sample
+}
+
+test "records that only a narrow reading finds don't decide on its width" {
+  sample = with_small_records(:le64, :le32, 0x7f12_0040_0000, 30)
+  expect ranked(sample).verdict() == :width_in_doubt
+  expect_found(sample, Search { bits: 64 })
+}
