@@ -367,3 +367,17 @@ test "records that only a narrow reading finds don't decide on its width" {
   expect ranked(sample).verdict() == :width_in_doubt
   expect_found(sample, Search { bits: 64 })
 }
+
+type Few = Size where it <= 60
+
+test "pointers that all have the same upper half are never decided to be narrow" (
+  strings: Few,
+  upper: u16,
+  cut: Cut,
+) {
+  (wide, narrow) = each((Layout.le64, Layout.le32), (:be64, :be32), (:le32, :le16), (:be32, :be16))
+  var sample = with_small_records(wide, narrow, (u64(upper) << narrow.bits()) + 0x9000, strings)
+  sample.image.remove_range(0, cut)
+  ranking = ranked(sample)
+  expect ranking.verdict() is not :decided or ranking.findings[0].layout.bytes == wide.bytes
+}
