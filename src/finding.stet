@@ -12,6 +12,8 @@ const anchoring_strings = 4
 // The most words that are expected before a string's text, such as its length and a count of uses.
 const max_header_words = 2
 
+pub data Interpretation { layout: Layout, base: u64 }
+
 // An interpretation, and what speaks for it.
 pub data Finding {
   layout: Layout,
@@ -62,6 +64,10 @@ fn is_in_an_address(survey: Survey, clues: Clues, base: u64, start: Size) -> Boo
     (at - clues.skew) % clues.step == 0
       and 0 <= i128(layout.load(survey.image, at)) - base < survey.image.size
   }
+}
+
+pub fn Finding.interpretation(self) -> Interpretation {
+  Interpretation { layout: @layout, base: @base }
 }
 
 pub fn Finding.score(self) -> Size {

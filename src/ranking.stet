@@ -1,7 +1,7 @@
 // Ranks the interpretations of an image: nominates bases under each layout, and scores each one.
 import parallel
 import ./clues { Clues, Grid }
-import ./finding { Finding, examine }
+import ./finding { Finding, Interpretation, examine }
 import ./layout { Bits, Layout, Order }
 import ./nominees { Nominees }
 import ./pointers { Pointer }
@@ -27,6 +27,7 @@ pub type Ranking {
   clues: List<Clues> = [],
   nominations: List<Nominees> = [],  // one for each set of clues
   is_base_given: Bool,
+  widened: Interpretation? = none,  // a wider reading that most of the leader's pointers fit
 }
   // No rival is lost between the vote and the verdict.
   claim @nominations.size == @clues.size
@@ -51,22 +52,41 @@ pub fn rank(survey: Survey, search: Search) -> Ranking {
   usual = parallel.map(layouts, layout => Clues(survey, layout, grid))
   var ranking = Ranking { is_base_given: search.base is not none }
   ranking.add_clues(usual, survey, search)
-  if search.is_unaligned { return ranking }
+  if not search.is_unaligned { ranking.add_skews(survey, search) }
+  if ranking.verdict() is :decided { ranking.cross_examine(survey, search) }
+  ranking
+}
 
-  // If the dump began partway through a word, what leads now may be only pieces of the pointers.
-  // Each round tries a new skew, so there can't be many.
+// If the dump began partway through a word, what leads now may be only pieces of the pointers.
+// Each round tries a new skew, so there can't be many.
+fn Ranking.add_skews(edit self, survey: Survey, search: Search) {
+  proved require @is_of(survey)
+  claim @is_of(survey)
+
   loop {
     var skewed = List<Clues>()
-    for layout in layouts {
-      for skew in ranking.skews_to_try(layout, search) {
-        if ranking.clues_for(layout, skew) is none {
-          skewed.push(Clues(survey, layout, :aligned(skew)))
-        }
+    for layout in search.layouts(survey.image.size) {
+      for skew in @skews_to_try(layout, search) {
+        if @clues_for(layout, skew) is none { skewed.push(Clues(survey, layout, :aligned(skew))) }
       }
     }
 
-    if skewed.is_empty() { return ranking }
-    ranking.add_clues(skewed, survey, search)
+    if skewed.is_empty() { return }
+    @add_clues(skewed, survey, search)
+  }
+}
+
+// Looks for what speaks against the leader in its very pointers, which a finding only counts.
+fn Ranking.cross_examine(edit self, survey: Survey, search: Search) {
+  proved require @is_of(survey)
+  claim @is_of(survey)
+
+  leader = @findings[0]
+  cited = @cite(survey, leader)
+  if search.bits is none
+      and twins.widened(survey.image, leader, cited) is some(wide)
+      and (search.base is none or search.base == wide.base) {
+    @widened = wide
   }
 }
 
@@ -200,11 +220,11 @@ pub fn Ranking.verdict(self) -> Verdict {
 }
 
 // A twin that the leader didn't displace.
-pub fn Ranking.leaders_twin(self) -> Finding? {
+pub fn Ranking.leaders_twin(self) -> Interpretation? {
   leader = try @findings.first()
-  try @findings.first_where(
-    other => twins.are_twins(leader, other) or twins.are_twins(other, leader)
-  )
+  listed =
+    @findings.first_where(other => twins.are_twins(leader, other) or twins.are_twins(other, leader))
+  listed?.interpretation() else @widened
 }
 
 pub fn Ranking.cite(self, survey: Survey, finding: Finding) -> List<Pointer> {

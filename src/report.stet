@@ -1,6 +1,6 @@
 // Words a ranking for the person at the terminal.
 import unicode
-import ./finding { Finding }
+import ./finding { Finding, Interpretation }
 import ./pointers { Pointer }
 import ./ranking { Ranking }
 import ./survey { Survey }
@@ -34,11 +34,12 @@ pub fn write(survey: Survey, ranking: Ranking, max_findings: Size, max_pointers:
 
 fn headline(ranking: Ranking) -> Text {
   match ranking.verdict() {
-    :decided => "Decided: {describe(ranking.findings[0])}."
+    :decided => "Decided: {describe(ranking.findings[0].interpretation())}."
     :too_weak => "Undecided: no interpretation has the {verdict.min_score} points that it takes."
-    :close_contest(rival) => contest(ranking.findings[0], ranking.contenders()[rival])
+    :close_contest(rival) =>
+      contest(ranking.findings[0], ranking.contenders()[rival].interpretation())
     :unanchored => {
-      leader = describe(ranking.findings[0])
+      leader = describe(ranking.findings[0].interpretation())
       "Undecided: {leader} leads, but may be a few bytes off. --base confirms it."
     }
     :width_in_doubt => {
@@ -48,12 +49,13 @@ fn headline(ranking: Ranking) -> Text {
   }
 }
 
-fn contest(leader: Finding, rival: Finding) -> Text {
-  "Undecided: a close contest between {describe(leader)} and {describe(rival)}."
+fn contest(leader: Finding, rival: Interpretation) -> Text {
+  "Undecided: a close contest between {describe(leader.interpretation())} and {describe(rival)}."
 }
 
-fn describe(finding: Finding) -> Text {
-  "{finding.layout.label()} at {finding.layout.address_text(finding.base)}"
+fn describe(interpretation: Interpretation) -> Text {
+  Interpretation { layout, base } = interpretation
+  "{layout.label()} at {layout.address_text(base)}"
 }
 
 fn findings_table(findings: [Finding]) -> Text {

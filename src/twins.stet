@@ -1,8 +1,9 @@
 // One pointer can be read at two widths. The low half of a 64-bit pointer is a good 32-bit
 // pointer, and a 32-bit pointer with zeros beside it is a good 64-bit one. Two interpretations
 // that are related in this way are twins, and they aren't rivals in the usual sense.
-import ./finding { Finding }
+import ./finding { Finding, Interpretation }
 import ./layout { Layout }
+import ./pointers { Pointer }
 import ./verdict
 
 type Winner = wide | narrow | in_doubt
@@ -40,6 +41,30 @@ pub fn base_to_try(wide: Finding, narrow: Layout, image_size: Size) -> u64? {
   base = wide.base & narrow.max_address
   is_possible = is_wider(wide.layout, narrow) and narrow.fits(base, image_size)
   if is_possible and verdict.is_promising(wide.score()) { base } else { none }
+}
+
+// The twin that's twice as wide, if too many of these pointers are the low halves of its aligned
+// words for the narrow reading to win. Comparing two findings can miss that, since each width finds
+// its own records, and the narrower finds more.
+pub fn widened(image: [u8], narrow: Finding, cited: [Pointer]) -> Interpretation? {
+  half = narrow.layout.bytes
+  wide = try Layout.all.first_where(
+    layout => is_wider(layout, narrow.layout) and layout.bytes == 2 * half
+  )
+
+  var pointers_by_base = Map<u64, Int>()
+  for pointer in cited {
+    at = if wide.order is :big { pointer.at - half } else { pointer.at }
+    if 0 <= at <= image.size - wide.bytes and at % wide.bytes == wide.aligned_skew(narrow.base) {
+      pointers_by_base.increment(wide.load(image, at) - u64(pointer.target))
+    }
+  }
+
+  for base, count in pointers_by_base {
+    if not is_narrow(count, cited.size) { return Interpretation { layout: wide, base } }
+  }
+
+  none
 }
 
 // Drops each finding that's only another one, read at the wrong width.
