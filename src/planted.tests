@@ -129,6 +129,12 @@ test "links with printable bytes aren't the strings that bear out a base a word 
   expect not is_decided(:be64, (:odd, none), :scattered_list, :noise, 0, 31, 243_376)
 }
 
+test "pieces of pointers to records decide nothing, in a dump that's cut at an odd byte" {
+  expect not is_decided(:le64, (:round, none), :record_table, :noise, 1, 31, 4592)
+  expect not is_decided(:be16, (:odd, none), :ring, :small_numbers, 7, 31, 235_218)
+  expect not is_decided(:be16, (:zero, none), :record_table, :small_numbers, 7, 37, 398_788)
+}
+
 // Each image is smaller than this.
 const room: u64 = 0x4000
 
