@@ -381,3 +381,20 @@ test "pointers that all have the same upper half are never decided to be narrow"
   ranking = ranked(sample)
   expect ranking.verdict() is not :decided or ranking.findings[0].layout.bytes == wide.bytes
 }
+
+test "a leader without strings has to beat the pointers at every skew, in every layout" (
+  leader: Layout,
+  rival: Layout,
+  skew: Cut,
+) {
+  var sample = Sample(leader, 0x4000)
+  sample.add_table(sample.add_records(40))
+  sample.layout = rival
+  sample.base = odd_base(rival)
+  strings = sample.add_strings(40)
+  sample.image.grow_by(skew, 0)
+  sample.add_table(strings)
+
+  ranking = ranked(sample)
+  expect ranking.verdict() is not :decided or ranking.findings[0].base == sample.base
+}
