@@ -23,11 +23,11 @@
 - A table is evenly spaced pointers, at most 16 words apart, to four or more targets. A list has four or more nodes, with both links in a node's first 8 words.
 - A list whose nodes aren't strings or records casts no votes, so finding its base from it alone takes `--base`.
 - A value votes once, however often it's stored.
-- If the same pointers read well at two widths, the wider wins if it explains nine tenths of them, and the narrower if that's three fifths or less. In between, it's undecided, as it is if the wider only adds zeros to aligned words and isn't aligned itself. Nor does the narrower win if over three fifths of its pointers have the same upper half, in an aligned word, whatever the wider scores. So 64-bit code at a low base, which holds many 32-bit addresses, may need `--width`.
+- If the same pointers read well at two widths, the wider wins if it explains nine tenths of them, and the narrower if that's three fifths or less. In between, it's undecided, as it is if the wider only adds zeros to aligned words and isn't aligned itself. Nor does the narrower win if over three fifths of its pointers have the same upper half, with the same exception for zeros, whatever the wider scores. So 64-bit code at a low base, which holds many 32-bit addresses, may need `--width`.
 - A reading that lost on width isn't listed. It can still make a close contest, unless the leader is the same pointers at another width, and a wider leader explains over three fifths of them by itself.
 - A base that isn't a multiple of 256 is undecided if fewer than four strings bear it out, or if it's up to two words short of one, as happens when strings start with their length. So is any base that rests on its lists: its strings earn under 4 points, and it has fewer votes beyond chance than half of its nodes. And so is one whose points all come from tables. `--base` lifts all of these.
 - In a large image the vote covers only aligned bases, and always the multiples of 4,096, if need be by a sample of the values. Others are found only where neighboring strings are all pointed at. An undecided report says when this applied.
 - A 64-bit base that isn't a multiple of 4,096 isn't proposed if the image would cross a multiple of 4 GiB.
-- Words are read at multiples of their width from the file's start, and also where the leading base would align them. If the leader has fewer than four strings, they're also read wherever its pointers could be parts of others. A dump that starts at an odd address may need `--unaligned`.
+- Words are read at multiples of their width from the file's start, and also where the leading base would align them. If the leader has fewer than four strings, they're also read wherever its pointers could be parts of others, and at every offset before it's decided. A dump that starts at an odd address may need `--unaligned`.
 - Pointers that share bytes are left out of a map.
 - An address is hexadecimal after 0x, or else decimal with no leading 0.

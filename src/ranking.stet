@@ -99,15 +99,13 @@ fn Ranking.skews_to_try(self, layout: Layout, search: Search) -> List<Size> {
 
   may_be_a_part = twins.is_wider(layout, leader.layout) and not leader.has_strings()
 
-  // One byte off, some 16-bit pointers pass for the other byte order, but fail its checks.
-  may_be_swapped = layout.bytes == 2
-    and leader.layout.bytes == 2
-    and not leader.has_strings()
-    and leader.pinned_by_tables + leader.list_nodes < leader.records.count
+  // Pieces of pointers can reach records in any layout. The wide layouts have many skews, so
+  // they wait until such a leader is about to win.
+  may_be_pieces = not leader.has_strings() and (layout.bytes == 2 or @verdict() is :decided)
   List.filled_by(layout.bytes, skew => Size(skew)).filter(skew => {
     skew == layout.aligned_skew(leader.base)
       or (may_be_a_part and skew % leader.layout.bytes == leader.skew)
-      or may_be_swapped
+      or may_be_pieces
   })
 }
 

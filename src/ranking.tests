@@ -122,7 +122,11 @@ test "strings outweigh a wrong guess at where records start" {
 test "records alone decide on a round base" {
   var sample = Sample(each(Layout.all), 0x4000)
   sample.add_table(sample.add_records(40))
-  expect_found(sample)
+  if sample.layout is not :le16 { return expect_found(sample) }
+
+  // One byte off, this table reads about as well in the other byte order.
+  expect ranked(sample).verdict() == :close_contest(1)
+  expect_found(sample, Search { order: :little })
 }
 
 test "strings that start with their length don't decide on a base that's just short of round" {

@@ -43,24 +43,26 @@ pub fn base_to_try(wide: Finding, narrow: Layout, image_size: Size) -> u64? {
   if is_possible and verdict.is_promising(wide.score()) { base } else { none }
 }
 
-// The twin that's twice as wide, if too many of these pointers are the low halves of its aligned
-// words for the narrow reading to win. Comparing two findings can miss that, since each width finds
-// its own records, and the narrower finds more.
+// The twin that's twice as wide, if too many of these pointers are the low halves of its words for
+// the narrow reading to win. Comparing two findings can miss that, since each width finds its own
+// records, and the narrower finds more.
 pub fn widened(image: [u8], narrow: Finding, cited: [Pointer]) -> Interpretation? {
   half = narrow.layout.bytes
   wide = try Layout.all.first_where(
     layout => is_wider(layout, narrow.layout) and layout.bytes == 2 * half
   )
 
-  var pointers_by_base = Map<u64, Int>()
+  var counts = Map<(Size, u64), Int>()  // by skew and base
   for pointer in cited {
     at = if wide.order is :big { pointer.at - half } else { pointer.at }
-    if 0 <= at <= image.size - wide.bytes and at % wide.bytes == wide.aligned_skew(narrow.base) {
-      pointers_by_base.increment(wide.load(image, at) - u64(pointer.target))
+    if 0 <= at <= image.size - wide.bytes {
+      counts.increment((at % wide.bytes, wide.load(image, at) - u64(pointer.target)))
     }
   }
 
-  for base, count in pointers_by_base {
+  for (skew, base), count in counts {
+    // Zeros beside the pointers are no evidence for a wide word that isn't even aligned.
+    if base == narrow.base and skew != wide.aligned_skew(base) { continue }
     if not is_narrow(count, cited.size) { return Interpretation { layout: wide, base } }
   }
 
