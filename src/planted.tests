@@ -142,6 +142,12 @@ test "pieces of pointers to records decide nothing, in a dump that's cut at an o
   expect not is_decided(:be16, (:odd, none), :ring, :small_numbers, 7, 31, 235_218)
 }
 
+test "a table of records is a rival, though a stray number costs it all its points" {
+  expect not is_decided(:be16, (:low, :zero), :record_table, :zeros, 0, 35, 44_253)
+  expect not is_decided(:be32, (:top, :low), :record_table, :small_numbers, 0, 36, 175_555)
+  expect not is_decided(:be16, (:zero, none), :record_table, :small_numbers, 7, 37, 398_788)
+}
+
 // Each image is smaller than this.
 const room: u64 = 0x4000
 

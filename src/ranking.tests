@@ -402,3 +402,29 @@ test "a leader without strings has to beat the pointers at every skew, in every 
   ranking = ranked(sample)
   expect ranking.verdict() is not :decided or ranking.findings[0].base == sample.base
 }
+
+test "eight strings don't beat a table of 299 records that fits two bases" {
+  var sample = Sample(:be32, 0x0800_0000)
+  sample.add_table(sample.add_strings(8))
+  sample.base = 0x2000_0000
+  sample.add_table(sample.add_records(300)[1..])
+  expect ranked(sample).verdict() is :close_contest(_)
+}
+
+test "a rival with more strings is a close contest, though the leader is close by" {
+  var sample = Sample(:be32, 0x0800_0000)
+  sample.add_table(sample.add_strings(10))
+  sample.add_table(sample.add_records(10))
+  sample.base += 0x100
+  sample.add_lone_pointers(sample.add_strings(16))
+  expect ranked(sample).verdict() is :close_contest(_)
+}
+
+test "a rival isn't the leader's twin just because its base is within a word of the low half" {
+  var sample = Sample(:le64, 0x7f00_0001_0004)
+  sample.add_table(sample.add_strings(40))
+  sample.layout = :le32
+  sample.base = 0x1_0000
+  sample.add_table(sample.add_strings(44))
+  expect ranked(sample).verdict() is :close_contest(_)
+}

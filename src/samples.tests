@@ -66,6 +66,14 @@ pub fn Sample.add_table(edit self, targets: [Size]) {
   @pad()
 }
 
+// Adds pointers that are too far apart to be a table.
+pub fn Sample.add_lone_pointers(edit self, targets: [Size]) {
+  for target in targets {
+    @add_pointer(target)
+    @add_noise(@rng.between(130, 200))
+  }
+}
+
 // Adds records of four words: a tag, two fields for `link` and a random one. Returns their offsets.
 pub fn Sample.add_records(edit self, count: Size) -> List<Size> {
   var starts = List<Size>()
