@@ -61,6 +61,38 @@ test "two bases with the same evidence are never decided" (plan: Plan, rival: Pl
   expect answer(planted(plan, rival)) is none
 }
 
+// Ways for a rival to have plenty of pointers, and little to show for them.
+type Handicap = among_records | among_even_strings | near_the_leader | like_a_twin
+
+test "a rival with more pointers than the leader is never ignored, whatever it scores" (
+  layout: Layout,
+  handicap: Handicap,
+  count: Count,
+  seed: u32,
+) {
+  base = odd_base(layout).round_down(256)
+  var sample = Sample(layout, base, seed)
+  sample.plant(:table, count / 3)
+  sample.plant(:record_table, count / 3)
+
+  sample.base = base - 0x8000
+  match handicap {
+    :among_records => sample.add_table(sample.add_records(count + 2)[1..=count])
+    :among_even_strings => sample.add_table(sample.add_strings(count + 2, 15, 15)[1..=count])
+    :near_the_leader => {
+      sample.base = base + u64(8 * sample.rng.between(1, 32))
+      sample.add_lone_pointers(sample.add_strings(2 * count / 3 + 1))
+    }
+    :like_a_twin => {
+      sample.layout = if layout.order is :big { :be16 } else { :le16 }
+      sample.base = base % 0x1_0000 - 2
+      sample.plant(:table, 2 * count / 3 + 1)
+    }
+  }
+
+  expect answer(sample) != (layout, base)
+}
+
 test "each shape that casts votes is decided at a round base" {
   (layout, place) = (each(Layout.all), each(Place.zero, :round))
   shape = each(Shape.table, :structures, :lone, :record_table, :list, :ring)
