@@ -3,7 +3,7 @@
 ## Open questions about the spec
 - **Must the way back work from the moved image alone?** A second search can find other pointers than the first did, so it couldn't be exact. Relocating takes a map that `find --save` wrote, and the round trip holds when the same map is used both ways.
 - **Which pointers are "well supported"?** Those in a table or a mutually linked list. A lone word that hits a target may be luck, so it's cited, but moved only with `--lone`.
-- **How close is a "close contest"?** A rival has more than half of the leader's points. Or it has 4 points, and more than two thirds as many strings, or strings and linked records together. A rival whose pointers are lost among small numbers, as at base 0, may score too little to count, and one that's never nominated isn't in the contest.
+- **How close is a "close contest"?** A rival has more than half of the leader's points. Or it has 4 points, and more than two thirds as many strings, or strings and linked records together. Or, whatever it scores, its own pointers reach more than two thirds as many targets, with a string counted twice.
 - **How long may filler's pattern be?** 256 bytes, as a record may. A longer one counts as data. With no limit, a ROM that's mirrored three times in its dump would be all filler.
 - **May a target start with zeros or filler?** A string can't. A record or a list's node can, since its first field may well be 0. It counts because of its steady field or its link, which can't be those.
 
@@ -22,9 +22,10 @@
 - Records are six or more in a row, of up to 256 bytes each, with a field that stays the same in part. One is taken to start at that field, or at the small numbers just before it.
 - A table is evenly spaced pointers, at most 16 words apart, to four or more targets. A list has four or more nodes, with both links in a node's first 8 words.
 - A list whose nodes aren't strings or records casts no votes, so finding its base from it alone takes `--base`.
+- A rival's own pointers are those that the leader doesn't cite, and that are in tables or lists or earn 4 points from strings. A leader with four strings also keeps any other word that it takes to point into the image, unless the rival finds a string there. A leader without them gives up all its words to a rival that reaches more targets in the other byte order.
 - A value votes once, however often it's stored.
 - If the same pointers read well at two widths, the wider wins if it explains nine tenths of them, and the narrower if that's three fifths or less. In between, it's undecided, as it is if the wider only adds zeros to aligned words and isn't aligned itself. Nor does the narrower win if over three fifths of its pointers have the same upper half, with the same exception for zeros, whatever the wider scores. So 64-bit code at a low base, which holds many 32-bit addresses, may need `--width`.
-- A reading that lost on width isn't listed. It can still make a close contest, unless the leader is the same pointers at another width, and a wider leader explains over three fifths of them by itself.
+- A reading that lost on width isn't listed. It can still make a close contest, unless it has too few pointers of its own, the leader is the same pointers at another width, and a wider leader explains over three fifths of them by itself.
 - A base that isn't a multiple of 256 is undecided if fewer than four strings bear it out, or if it's up to two words short of one, as happens when strings start with their length. So is any base that rests on its lists: its strings earn under 4 points, and it has fewer votes beyond chance than half of its nodes. And so is one whose points all come from tables. `--base` lifts all of these.
 - In a large image the vote covers only aligned bases, and always the multiples of 4,096, if need be by a sample of the values. Others are found only where neighboring strings are all pointed at. An undecided report says when this applied.
 - A 64-bit base that isn't a multiple of 4,096 isn't proposed if the image would cross a multiple of 4 GiB.

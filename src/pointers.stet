@@ -151,7 +151,7 @@ pub fn follow(survey: Survey, clues: Clues, base: u64) -> Evidence {
 }
 
 // Every word that could be a pointer and is an address inside the image, in order.
-fn words_inside(survey: Survey, clues: Clues, base: u64) -> List<Word> {
+pub fn words_inside(survey: Survey, clues: Clues, base: u64) -> List<Word> {
   claim is_in_order(result)
   claim every word in result { points_at(survey, clues.layout, base, word.at, word.target) }
   claim has_all_before(result, survey, clues, base, survey.image.size)

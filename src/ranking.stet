@@ -5,6 +5,7 @@ import ./finding { Finding, Interpretation, examine }
 import ./layout { Bits, Layout, Order }
 import ./nominees { Nominees }
 import ./pointers { Pointer }
+import ./rivals
 import ./survey { Survey }
 import ./twins
 import ./verdict { Standing, Verdict }
@@ -28,6 +29,7 @@ pub type Ranking {
   nominations: List<Nominees> = [],  // one for each set of clues
   is_base_given: Bool,
   widened: Interpretation? = none,  // a wider reading that most of the leader's pointers fit
+  rivals: List<Finding> = [],       // those with too many pointers of their own to be ignored
 }
   // No rival is lost between the vote and the verdict.
   claim @nominations.size == @clues.size
@@ -88,6 +90,19 @@ fn Ranking.cross_examine(edit self, survey: Survey, search: Search) {
       and (search.base is none or search.base == wide.base) {
     @widened = wide
   }
+
+  @rivals = @rivals_of(leader, survey)
+}
+
+fn Ranking.rivals_of(self, finding: Finding, survey: Survey) -> List<Finding> {
+  proved require @is_of(survey)
+
+  leader = rivals.Leader(survey, @clues_of(finding), finding)
+  parallel
+    .map(@examined, other => {
+      if leader.is_rivaled_by(other, survey, @clues_of(other)) { some(other) } else { none }
+    })
+    .filter_map(rival => rival)
 }
 
 // The low bits of the leader's base say where whole words start, if its strings bear them out.
@@ -111,6 +126,11 @@ fn Ranking.skews_to_try(self, layout: Layout, search: Search) -> List<Size> {
 
 fn Ranking.clues_for(self, layout: Layout, skew: Size) -> read Clues? {
   @clues.first_where(clues => clues.layout == layout and clues.skew == skew)
+}
+
+fn Ranking.clues_of(self, finding: Finding) -> read Clues {
+  @clues_for(finding.layout, finding.skew)
+    else panic("a finding comes from one of the ranking's sets of clues")
 }
 
 // Holds a vote under each new set of clues, and ranks its nominees along with the earlier ones.
@@ -188,7 +208,7 @@ pub fn Ranking.contenders(self) -> List<Finding> {
   @findings + @examined.filter(other => {
     (other.layout != leader.layout or other.base != leader.base)
       and not @findings.has(other)
-      and not twins.accounts_for(leader, other)
+      and (@rivals.has(other) or not twins.accounts_for(leader, other))
   })
 }
 
@@ -205,12 +225,20 @@ pub fn Ranking.verdict(self) -> Verdict {
     every other in @examined { is_no_threat(@findings[0], other) }
   }
 
+  // Nor does it win because a rival with pointers of its own scored little, or passed for its twin.
+  claim if result is :decided {
+    every other in @examined {
+      if @rivals.has(other) { other.interpretation() == @findings[0].interpretation() }
+    }
+  }
+
   is_anchored = @is_base_given or @findings.first() is some(leader) and leader.is_anchored()
   verdict.decide(
     @contenders().map(finding => Standing {
       score: finding.score(),
       strings: finding.strings.count,
       linked: min(finding.list_nodes, finding.records.count),
+      has_own_pointers: @rivals.has(finding),
     }),
     @leaders_twin() is not none,
     is_anchored,
@@ -244,9 +272,7 @@ pub fn Ranking.cite(self, survey: Survey, finding: Finding) -> List<Pointer> {
     }
   }
 
-  clues = @clues_for(finding.layout, finding.skew)
-    else panic("a finding comes from one of the ranking's sets of clues")
-  pointers.follow(survey, clues, finding.base).pointers
+  pointers.follow(survey, @clues_of(finding), finding.base).pointers
 }
 
 // The layouts that the user allows, and that have room for the image.

@@ -11,8 +11,8 @@ pub type Verdict =
   | unanchored                  // the leader may be a few bytes off
 
 // `strings` is how many strings it finds pointers to, and `linked` how many records it finds in
-// lists.
-pub data Standing { score: Size, strings: Size, linked: Size = 0 }
+// lists. `has_own_pointers` is whether it comes close even without the leader's words.
+pub data Standing { score: Size, strings: Size, linked: Size = 0, has_own_pointers: Bool = false }
 
 // Random bytes hardly ever give a base this much.
 pub fn is_promising(score: Size) -> Bool { 3 * score >= min_score }
@@ -21,6 +21,7 @@ pub fn is_promising(score: Size) -> Bool { 3 * score >= min_score }
 // compared by its strings, and by those together with its linked records.
 fn is_close(leader: Standing, rival: Standing) -> Bool {
   2 * rival.score > leader.score
+    or rival.has_own_pointers
     or (is_promising(rival.score) and 3 * rival.strings > 2 * leader.strings)
     or (is_promising(rival.score)
       and 3 * (rival.strings + rival.linked) > 2 * (leader.strings + leader.linked))
@@ -35,6 +36,7 @@ pub fn decide(standings: [Standing], has_twin: Bool, is_anchored: Bool) -> Verdi
       and is_anchored
       and every rival in standings[1..] {
         standings[0].score >= 2 * rival.score
+          and not rival.has_own_pointers
           and (rival.score < 4 or 2 * standings[0].strings >= 3 * rival.strings)
           and (rival.score < 4
             or 2 * (standings[0].strings + standings[0].linked)

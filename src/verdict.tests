@@ -27,3 +27,8 @@ test "a promising rival is also compared by its linked records" {
   expect decide([leader, Standing { score: 4, strings: 0, linked: 20 }], false, true) == :decided
   expect decide([leader, Standing { score: 3, strings: 0, linked: 21 }], false, true) == :decided
 }
+
+test "a rival with pointers of its own is close, whatever it scores" {
+  rival = Standing { score: 0, strings: 0, has_own_pointers: true }
+  expect decide([Standing { score: 40, strings: 30 }, rival], false, true) == :close_contest(1)
+}
