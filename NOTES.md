@@ -29,6 +29,6 @@
 - A base that isn't a multiple of 256 is undecided if fewer than four strings bear it out, or if it's up to two words short of one, as happens when strings start with their length. So is any base that rests on its lists: its strings earn under 4 points, and it has fewer votes beyond chance than half of its nodes. And so is one whose points all come from tables. `--base` lifts all of these.
 - In a large image the vote covers only aligned bases, and always the multiples of 4,096, if need be by a sample of the values. Others are found only where neighboring strings are all pointed at. An undecided report says when this applied.
 - A 64-bit base that isn't a multiple of 4,096 isn't proposed if the image would cross a multiple of 4 GiB.
-- Words are read at multiples of their width from the file's start, and also where the leading base would align them. If the leader has fewer than four strings, they're also read wherever its pointers could be parts of others, and at every offset before it's decided. A dump that starts at an odd address may need `--unaligned`.
+- Words are read at multiples of their width from the file's start, and also where the leading base would align them. If the leader has fewer than four strings, they're also read wherever its pointers could be parts of others, and at every offset if it has 16 bits, or 12 to 23 points. A dump that starts at an odd address may need `--unaligned`.
 - Pointers that share bytes are left out of a map.
 - An address is hexadecimal after 0x, or else decimal with no leading 0.

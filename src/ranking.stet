@@ -114,9 +114,10 @@ fn Ranking.skews_to_try(self, layout: Layout, search: Search) -> List<Size> {
 
   may_be_a_part = twins.is_wider(layout, leader.layout) and not leader.has_strings()
 
-  // Pieces of pointers can reach records in any layout. The wide layouts have many skews, so
-  // they wait until such a leader is about to win.
-  may_be_pieces = not leader.has_strings() and (layout.bytes == 2 or @verdict() is :decided)
+  // Pieces of pointers can reach records in the other byte order too, though at more than 16 bits
+  // they don't reach enough for a high score.
+  may_be_pieces = not leader.has_strings()
+    and (leader.layout.bytes == 2 or verdict.min_score <= leader.score() < 2 * verdict.min_score)
   List.filled_by(layout.bytes, skew => Size(skew)).filter(skew => {
     skew == layout.aligned_skew(leader.base)
       or (may_be_a_part and skew % leader.layout.bytes == leader.skew)

@@ -428,3 +428,14 @@ test "a rival isn't the leader's twin just because its base is within a word of 
   sample.add_table(sample.add_strings(44))
   expect ranked(sample).verdict() is :close_contest(_)
 }
+
+test "thousands of records are decided without a search of every skew" {
+  var sample = Sample(each(Layout.le32, :be32), 0x2000_0000)
+  var records = sample.add_records(5000)
+  sample.rng.shuffle(edit records)
+  if each(false, true) { sample.link(records) } else { sample.add_table(records) }
+
+  ranking = ranked(sample)
+  expect ranking.verdict() == :decided and ranking.findings[0].base == sample.base
+  expect ranking.clues.all(clues => clues.skew % 4 == 0)
+}
