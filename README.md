@@ -69,7 +69,7 @@ These hold for every run that doesn't panic.
 **Maps and relocating**
 - Without `--lone`, each pointer in a map is in a table or a list. Each one that's cited as such is in the map, as is each lone one with `--lone`, unless it shares bytes with another of them.
 - The file that `--save` writes reads back as the map that was chosen. Any map's file, even an edited one, is refused or is read as just the pointers that it lists.
-- The file that `relocate` writes differs from the one that it read only in the map's pointers, and each of those reaches the same target at the new base. The move succeeds whenever the map describes the image and there's room at both bases. That there's room at the base that `find` decides on is only tested.
+- The file that `relocate` writes differs from the one that it read only in the map's pointers, and each of those reaches the same target at the new base. The move succeeds whenever the map describes the image and there's room at both bases. That there's room at the base that `find` decides on is checked on every run.
 - Whenever an image can be moved, the same map moves it back, and that restores every byte.
 
 The compiler also checks that the only way it writes a file is to create a new one. That a map's pointers are in order and don't overlap is checked at run time, and so is the order of the targets.

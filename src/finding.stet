@@ -29,6 +29,7 @@ pub data Finding {
 }
 
 pub fn examine(survey: Survey, clues: Clues, base: u64) -> Finding {
+  require clues.layout.fits(base, survey.image.size)
   proved require clues.are_from(survey)
   claim result.layout == clues.layout and result.skew == clues.skew and result.base == base
   claim result.strings.points
