@@ -38,7 +38,7 @@ Find its base, move it, and move it back:
 
 If the answer is undecided, add what you know with `--width`, `--order` or `--base`. Try `--unaligned` for a machine that doesn't align its pointers, such as a 6502 or a 68000. `find --help` lists the rest. The exit code is 0 for a decided answer or a finished move, 1 for undecided, and 2 for an error.
 
-**Keep the map, and use the same one for the way back.** It's a text file of offsets, so it serves at any base, and you can delete lines that you doubt. It lists only the pointers in tables and linked lists, unless you add `--lone`. Pointers to code or into the middle of an object, and addresses that instructions build, aren't found. So a moved image is for study, and won't usually run.
+**Keep the map, and use the same one for the way back.** It's a text file of offsets, so it serves at any base, and you can delete lines that you doubt. It lists only the pointers in tables and linked lists, unless you add `--lone`. Pointers to code or into the middle of an object, and addresses that instructions build, aren't found, and a run of equal pointers is taken for filler. So a moved image is for study, and won't usually run.
 
 ## How it decides
 1. It sets aside zeros, filler and text, and finds where strings and repeated records start.
@@ -57,13 +57,13 @@ These hold for every run that doesn't panic.
 - Each word that's read is cited if it reaches a string or a record that was found, unless it's zeros, filler or text. Every string that ends in a NUL is found. Finding the other strings, all the records and the text is only tested.
 
 **Zeros and filler**
-- The search for filler finds all of it, and nothing else.
+- The search for filler finds all of it, and nothing else, where filler is a repeated pattern of up to 256 bytes.
 - No word that's cited, put in a map, given to the vote or checked for tables and lists is all ones, or only zeros and filler.
 - No target is just zeros and filler. A string starts with four printable bytes that aren't filler. A record or a node may start with filler, but a record has a field in its first 256 bytes that isn't, and a node has such a word among its first 8.
 - A base's votes from strings are no more than the values that are exactly their addresses, and likewise for records. The counting that picks the nominees, and turning votes and checks into a score, are only tested.
 
 **Close contests**
-- Every nominee is examined. An answer is decided only if it has 12 points, and nothing else that was examined is a close rival, as NOTES.md defines that. That includes those that aren't listed. The one exception is the leader's own base at another width, to within a word, when the wider of the two leads with over three fifths of the pointers, or the narrower leads and the wider has no more than that. Which bases are nominated, and what they score, are only tested.
+- Every nominee is examined. An answer is decided only if it has 12 points, and nothing else that was examined is a close rival by its points, strings or linked records, as NOTES.md defines that. That includes those that aren't listed. The one exception is the leader's own base at another width, to within a word, when the wider of the two leads with over three fifths of the pointers, or the narrower leads and the wider has no more than that. A rival that's found to have enough pointers of its own stops a decision too, with no exception. Finding those, which bases are nominated, what they score and the choice of width are only tested.
 - `find` exits with 0, or saves a map, only for a decided answer.
 
 **Maps and relocating**
@@ -77,4 +77,4 @@ The compiler also checks that the only way it writes a file is to create a new o
 ## What's only tested
 That the answer is the right one. It's an inference, and can be wrong. The tests plant tables, arrays of structures, lone pointers, lists and rings in every layout, at low, round, odd and high bases, with and without a second base. They compare the vote, its weighing and the search for tables with plain versions, and a moved image with a real linker's output.
 
-In one run of 192,000 images like those in src/planted.tests, 18 were decided wrongly, or despite a second base. None of those had pointers to strings, so doubt an answer that rests on records and lists. A long `stet test --for` may draw such an image.
+In one run of 300,000 images like those in src/planted.tests, one was decided despite a second base, and none at a base that wasn't planted. That one had no planted pointers to strings, so doubt an answer that rests on records and lists. A long `stet test --for` may draw such an image. Doubt a score that's barely 12, too: of 4,000 images whose tables pointed only at code, one was decided by luck, with 14.
