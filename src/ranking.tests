@@ -372,6 +372,10 @@ test "records that only a narrow reading finds don't decide on its width" {
   expect_found(sample, Search { bits: 64 })
 }
 
+test "an upper half that reaches a target itself doesn't make the pointers narrow" {
+  expect ranked(with_small_records(:le64, :le32, 0x92e8_0000_9000, 3)).verdict() == :width_in_doubt
+}
+
 type Few = Size where it <= 60
 
 test "pointers that all have the same upper half are never decided to be narrow" (
