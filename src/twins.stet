@@ -1,6 +1,7 @@
 // One pointer can be read at two widths. The low half of a 64-bit pointer is a good 32-bit
 // pointer, and a 32-bit pointer with zeros beside it is a good 64-bit one. Two interpretations
 // that are related in this way are twins, and they aren't rivals in the usual sense.
+import bitset { BitSet }
 import ./finding { Finding, Interpretation }
 import ./layout { Layout }
 import ./pointers { Pointer }
@@ -52,11 +53,15 @@ pub fn widened(image: [u8], narrow: Finding, cited: [Pointer]) -> Interpretation
     layout => is_wider(layout, narrow.layout) and layout.bytes == 2 * half
   )
 
+  offsets = BitSet.of(cited.map(pointer => pointer.at))
   var counts = Map<(Size, u64), Int>()  // by skew and base
   for pointer in cited {
     at = if wide.order is :big { pointer.at - half } else { pointer.at }
     if 0 <= at <= image.size - wide.bytes {
-      counts.increment((at % wide.bytes, wide.load(image, at) - u64(pointer.target)))
+      // The upper half may be cited too, and then the wide word explains both.
+      base = wide.load(image, at) - u64(pointer.target)
+      counts.get_or_insert((at % wide.bytes, base), 0) += Int(offsets.has(at))
+        + Int(offsets.has(at + half))
     }
   }
 
