@@ -85,24 +85,27 @@ fn Ranking.cross_examine(edit self, survey: Survey, search: Search) {
 
   leader = @findings[0]
   cited = @cite(survey, leader)
+  @rivals = @rivals_of(leader, survey)
   if search.bits is none
       and twins.widened(survey.image, leader, cited) is some(wide)
       and (search.base is none or search.base == wide.base) {
     @widened = wide
   }
-
-  @rivals = @rivals_of(leader, survey)
 }
 
 fn Ranking.rivals_of(self, finding: Finding, survey: Survey) -> List<Finding> {
   proved require @is_of(survey)
 
   leader = rivals.Leader(survey, @clues_of(finding), finding)
-  parallel
-    .map(@examined, other => {
-      if leader.is_rivaled_by(other, survey, @clues_of(other)) { some(other) } else { none }
-    })
-    .filter_map(rival => rival)
+  var found = List<Finding>()
+  for clues in @clues {
+    others = @examined.filter(other => other.layout == clues.layout and other.skew == clues.skew)
+    for i, is_rival in parallel.map(others, other => leader.is_rivaled_by(other, survey, clues)) {
+      if is_rival { found.push(others[i]) }
+    }
+  }
+
+  found
 }
 
 // The low bits of the leader's base say where whole words start, if its strings bear them out.
