@@ -376,6 +376,12 @@ test "an upper half that reaches a target itself doesn't make the pointers narro
   expect ranked(with_small_records(:le64, :le32, 0x92e8_0000_9000, 3)).verdict() == :width_in_doubt
 }
 
+test "a base that only records bear out doesn't show that wide words are misaligned" {
+  var sample = with_small_records(:be64, :be32, 0xff_0000_9000, 1)
+  sample.image.remove_range(0, 2)
+  expect ranked(sample).verdict() == :width_in_doubt
+}
+
 type Few = Size where it <= 60
 
 test "pointers that all have the same upper half are never decided to be narrow" (
