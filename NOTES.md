@@ -27,7 +27,7 @@
 - A list whose nodes aren't strings or records casts no votes, so finding its base from it alone takes `--base`.
 - A rival's own pointers are those that the leader doesn't cite, and that are in tables or lists or earn 4 points from strings. A leader with four strings also keeps any other word that it takes to point into the image, unless the rival finds a string there. A leader without them gives up all its words to a rival that reaches more targets in the other byte order.
 - A value votes once, however often it's stored.
-- If the same pointers read well at two widths, the wider wins if it explains nine tenths of them, and the narrower if that's three fifths or less. In between, it's undecided, as it is if the wider only adds zeros to aligned words and isn't aligned itself. Nor does the narrower win if over three fifths of its pointers have the same upper half, with the same exception for zeros, whatever the wider scores. So 64-bit code at a low base, which holds many 32-bit addresses, may need `--width`.
+- If the same pointers read well at two widths, the wider wins if it explains nine tenths of them, and the narrower if that's three fifths or less. In between, it's undecided, as it is if the wider only adds zeros to aligned words and isn't aligned itself. Nor does the narrower win if over three fifths of its pointers have the same upper half, whatever the wider scores, unless that half is zero and four strings show that it isn't aligned. So 64-bit code at a low base, which holds many 32-bit addresses, may need `--width`.
 - A reading that lost on width isn't listed. It can still make a close contest. If the leader is the same pointers at another width, and a wider leader explains over three fifths of them by itself, that takes pointers of its own.
 - A base that isn't a multiple of 256 is undecided if fewer than four strings bear it out, or if it's up to two words short of one, as happens when strings start with their length. So is any base that rests on its lists: its strings earn under 4 points, and it has fewer votes beyond chance than half of its nodes. And so is one whose points all come from tables. `--base` lifts all of these.
 - In a large image the vote covers only aligned bases, and always the multiples of 4,096, if need be by a sample of the values. Others are found only where neighboring strings are all pointed at. An undecided report says when this applied.

@@ -66,8 +66,9 @@ pub fn widened(image: [u8], narrow: Finding, cited: [Pointer]) -> Interpretation
   }
 
   for (skew, base), count in counts {
-    // Zeros beside the pointers are no evidence for a wide word that isn't even aligned.
-    if base == narrow.base and skew != wide.aligned_skew(base) { continue }
+    // Zeros are no evidence for a wide word that isn't aligned, but only strings can show that.
+    is_misaligned = narrow.has_strings() and skew != wide.aligned_skew(base)
+    if base == narrow.base and is_misaligned { continue }
     if not is_narrow(count, cited.size) { return Interpretation { layout: wide, base } }
   }
 
