@@ -244,3 +244,48 @@ test "a rival that was dropped as a twin still stops a leader that explains far 
     expect run_command("find dump --width 16").exit_code == 0
   })
 }
+
+const names = "boot failed,ready,low battery,sensor is missing,halt,door open,no card,link is down,"
+  + "flash erased,retry later"
+
+// Adds ten strings, and zeros up to `end`. Returns the strings' offsets.
+fn Sample.add_names(edit self, end: Size = 128) -> List<Size> {
+  var starts = List<Size>()
+  for name in names.split(',') {
+    starts.push(@image.size)
+    @image.extend("{name}\0")
+  }
+
+  @image.grow_to(end, 0)
+  starts
+}
+
+test "32-bit structures with a 1 after each name aren't decided as 64-bit" with scenarios {
+  var sample = Sample(:le32, 0x0800_0000)
+  for i, name in sample.add_names() {
+    sample.add_pointer(name)
+    for number in [1, 100 + i, 1 + 7 * i] { sample.add_word(u64(number)) }
+  }
+
+  with_image(sample.image, () => {
+    expect run_command("find dump --top 0 --cite 0 --save map") == CommandResult {
+      exit_code: 1,
+      stdout: "Undecided: a close contest between 64-bit little-endian at 0x0000000108000000 and"
+        + " 32-bit little-endian at 0x08000000. They differ only in width, which --width settles.\n",
+      stderr: "dumpbase: no map was saved, since nothing was decided\n",
+    }
+
+    expect read_file("map") is none
+    expect run_command("find dump --top 0 --cite 0 --width 64")
+      == CommandResult { stdout: "Decided: 64-bit little-endian at 0x0000000108000000.\n" }
+  })
+}
+
+test "64-bit pointers that are side by side are decided" with scenarios {
+  var sample = Sample(:le64, 0x0800_0000)
+  sample.add_table(sample.add_names())
+  with_image(sample.image, () => {
+    expect run_command("find dump --top 0 --cite 0")
+      == CommandResult { stdout: "Decided: 64-bit little-endian at 0x0000000008000000.\n" }
+  })
+}
