@@ -75,6 +75,17 @@ pub spec fn is_in_list(survey: Survey, layout: Layout, base: Int, at: Int) -> Bo
   }
 }
 
+// Whether two pointers are side by side, and each is in a table or a list.
+pub spec fn has_adjacent(survey: Survey, layout: Layout, base: Int) -> Bool {
+  any at in 0..survey.image.size {
+    is_supported(survey, layout, base, at) and is_supported(survey, layout, base, at + layout.bytes)
+  }
+}
+
+spec fn is_supported(survey: Survey, layout: Layout, base: Int, at: Int) -> Bool {
+  is_in_table(survey, layout, base, at) or is_in_list(survey, layout, base, at)
+}
+
 // Whether all that's said of a cited pointer is true of the image.
 pub spec fn Pointer.is_true(self, survey: Survey, layout: Layout, base: Int) -> Bool {
   points_at(survey, layout, base, @at, @target)

@@ -46,8 +46,22 @@ spec fn are_examined(examined: [Finding], clues: Clues, bases: [u64]) -> Bool {
   }
 }
 
+// Whether a finding has 64 bits, and neither the user nor the image's size rules out its low half.
+spec fn could_be_32_bit(finding: Finding, survey: Survey, search: Search) -> Bool {
+  low_half = finding.base % 0x1_0000_0000
+  finding.layout.bytes == 8
+    and search.bits is none
+    and (search.base is none or search.base == low_half)
+    and low_half + survey.image.size <= 0x1_0000_0000
+}
+
 pub fn rank(survey: Survey, search: Search) -> Ranking {
   claim result.is_of(survey)
+
+  // The harm: taking the field beside each 32-bit pointer for its upper half.
+  claim if result.verdict() is :decided and could_be_32_bit(result.findings[0], survey, search) {
+    pointers.has_adjacent(survey, result.findings[0].layout, result.findings[0].base)
+  }
 
   layouts = search.layouts(survey.image.size)
   grid: Grid = if search.is_unaligned { :every_byte } else { :aligned(0) }

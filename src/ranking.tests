@@ -449,3 +449,26 @@ test "thousands of records are decided without a search of every skew" {
   expect ranking.verdict() == :decided and ranking.findings[0].base == sample.base
   expect ranking.clues.all(clues => clues.skew % 4 == 0)
 }
+
+type Fields = Size where 1 <= it <= 8
+
+test "32-bit structures are never decided as 64-bit, whatever constant is beside their pointers" (
+  order: Order,
+  constant: u32,
+  other_fields: Fields,
+  is_base_given: Bool,
+  is_unaligned: Bool,
+  seed: u16,
+) {
+  var sample = Sample(if order is :big { :be32 } else { :le32 }, 0x0800_0000, seed)
+  for target in sample.add_strings(30) {
+    if order is :big { sample.add_word(constant) }
+    sample.add_pointer(target)
+    if order is :little { sample.add_word(constant) }
+    for _ in 0..other_fields { sample.add_word(u64(sample.rng.below(2000))) }
+  }
+
+  base: u64? = if is_base_given { sample.base } else { none }
+  ranking = ranked(sample, Search { base, is_unaligned })
+  expect ranking.verdict() is not :decided or ranking.findings[0].layout.bytes < 8
+}
