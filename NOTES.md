@@ -4,7 +4,6 @@
 - **Must the way back work from the moved image alone?** A second search can find other pointers than the first did, so it couldn't be exact. Relocating takes a map that `find --save` wrote, and the round trip holds when the same map is used both ways.
 - **Which pointers are "well supported"?** Those in a table or a mutually linked list. A lone word that hits a target may be luck, so it's cited, but moved only with `--lone`. Plain numbers can pass for a table, as 0, 8, 16 and so on do beside an array of records at base 0, and then they're moved. The alternative is to move only the tables that fit no base close by, which leaves behind real ones that cover part of an array.
 - **Should a table's repeated entries be moved?** Three equal pointers in a row are filler (four, at 16 bits), so they stay at the old base, and aren't counted as left out. The alternative is to move filler that's in step with a table, though it's no evidence.
-- **May a constant beside each pointer decide the width?** An array of 32-bit pointers that each have a 0 or a 1 after them has the same bytes as a 64-bit table. With no other pointers, it's decided as 64-bit. The alternative is that every 64-bit image needs `--width`.
 - **How close is a "close contest"?** A rival has more than half of the leader's points. Or it has 4 points, and more than two thirds as many strings, or strings and linked records together. Or, whatever it scores, its own pointers reach more than two thirds as many targets, with a string counted twice.
 - **May an answer be decided if a rival could have been missed?** It is. A base that's never nominated isn't in the contest, however many pointers it has: one that isn't aligned, in a large image, or one with only a scattered list. Lone pointers can also be lost among small numbers, as at base 0. The alternative is a full vote, whose time grows with the square of the size, or to call every large image undecided.
 - **How long may filler's pattern be?** 256 bytes, as a record may. A longer one counts as data. With no limit, a ROM that's mirrored three times in its dump would be all filler.
@@ -28,6 +27,7 @@
 - A rival's own pointers are those that the leader doesn't cite, and that are in tables or lists or earn 4 points from strings. A leader with four strings also keeps any other word that it takes to point into the image, unless the rival finds a string there. A leader without them gives up all its words to a rival that reaches more targets in the other byte order.
 - A value votes once, however often it's stored.
 - If the same pointers read well at two widths, the wider wins if it explains nine tenths of them, and the narrower if that's three fifths or less. In between, it's undecided, as it is if the wider only adds zeros to aligned words and isn't aligned itself. Nor does the narrower win if over three fifths of its pointers have the same upper half, whatever the wider scores, unless that half is zero and four strings show that it isn't aligned. So 64-bit code at a low base, which holds many 32-bit addresses, may need `--width`.
+- A 64-bit leader is decided only if two of the pointers that it cites as `table` or `list` are side by side, 8 bytes apart. If that's all it lacks, the report says that it and its 32-bit reading differ only in width. `--width 64` lifts this, and so does a `--base` that's too high for 32 bits, or an image that crosses a multiple of 4 GiB.
 - A reading that lost on width isn't listed. It can still make a close contest. If the leader is the same pointers at another width, and a wider leader explains over three fifths of them by itself, that takes pointers of its own.
 - A base that isn't a multiple of 256 is undecided if fewer than four strings bear it out, or if it's up to two words short of one, as happens when strings start with their length. So is any base that rests on its lists: its strings earn under 4 points, and it has fewer votes beyond chance than half of its nodes. And so is one whose points all come from tables. `--base` lifts all of these.
 - In a large image the vote covers only aligned bases, and always the multiples of 4,096, if need be by a sample of the values. Others are found only where neighboring strings are all pointed at. An undecided report says when this applied.

@@ -48,6 +48,9 @@ If the answer is undecided, add what you know with `--width`, `--order` or `--ba
 
 On four cores, real programs of 1 to 5 MB take about a second, and one of 110 MB takes about 12. Memory peaks at some 12 times a large image's size, or 40 with `--unaligned` or if it's nearly all pointers.
 
+## Limits
+- **The bytes can't always settle the width.** 64 bits are decided only if two pointers in tables or lists are side by side, or 32 bits have no room at that base. So a real 64-bit image with only arrays of structures, or only lone pointers, needs `--width 64`. Bare 32-bit `{pointer, constant}` pairs still pass for a 64-bit table, and need `--width 32`.
+
 ## What's proved
 These hold for every run that doesn't panic.
 
@@ -63,7 +66,8 @@ These hold for every run that doesn't panic.
 - A base's votes from strings are no more than the values that are exactly their addresses, and likewise for records. The counting that picks the nominees, and turning votes and checks into a score, are only tested.
 
 **Close contests**
-- Every nominee is examined. An answer is decided only if it has 12 points, and nothing else that was examined is a close rival by its points, strings or linked records, as NOTES.md defines that. That includes those that aren't listed. The one exception is the leader's own base at another width, to within a word, when the wider of the two leads with over three fifths of the pointers, or the narrower leads and the wider has no more than that. A rival that's found to have enough pointers of its own stops a decision too, with no exception. Finding those, which bases are nominated, what they score and the choice of width are only tested.
+- Every nominee is examined. An answer is decided only if it has 12 points, and nothing else that was examined is a close rival by its points, strings or linked records, as NOTES.md defines that. That includes those that aren't listed. The one exception is the leader's own base at another width, to within a word, when the wider of the two leads with over three fifths of the pointers, or the narrower leads and the wider has no more than that. A rival that's found to have enough pointers of its own stops a decision too, with no exception. Finding those, which bases are nominated, what they score and the choice of width, apart from the next rule, are only tested.
+- A 64-bit answer is decided only if two pointers are side by side, each in a table or a list, or else `--width`, `--base` or crossing a multiple of 4 GiB rules out its 32-bit reading. That such an image does get decided is only tested.
 - `find` exits with 0, or saves a map, only for a decided answer.
 
 **Maps and relocating**

@@ -31,6 +31,18 @@ fn answer(sample: Sample, search: Search = Search {}) -> (Layout, u64)? {
   (ranked.findings[0].layout, ranked.findings[0].base)
 }
 
+// 64-bit pointers that are never side by side can't be decided without --width.
+fn search_for(layout: Layout, shape: Shape) -> Search {
+  if layout.bytes == 8 and shape is :structures | :lone { Search { bits: 64 } } else { Search {} }
+}
+
+// The plain search, and another if that one can never decide.
+fn Plan.searches(self) -> List<Search> {
+  var searches: List<Search> = [Search {}]
+  searches.push_unique(search_for(@layout, @shape))
+  searches
+}
+
 // A rival gets as many pointers as the plan's own base, in the same shape.
 fn planted(plan: Plan, rival: Place? = none) -> Sample {
   var sample = Sample(plan.layout, 0, plan.seed)
@@ -54,11 +66,13 @@ test "whatever holds the pointers, and wherever the base is, no wrong answer is 
   plan: Plan,
 ) {
   sample = planted(plan)
-  expect (answer(sample) else (plan.layout, sample.base)) == (plan.layout, sample.base)
+  for search in plan.searches() {
+    expect (answer(sample, search) else (plan.layout, sample.base)) == (plan.layout, sample.base)
+  }
 }
 
 test "two bases with the same evidence are never decided" (plan: Plan, rival: Place) {
-  expect answer(planted(plan, rival)) is none
+  for search in plan.searches() { expect answer(planted(plan, rival), search) is none }
 }
 
 // Ways for a rival to have plenty of pointers, and little to show for them.
@@ -102,7 +116,7 @@ test "each shape that casts votes is decided at a round base" {
   search = if (layout, shape) == (:le16, :record_table) {
     Search { order: :little }
   } else {
-    Search {}
+    search_for(layout, shape)
   }
 
   expect answer(sample, search) == (layout, sample.base)
@@ -115,7 +129,7 @@ test "a map has the planted pointers, and moves them as if they'd been planted t
   there.plant(shape, 40)
 
   survey = Survey(here.image)
-  map = selection.select(survey, ranking.rank(survey, Search {}), false).map
+  map = selection.select(survey, ranking.rank(survey, search_for(layout, shape)), false).map
   expect map.words.map(word => word.at) == here.pointers.sorted()
   expect relocation.relocate(here.image, map, there.base) == there.image
 }

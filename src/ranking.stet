@@ -28,8 +28,8 @@ pub type Ranking {
   clues: List<Clues> = [],
   nominations: List<Nominees> = [],  // one for each set of clues
   is_base_given: Bool,
-  widened: Interpretation? = none,  // a wider reading that most of the leader's pointers fit
-  rivals: List<Finding> = [],       // those with too many pointers of their own to be ignored
+  other_width: Interpretation? = none,  // a twin that the leader's pointers don't rule out
+  rivals: List<Finding> = [],           // those with too many pointers of their own to be ignored
 }
   // No rival is lost between the vote and the verdict.
   claim @nominations.size == @clues.size
@@ -59,7 +59,9 @@ pub fn rank(survey: Survey, search: Search) -> Ranking {
   claim result.is_of(survey)
 
   // The harm: taking the field beside each 32-bit pointer for its upper half.
-  claim if result.verdict() is :decided and could_be_32_bit(result.findings[0], survey, search) {
+  claim if result.verdict() returns outcome
+      and outcome is :decided
+      and could_be_32_bit(result.findings[0], survey, search) {
     pointers.has_adjacent(survey, result.findings[0].layout, result.findings[0].base)
   }
 
@@ -96,15 +98,18 @@ fn Ranking.add_skews(edit self, survey: Survey, search: Search) {
 fn Ranking.cross_examine(edit self, survey: Survey, search: Search) {
   proved require @is_of(survey)
   claim @is_of(survey)
+  claim if @other_width is none and could_be_32_bit(@findings[0], survey, search) {
+    pointers.has_adjacent(survey, @findings[0].layout, @findings[0].base)
+  }
 
   leader = @findings[0]
   cited = @cite(survey, leader)
   @rivals = @rivals_of(leader, survey)
-  if search.bits is none
-      and twins.widened(survey.image, leader, cited) is some(wide)
-      and (search.base is none or search.base == wide.base) {
-    @widened = wide
-  }
+  if search.bits is not none { return }
+
+  twin =
+    twins.narrowed(survey.image.size, leader, cited) else twins.widened(survey.image, leader, cited)
+  if search.base is none or search.base == twin?.base { @other_width = twin }
 }
 
 fn Ranking.rivals_of(self, finding: Finding, survey: Survey) -> List<Finding> {
@@ -250,6 +255,8 @@ pub fn Ranking.verdict(self) -> Verdict {
     }
   }
 
+  claim if result is :decided { @other_width is none }
+
   is_anchored = @is_base_given or @findings.first() is some(leader) and leader.is_anchored()
   verdict.decide(
     @contenders().map(finding => Standing {
@@ -268,7 +275,7 @@ pub fn Ranking.leaders_twin(self) -> Interpretation? {
   leader = try @findings.first()
   listed =
     @findings.first_where(other => twins.are_twins(leader, other) or twins.are_twins(other, leader))
-  listed?.interpretation() else @widened
+  listed?.interpretation() else @other_width
 }
 
 pub fn Ranking.cite(self, survey: Survey, finding: Finding) -> List<Pointer> {

@@ -24,7 +24,14 @@ fn with_lone_pointers(layout: Layout, base: u64, seed: Int = 1) -> Sample {
 
 test "pointers to strings give away the width, the byte order and the base" {
   layout = each(Layout.all)
-  expect_found(with_lone_pointers(layout, odd_base(layout)))
+  sample = with_lone_pointers(layout, odd_base(layout))
+  if layout.bytes < 8 { return expect_found(sample) }
+
+  // Each could be a 32-bit pointer with a constant beside it.
+  ranking = ranked(sample)
+  expect ranking.verdict() == :width_in_doubt
+  expect (ranking.findings[0].layout, ranking.findings[0].base) == (layout, sample.base)
+  expect_found(sample, Search { bits: 64 })
 }
 
 test "a low base doesn't hide the width" {
@@ -471,4 +478,54 @@ test "32-bit structures are never decided as 64-bit, whatever constant is beside
   base: u64? = if is_base_given { sample.base } else { none }
   ranking = ranked(sample, Search { base, is_unaligned })
   expect ranking.verdict() is not :decided or ranking.findings[0].layout.bytes < 8
+}
+
+// Adds an array of structures of two words, whose pointers are never side by side.
+fn Sample.add_named_ids(edit self, names: [Size]) {
+  for id, name in names {
+    @add_pointer(name)
+    @add_word(u64(id))
+  }
+
+  @add_noise(200)
+}
+
+test "only a table's or a list's pointers that are side by side decide on 64 bits" {
+  (wide, narrow) = each((Layout.le64, Layout.le32), (:be64, :be32))
+  search = Search { is_unaligned: each(false, true) }
+  var sample = Sample(wide, 0x7f12_8040_0000)
+  strings = sample.add_strings(40)
+  sample.add_named_ids(strings)
+  sample.add_table(strings[..2])  // These are too few to be a table.
+  sample.add_noise(200)
+
+  ranking = ranked(sample, search)
+  expect ranking.verdict() == :width_in_doubt and ranking.findings[0].layout == wide
+  expect ranking.leaders_twin() == Interpretation { layout: narrow, base: 0x8040_0000 }
+
+  if each(false, true) {
+    sample.add_table(strings[..4])
+  } else {
+    sample.link(sample.add_records(4))
+  }
+
+  expect_found(sample, search)
+}
+
+fn on_wide_structures(base: u64, image_size: Size, search: Search) -> Verdict {
+  var sample = Sample(:le64, base)
+  sample.add_named_ids(sample.add_strings(40))
+  sample.image.grow_to(image_size, 0)
+  ranked(sample, search).verdict()
+}
+
+// They're decided only where 32 bits are ruled out.
+test on_wide_structures {
+  0x40_0000, 0x1000, Search { order: :little }          => :width_in_doubt
+  0x40_0000, 0x1000, Search { bits: 64 }                => :decided
+  0xffff_f000, 0x1000, Search { base: 0xffff_f000 }     => :width_in_doubt
+  0xffff_f000, 0x1001, Search { base: 0xffff_f000 }     => :decided
+  0x1_0040_0000, 0x1000, Search { base: 0x1_0040_0000 } => :decided
+  0x5_ffff_f000, 0x1000, Search {}                      => :width_in_doubt
+  0x5_ffff_f000, 0x1001, Search {}                      => :decided
 }

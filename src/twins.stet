@@ -75,6 +75,24 @@ pub fn widened(image: [u8], narrow: Finding, cited: [Pointer]) -> Interpretation
   none
 }
 
+// The 32-bit twin of a 64-bit finding, unless its pointers rule that out. A constant field beside
+// each 32-bit pointer passes for an upper half, so that takes two pointers with nothing between.
+pub fn narrowed(image_size: Size, wide: Finding, cited: [Pointer]) -> Interpretation? {
+  narrow: Layout = if wide.layout.order is :big { :be32 } else { :le32 }
+  base = wide.base & narrow.max_address
+  if not is_wider(wide.layout, narrow) or not narrow.fits(base, image_size) { return none }
+
+  supported =
+    BitSet.of(cited.filter(pointer => pointer.support is not :lone).map(pointer => pointer.at))
+  if cited.any(
+    pointer => supported.has(pointer.at) and supported.has(pointer.at + wide.layout.bytes)
+  ) {
+    return none
+  }
+
+  Interpretation { layout: narrow, base }
+}
+
 // Drops each finding that's only another one, read at the wrong width.
 pub fn without_losers(findings: [Finding]) -> List<Finding> {
   claim every finding in result { findings.has(finding) }
