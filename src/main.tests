@@ -289,3 +289,28 @@ test "64-bit pointers that are side by side are decided" with scenarios {
       == CommandResult { stdout: "Decided: 64-bit little-endian at 0x0000000008000000.\n" }
   })
 }
+
+test "an array of small sizes at base 0 is moved only with --lone" with scenarios {
+  var sample = Sample(:le32, 0)
+  sizes: List<Size> = [16, 32, 64, 100]
+  for i, label in ["model 7", "rev. B2", "made in 1998", "serial 4471"] {
+    sample.image.grow_to(sizes[i], 0)
+    sample.image.extend(label)
+  }
+
+  sample.image.grow_to(256, 0)
+  sample.add_table(sample.add_names(384))
+  sample.image.grow_to(512, 0)
+  for size in sizes { sample.add_word(u64(size)) }
+
+  with_image(sample.image, () => {
+    decided = "Decided: 32-bit little-endian at 0x00000000.\n\n"
+    expect run_command("find dump --top 0 --cite 0 --save map") == CommandResult {
+      stdout: "{decided}Saved a map of 10 pointers, and left out 4 with too little support.\n",
+    }
+
+    expect run_command("find dump --top 0 --cite 0 --save all --lone") == CommandResult {
+      stdout: "{decided}Saved a map of 14 pointers, and left out 0 with too little support.\n",
+    }
+  })
+}
