@@ -31,6 +31,14 @@ pub fn select(survey: Survey, ranking: Ranking, with_lone: Bool) -> Selection fa
     }
   }
 
+  // Nor is a small number rewritten, unless it's a list's link.
+  claim if succeeds and not with_lone {
+    every word in result.map.words {
+      result.map.layout.spelled(survey.image, word.at) >= 256
+        or pointers.is_in_list(survey, result.map.layout, result.base, word.at)
+    }
+  }
+
   // The other harm: leaving a well-supported pointer behind, at the old base.
   claim if ranking.verdict() is :decided and ranking.cite(survey, ranking.findings[0]) returns all {
     every pointer in all {
