@@ -2,7 +2,6 @@
 
 ## Open questions about the spec
 - **Must the way back work from the moved image alone?** A second search can find other pointers than the first did, so it couldn't be exact. Relocating takes a map that `find --save` wrote, and the round trip holds when the same map is used both ways.
-- **Which pointers are "well supported"?** Those in a table or a mutually linked list. A lone word that hits a target may be luck, so it's cited, but moved only with `--lone`. Plain numbers can pass for a table, as 0, 8, 16 and so on do beside an array of records at base 0, and then they're moved. The alternative is to move only the tables that fit no base close by, which leaves behind real ones that cover part of an array.
 - **Should a table's repeated entries be moved?** Three equal pointers in a row are filler (four, at 16 bits), so they stay at the old base, and aren't counted as left out. The alternative is to move filler that's in step with a table, though it's no evidence.
 - **How close is a "close contest"?** A rival has more than half of the leader's points. Or it has 4 points, and more than two thirds as many strings, or strings and linked records together. Or, whatever it scores, its own pointers reach more than two thirds as many targets, with a string counted twice.
 - **May an answer be decided if a rival could have been missed?** It is. A base that's never nominated isn't in the contest, however many pointers it has: one that isn't aligned, in a large image, or one with only a scattered list. Lone pointers can also be lost among small numbers, as at base 0. The alternative is a full vote, whose time grows with the square of the size, or to call every large image undecided.
@@ -16,6 +15,7 @@
 4. Relocating to another base and back gives me the original bytes.
 5. Relocating changes only the listed pointers, and each still reaches the same target.
 6. My dump is never overwritten, and nor is any other file.
+7. Without `--lone`, a value under 256 is never saved in a map unless it's a list's link.
 
 ## Other rules
 - An image is one unbroken range of addresses, and has to fit in the address space. So 16 bits are tried only up to 64 KiB.
@@ -33,5 +33,7 @@
 - In a large image the vote covers only aligned bases, and always the multiples of 4,096, if need be by a sample of the values. Others are found only where neighboring strings are all pointed at. An undecided report says when this applied.
 - A 64-bit base that isn't a multiple of 4,096 isn't proposed if the image would cross a multiple of 4 GiB.
 - Words are read at multiples of their width from the file's start, and also where the leading base would align them. If the leader has fewer than four strings, they're also read wherever its pointers could be parts of others, and at every offset if it has 16 bits, or 12 to 23 points. A dump that starts at an odd address may need `--unaligned`.
-- Pointers that share bytes are left out of a map.
+- The well-supported pointers are those in a table or a mutually linked list. A lone word that hits a target may be luck, so it's cited, but moved only with `--lone`.
+- A word whose value is under 256 goes in a map only if it's cited as `list`, or with `--lone`. Otherwise it counts as left out, though it's cited and scored like any other.
+- Pointers that share bytes are left out of a map, even if one of them would be left out anyway for its small value.
 - An address is hexadecimal after 0x, or else decimal with no leading 0.

@@ -50,6 +50,7 @@ On four cores, real programs of 1 to 5 MB take about a second, and one of 110 MB
 
 ## Limits
 - **The bytes can't always settle the width.** 64 bits are decided only if two pointers in tables or lists are side by side, or 32 bits have no room at that base. So a real 64-bit image with only arrays of structures, or only lone pointers, needs `--width 64`. Bare 32-bit `{pointer, constant}` pairs still pass for a 64-bit table, and need `--width 32`.
+- **Numbers can pass for a table,** above all at a low base. A value under 256 is moved only if it's a list's link, or with `--lone`, so a real table's pointers to the first 256 addresses are left out too. Larger numbers that happen to form a table are still moved, so look over the map.
 
 ## What's proved
 These hold for every run that doesn't panic.
@@ -71,7 +72,7 @@ These hold for every run that doesn't panic.
 - `find` exits with 0, or saves a map, only for a decided answer.
 
 **Maps and relocating**
-- Without `--lone`, each pointer in a map is in a table or a list. Each one that's cited as such is in the map, as is each lone one with `--lone`, unless it shares bytes with another of them.
+- Without `--lone`, each pointer in a map is in a table or a list, and one whose value is under 256 is in a list. Each one that's cited as such is in the map, as is every cited one with `--lone`, unless it shares bytes with another. A lone one counts as that other only with `--lone`.
 - The file that `--save` writes reads back as the map that was chosen. Any map's file, even an edited one, is refused or is read as just the pointers that it lists.
 - The file that `relocate` writes differs from the one that it read only in the map's pointers, and each of those reaches the same target at the new base. The move succeeds whenever the map describes the image and there's room at both bases. That there's room at the base that `find` decides on is checked on every run.
 - Whenever an image can be moved, the same map moves it back, and that restores every byte.

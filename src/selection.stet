@@ -1,9 +1,13 @@
 // Chooses the pointers that are sure enough to be rewritten.
 import ./clues { Kind }
+import ./finding { Interpretation }
 import ./pointers { Pointer, Word }
 import ./ranking { Ranking }
 import ./relocation { PointerMap }
 import ./survey { Survey }
+
+// Smaller values are common as sizes and counts, which can pass for a table under a low base.
+const min_table_value = 256
 
 pub type NoMap = undecided | none_supported
 
@@ -42,7 +46,7 @@ pub fn select(survey: Survey, ranking: Ranking, with_lone: Bool) -> Selection fa
   // The other harm: leaving a well-supported pointer behind, at the old base.
   claim if ranking.verdict() is :decided and ranking.cite(survey, ranking.findings[0]) returns all {
     every pointer in all {
-      if is_due(all, pointer, with_lone, ranking.findings[0].layout.bytes) {
+      if is_due(all, pointer, with_lone, ranking.findings[0].interpretation()) {
         succeeds and any word in result.map.words {
           word.at == pointer.at and word.target == pointer.target
         }
@@ -53,33 +57,65 @@ pub fn select(survey: Survey, ranking: Ranking, with_lone: Bool) -> Selection fa
   if ranking.verdict() is not :decided { fail :undecided }
   leader = ranking.findings[0]
   cited = ranking.cite(survey, leader)
-  wanted = cited.filter(pointer => with_lone or pointer.support is not :lone)
-
-  var words = List<Word>()
-  for i, pointer in wanted {
-    invariant every done in wanted[..i] {
-      if is_due(cited, done, with_lone, leader.layout.bytes) {
-        any word in words { word.at == done.at and word.target == done.target }
-      }
-    }
-
-    if not overlaps_another(wanted, i, leader.layout.bytes) {
-      words.push(Word { at: pointer.at, target: pointer.target })
-    }
-  }
-
+  words = choose(cited, with_lone, leader.interpretation())
   if words.is_empty() { fail :none_supported }
   left_out = cited.size - words.size
   map = PointerMap { layout: leader.layout, image_size: survey.image.size, words }
   Selection { map, base: leader.base, left_out }
 }
 
-// Whether a pointer is well enough supported, and shares no byte with another that is.
-spec fn is_due(cited: [Pointer], pointer: Pointer, with_lone: Bool, bytes: Int) -> Bool {
-  (with_lone or pointer.support is not :lone) and every other in cited {
+fn choose(candidates: [Pointer], with_lone: Bool, reading: Interpretation) -> List<Word> {
+  proved require pointers.are_in_order(candidates)
+  claim every word in result {
+    any pointer in candidates {
+      word.at == pointer.at
+        and word.target == pointer.target
+        and is_trusted(pointer, with_lone, reading.base)
+    }
+  }
+
+  claim every pointer in candidates {
+    if is_due(candidates, pointer, with_lone, reading) {
+      any word in result { word.at == pointer.at and word.target == pointer.target }
+    }
+  }
+
+  wanted = candidates.filter(pointer => with_lone or pointer.support is not :lone)
+  var words = List<Word>()
+  for i, pointer in wanted {
+    invariant every done in wanted[..i] {
+      if is_due(candidates, done, with_lone, reading) {
+        any word in words { word.at == done.at and word.target == done.target }
+      }
+    }
+
+    is_small = reading.base + u64(pointer.target) < min_table_value
+    if is_small and not with_lone and pointer.support is not :list { continue }
+    if not overlaps_another(wanted, i, reading.layout.bytes) {
+      words.push(Word { at: pointer.at, target: pointer.target })
+    }
+  }
+
+  words
+}
+
+spec fn is_trusted(pointer: Pointer, with_lone: Bool, base: Int) -> Bool {
+  with_lone
+    or pointer.support is :list
+    or (pointer.support is not :lone and base + pointer.target >= 256)
+}
+
+// Whether a pointer is well enough supported, and shares no byte with another that could be.
+spec fn is_due(
+  candidates: [Pointer],
+  pointer: Pointer,
+  with_lone: Bool,
+  reading: Interpretation,
+) -> Bool {
+  is_trusted(pointer, with_lone, reading.base) and every other in candidates {
     other.at == pointer.at
-      or other.at + bytes <= pointer.at
-      or pointer.at + bytes <= other.at
+      or other.at + reading.layout.bytes <= pointer.at
+      or pointer.at + reading.layout.bytes <= other.at
       or (other.support is :lone and not with_lone)
   }
 }

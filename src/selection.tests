@@ -45,3 +45,17 @@ test "words that share bytes are left out" {
   cited = [0, 4, 7, 11, 15].map(at => Pointer { at, target: 0, kind: :string, support: :table })
   expect List.filled_by(5, i => overlaps_another(cited, i, 4)) == [false, true, true, false, false]
 }
+
+test "a value under 256 is chosen only as a link, or on request" {
+  (base, value) = (each(0, 200), each(255, 256))
+  (support, with_lone) = (each(pointers.Support.table, :list), each(false, true))
+  pointer = Pointer { at: 0, target: value - base, kind: :record, support }
+  chosen = choose([pointer], with_lone, Interpretation { layout: :le32, base: u64(base) })
+  expect chosen.is_empty() == ((value, support, with_lone) == (255, :table, false))
+}
+
+test "a table's small value may be the real pointer, so a word that shares its bytes stays too" {
+  small = Pointer { at: 0, target: 16, kind: :string, support: :table }
+  large = Pointer { ..small, at: 3, target: 0x1000 }
+  expect choose([small, large], false, Interpretation { layout: :le32, base: 0 }) == []
+}
