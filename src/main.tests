@@ -314,3 +314,45 @@ test "an array of small sizes at base 0 is moved only with --lone" with scenario
     }
   })
 }
+
+test "a table's repeated entries move with it, though they aren't cited" with scenarios {
+  var sample = Sample(:le32, 0x0800_0000)
+  starts = sample.add_names()
+  for i in [0, 1, 2, 3, 4, 5, 5, 5, 6, 7, 8, 9] { sample.add_pointer(starts[i]) }
+
+  with_image(sample.image, () => {
+    report = """
+      Decided: 32-bit little-endian at 0x08000000.
+
+      rank  layout                base        score  strings  records  in tables  in lists
+      1     32-bit little-endian  0x08000000  16     9        0        9          0
+
+      Pointers under interpretation 1 (1 of 9):
+      offset    value       target    support  found there
+      0x000080  0x08000010  0x000010  table    string "boot failed"
+
+      Saved a map of 12 pointers, and left out 0 with too little support.
+
+      """
+
+    expect run_command("find dump --top 1 --cite 1 --save map") == CommandResult { stdout: report }
+    expect run_command("relocate dump --map map --to 0x20000000 -o moved")
+      == CommandResult { stdout: "Moved 12 pointers from base 0x08000000 to 0x20000000.\n" }
+  })
+}
+
+test "filler that a number parts from a table stays out of the map" with scenarios {
+  var sample = Sample(:le32, 0x0800_0000)
+  starts = sample.add_names()
+  for start in starts { sample.add_pointer(start) }
+  sample.add_word(7)
+  for _ in 0..3 { sample.add_pointer(starts[5]) }
+
+  with_image(sample.image, () => {
+    expect run_command("find dump --top 0 --cite 0 --save map{each("", " --lone")}")
+      == CommandResult {
+        stdout: "Decided: 32-bit little-endian at 0x08000000.\n\n"
+          + "Saved a map of 10 pointers, and left out 0 with too little support.\n",
+      }
+  })
+}
