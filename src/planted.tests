@@ -134,6 +134,36 @@ test "a map has the planted pointers, and moves them as if they'd been planted t
   expect relocation.relocate(here.image, map, there.base) == there.image
 }
 
+type Few = Size where 1 <= it <= 5
+
+// Slots of a table that name the same few targets again and again.
+data Reserved { targets: Few, times: Few }
+
+test "a whole table moves, whatever it repeats at its start, in its middle and at its end" (
+  layout: Layout,
+  runs: [Reserved; 3],
+  has_records: Bool,
+  seed: u32,
+) {
+  [here, there] = [u64(0x8100), 0xc000].map(base => {
+    var sample = Sample(layout, base, seed), entries = List<Size>()
+    for i, run in runs {
+      if i > 0 { entries.append(sample.add_strings(15)) }
+      spares = if has_records { sample.add_records(8) } else { sample.add_strings(8) }
+      entries.extend(spares[..run.targets].repeat(run.times))
+    }
+
+    sample.add_table(entries)
+    sample
+  }) else panic("there are two bases")
+
+  survey = Survey(here.image)
+  search = Search { bits: layout.bits(), order: layout.order, base: here.base }
+  chosen = selection.select(survey, ranking.rank(survey, search), false)
+  expect chosen.map.words.map(word => word.at) == here.pointers
+  expect relocation.relocate(here.image, chosen.map, there.base) == there.image
+}
+
 fn hex_in(field: Str) -> u64 {
   field.trim_prefix("0x").parse_digits_u64(16) else panic("the report's numbers are hexadecimal")
 }
