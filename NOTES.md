@@ -2,15 +2,14 @@
 
 ## Open questions about the spec
 - **Must the way back work from the moved image alone?** A second search can find other pointers than the first did, so it couldn't be exact. Relocating takes a map that `find --save` wrote, and the round trip holds when the same map is used both ways.
-- **Should a table's repeated entries be moved?** Three equal pointers in a row are filler (four, at 16 bits), so they stay at the old base, and aren't counted as left out. The alternative is to move filler that's in step with a table, though it's no evidence.
 - **How close is a "close contest"?** A rival has more than half of the leader's points. Or it has 4 points, and more than two thirds as many strings, or strings and linked records together. Or, whatever it scores, its own pointers reach more than two thirds as many targets, with a string counted twice.
 - **May an answer be decided if a rival could have been missed?** It is. A base that's never nominated isn't in the contest, however many pointers it has: one that isn't aligned, in a large image, or one with only a scattered list. Lone pointers can also be lost among small numbers, as at base 0. The alternative is a full vote, whose time grows with the square of the size, or to call every large image undecided.
 - **How long may filler's pattern be?** 256 bytes, as a record may. A longer one counts as data. With no limit, a ROM that's mirrored three times in its dump would be all filler.
 - **May a target start with zeros or filler?** A string can't. A record or a list's node can, since its first field may well be 0. It counts because of its steady field or its link, which can't be those.
 
 ## Rules that must always hold
-1. Every pointer that I'm shown reaches exactly its stated target: read with that width and byte order, the word is the base plus the target's offset.
-2. Zeros and repeated filler never count as evidence, as pointers or as targets.
+1. Every pointer that I'm shown, and every word in a saved map, reaches exactly its stated target: read with that width and byte order, the word is the base plus the target's offset.
+2. Zeros and repeated filler never count as evidence, as pointers or as targets, even where a repeated entry is moved.
 3. A close contest is reported as undecided, and I'm never handed pointers to relocate on a guess.
 4. Relocating to another base and back gives me the original bytes.
 5. Relocating changes only the listed pointers, and each still reaches the same target.
@@ -35,5 +34,6 @@
 - Words are read at multiples of their width from the file's start, and also where the leading base would align them. If the leader has fewer than four strings, they're also read wherever its pointers could be parts of others, and at every offset if it has 16 bits, or 12 to 23 points. A dump that starts at an odd address may need `--unaligned`.
 - The well-supported pointers are those in a table or a mutually linked list. A lone word that hits a target may be luck, so it's cited, but moved only with `--lone`.
 - A word whose value is under 256 goes in a map only if it's cited as `list`, or with `--lone`. Otherwise it counts as left out, though it's cited and scored like any other.
+- A word that's passed over as filler is a table's repeated entry if it reaches a string or a record that was found, and an unbroken row of such words, side by side, joins it to a pointer that's cited as `table`, before or after it. It needn't be all filler, but one of its bytes has to be filler that isn't zero. So zero never qualifies, and nor do all ones. Repeated entries go in a map, under the rules for small values and shared bytes, and count as saved or left out. They aren't cited, and change no score or verdict. Other filler stays out, even with `--lone`.
 - Pointers that share bytes are left out of a map, even if one of them would be left out anyway for its small value.
 - An address is hexadecimal after 0x, or else decimal with no leading 0.

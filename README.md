@@ -38,7 +38,7 @@ Find its base, move it, and move it back:
 
 If the answer is undecided, add what you know with `--width`, `--order` or `--base`. Try `--unaligned` for a machine that doesn't align its pointers, such as a 6502 or a 68000. `find --help` lists the rest. The exit code is 0 for a decided answer or a finished move, 1 for undecided, and 2 for an error.
 
-**Keep the map, and use the same one for the way back.** It's a text file of offsets, so it serves at any base, and you can delete lines that you doubt. It lists only the pointers in tables and linked lists, unless you add `--lone`. Pointers to code or into the middle of an object, and addresses that instructions build, aren't found, and a run of equal pointers is taken for filler. So a moved image is for study, and won't usually run.
+**Keep the map, and use the same one for the way back.** It's a text file of offsets, so it serves at any base, and you can delete lines that you doubt. It lists only the pointers in tables and linked lists, unless you add `--lone`. A run of equal pointers is filler, which is never cited or scored, but it's listed too if it continues a table with no gap, as reserved slots do. Pointers to code or into the middle of an object, and addresses that instructions build, aren't found. So a moved image is for study, and won't usually run.
 
 ## How it decides
 1. It sets aside zeros, filler and text, and finds where strings and repeated records start.
@@ -51,6 +51,7 @@ On four cores, real programs of 1 to 5 MB take about a second, and one of 110 MB
 ## Limits
 - **The bytes can't always settle the width.** 64 bits are decided only if two pointers in tables or lists are side by side, or 32 bits have no room at that base. So a real 64-bit image with only arrays of structures, or only lone pointers, needs `--width 64`. Bare 32-bit `{pointer, constant}` pairs still pass for a 64-bit table, and need `--width 32`.
 - **Numbers can pass for a table,** above all at a low base. A value under 256 is moved only if it's a list's link, or with `--lone`, so a real table's pointers to the first 256 addresses are left out too. Larger numbers that happen to form a table are still moved, so look over the map.
+- **Repeated entries are known only by the table beside them.** Identical structures in a row stay at the old base, and aren't counted as left out, since other fields part their pointers. Padding that spells a target's address and touches a table is all moved.
 
 ## What's proved
 These hold for every run that doesn't panic.
@@ -62,7 +63,8 @@ These hold for every run that doesn't panic.
 
 **Zeros and filler**
 - The search for filler finds all of it, and nothing else, where filler is a repeated pattern of up to 256 bytes.
-- No word that's cited, put in a map, given to the vote or checked for tables and lists is all ones, or only zeros and filler.
+- No word that's cited, given to the vote or checked for tables and lists is all ones, or only zeros and filler.
+- No word in a map is zero or all ones. One that's filler is a repeated entry: it reaches a string or a record that was found, and an unbroken row of such words joins it to a pointer that's cited as `table`.
 - No target is just zeros and filler. A string starts with four printable bytes that aren't filler. A record or a node may start with filler, but a record has a field in its first 256 bytes that isn't, and a node has such a word among its first 8.
 - A base's votes from strings are no more than the values that are exactly their addresses, and likewise for records. The counting that picks the nominees, and turning votes and checks into a score, are only tested.
 
@@ -72,7 +74,8 @@ These hold for every run that doesn't panic.
 - `find` exits with 0, or saves a map, only for a decided answer.
 
 **Maps and relocating**
-- Without `--lone`, each pointer in a map is in a table or a list, and one whose value is under 256 is in a list. Each one that's cited as such is in the map, as is every cited one with `--lone`, unless it shares bytes with another. A lone one counts as that other only with `--lone`.
+- Without `--lone`, each pointer in a map is in a table or a list or is a repeated entry, and one whose value is under 256 is in a list.
+- A map has each pointer that's cited as `list`, and each repeated entry or pointer cited as `table` whose value is 256 or more. With `--lone`, it has every cited pointer and repeated entry. The exception is one that shares bytes with another cited pointer or repeated entry, where a lone pointer counts only with `--lone`. The count of those left out is only tested.
 - The file that `--save` writes reads back as the map that was chosen. Any map's file, even an edited one, is refused or is read as just the pointers that it lists.
 - The file that `relocate` writes differs from the one that it read only in the map's pointers, and each of those reaches the same target at the new base. The move succeeds whenever the map describes the image and there's room at both bases. That there's room at the base that `find` decides on is checked on every run.
 - Whenever an image can be moved, the same map moves it back, and that restores every byte.

@@ -7,7 +7,11 @@ import ./survey { Survey, starts_string }
 import ./tables
 
 // What a pointer is part of.
-pub type Support = lone | table | list
+pub type Support =
+  | lone
+  | table
+  | list
+  | repeat  // filler that continues a table, which is moved but never cited
 
 // A word, by its offset, and the offset that it's the address of.
 pub data Word { at: Size, target: Size }
@@ -94,6 +98,7 @@ pub spec fn Pointer.is_true(self, survey: Survey, layout: Layout, base: Int) -> 
       :lone => true
       :table => is_in_table(survey, layout, base, @at)
       :list => is_in_list(survey, layout, base, @at)
+      :repeat => false
     }
 }
 

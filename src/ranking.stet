@@ -151,7 +151,7 @@ fn Ranking.clues_for(self, layout: Layout, skew: Size) -> read Clues? {
   @clues.first_where(clues => clues.layout == layout and clues.skew == skew)
 }
 
-fn Ranking.clues_of(self, finding: Finding) -> read Clues {
+pub fn Ranking.clues_of(self, finding: Finding) -> read Clues {
   @clues_for(finding.layout, finding.skew)
     else panic("a finding comes from one of the ranking's sets of clues")
 }

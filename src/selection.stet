@@ -4,6 +4,7 @@ import ./finding { Interpretation }
 import ./pointers { Pointer, Word }
 import ./ranking { Ranking }
 import ./relocation { PointerMap }
+import ./repeats
 import ./survey { Survey }
 
 // Smaller values are common as sizes and counts, which can pass for a table under a low base.
@@ -22,16 +23,33 @@ pub fn select(survey: Survey, ranking: Ranking, with_lone: Bool) -> Selection fa
     result.base == ranking.findings[0].base and result.map.layout == ranking.findings[0].layout
   }
 
-  // The harm: rewriting zeros, filler, or a number that only hits a target by luck.
   claim if succeeds {
     result.map.image_size == survey.image.size and every word in result.map.words {
-      pointers.points_at(survey, result.map.layout, result.base, word.at, word.target)
-        and (any kind: Kind {
+      pointers.reaches(survey.image, result.map.layout, result.base, word.at, word.target)
+        and any kind: Kind {
           pointers.is_target(survey, result.map.layout, word.target, kind)
-        })
-        and (with_lone
+        }
+    }
+  }
+
+  // The harm: rewriting zeros, a number that only hits a target by luck, or filler that's no part
+  // of a table.
+  claim if succeeds and ranking.cite(survey, ranking.findings[0]) returns shown {
+    every word in result.map.words {
+      if survey.is_evidence(word.at, result.map.layout.bytes) {
+        with_lone
           or pointers.is_in_table(survey, result.map.layout, result.base, word.at)
-          or pointers.is_in_list(survey, result.map.layout, result.base, word.at))
+          or pointers.is_in_list(survey, result.map.layout, result.base, word.at)
+      } else {
+        repeats.is_repeat(
+          shown,
+          survey,
+          ranking.clues_of(ranking.findings[0]),
+          result.base,
+          word.at,
+          word.target,
+        )
+      }
     }
   }
 
@@ -44,7 +62,7 @@ pub fn select(survey: Survey, ranking: Ranking, with_lone: Bool) -> Selection fa
   }
 
   // The other harm: leaving a well-supported pointer behind, at the old base.
-  claim if ranking.verdict() is :decided and ranking.cite(survey, ranking.findings[0]) returns all {
+  claim if ranking.verdict() is :decided and candidates_in(survey, ranking) returns all {
     every pointer in all {
       if is_due(all, pointer, with_lone, ranking.findings[0].interpretation()) {
         succeeds and any word in result.map.words {
@@ -56,12 +74,29 @@ pub fn select(survey: Survey, ranking: Ranking, with_lone: Bool) -> Selection fa
 
   if ranking.verdict() is not :decided { fail :undecided }
   leader = ranking.findings[0]
-  cited = ranking.cite(survey, leader)
-  words = choose(cited, with_lone, leader.interpretation())
+  candidates = candidates_in(survey, ranking)
+  words = choose(candidates, with_lone, leader.interpretation())
   if words.is_empty() { fail :none_supported }
-  left_out = cited.size - words.size
+  left_out = candidates.size - words.size
   map = PointerMap { layout: leader.layout, image_size: survey.image.size, words }
   Selection { map, base: leader.base, left_out }
+}
+
+// The leader's words that count as either saved or left out.
+fn candidates_in(survey: Survey, ranking: Ranking) -> List<Pointer> {
+  proved require ranking.is_of(survey)
+  claim if ranking.cite(survey, ranking.findings[0]) returns cited {
+    repeats.are_added(
+      result,
+      cited,
+      survey,
+      ranking.clues_of(ranking.findings[0]),
+      ranking.findings[0].base,
+    )
+  }
+
+  leader = ranking.findings[0]
+  repeats.add_to(ranking.cite(survey, leader), survey, ranking.clues_of(leader), leader.base)
 }
 
 fn choose(candidates: [Pointer], with_lone: Bool, reading: Interpretation) -> List<Word> {

@@ -59,3 +59,20 @@ test "a table's small value may be the real pointer, so a word that shares its b
   large = Pointer { ..small, at: 3, target: 0x1000 }
   expect choose([small, large], false, Interpretation { layout: :le32, base: 0 }) == []
 }
+
+test "repeated entries with a small value are left out, but still join those beyond them" {
+  var sample = Sample(:be32, 0)
+  strings = sample.add_strings(60)
+  sample.add_table(strings[30..] + [strings[0]; 3] + [strings[29]; 3])
+
+  survey = Survey(sample.image)
+  expect select(survey, ranking.rank(survey, Search {}), false).left_out == 3
+  expect selected(sample, false) == sample.pointers[..30] + sample.pointers[33..]
+  expect selected(sample, true) == sample.pointers
+}
+
+test "a repeated entry and a pointer that share bytes are both left out" {
+  entry = Pointer { at: 0, target: 16, kind: :string, support: :repeat }
+  other = Pointer { ..entry, at: 3, support: each(pointers.Support.table, :list, :repeat) }
+  expect choose([entry, other], false, Interpretation { layout: :le32, base: 0x1000 }) == []
+}

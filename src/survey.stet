@@ -70,6 +70,16 @@ pub spec fn Survey.is_evidence(self, at: Int, bytes: Int) -> Bool {
     and (any i in at..at + bytes { not filler.is_filler(@image, i) and @contents[i] is :other })
 }
 
+// Whether the word at `at` is passed over as filler, and is neither zero nor all ones. Filler may
+// start or end partway through it.
+pub spec fn Survey.is_filler_word(self, at: Int, bytes: Int) -> Bool {
+  0 <= at
+    and at + bytes <= @image.size
+    and not @is_evidence(at, bytes)
+    and (any i in at..at + bytes { @image[i] != 0 and filler.is_filler(@image, i) })
+    and (any i in at..at + bytes { @image[i] != 0xff })
+}
+
 pub fn Survey.new(take image: List<u8>) -> Survey {
   claim result.image == old image
 
@@ -118,4 +128,14 @@ pub inline fn Survey.could_point(self, at: Size, bytes: Size) -> Bool {
   @contents[at..at + bytes].has(:other)
     and not is_blank
     and any i in at..at + bytes { @image[i] != 0 and @contents[i] is not :filler }
+}
+
+// Whether the word at `at` may be a pointer that filler keeps from being evidence.
+pub fn Survey.is_hidden_by_filler(self, at: Size, bytes: Size) -> Bool {
+  require bytes > 0, at + bytes <= @image.size
+  claim result == @is_filler_word(at, bytes)
+
+  not @could_point(at, bytes)
+    and @image[at..at + bytes].any(byte => byte != 0xff)
+    and any i in at..at + bytes { @image[i] != 0 and @contents[i] is :filler }
 }

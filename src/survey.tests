@@ -36,3 +36,8 @@ test "a table of printable pointers isn't text" {
   expect Survey("0@8@H@P@X@\0".bytes).could_point(2, 2)
   expect Survey("0ABC8ABCHABC\0".bytes).could_point(4, 4)
 }
+
+test "filler may hide a pointer, unless it's zeros or all ones" {
+  byte = u8(each(0, 0x88, 0xff))
+  expect Survey(List.filled(16, byte)).is_hidden_by_filler(8, each(2, 4, 8)) == (byte == 0x88)
+}

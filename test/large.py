@@ -32,9 +32,12 @@ for target in rng.sample(strings, 30_000):
     planted[len(image)] = target
     image += (BASE + target).to_bytes(4, "big")
 
-# The rest is filler, and each word of it is a string's address.
+# The rest is filler, and each word of it is a string's address. Up to a zero, it continues the table.
 filler_start = len(image)
-image += (BASE + strings[0]).to_bytes(4, "big") * ((SIZE - len(image)) // 4)
+filler_word = (BASE + strings[0]).to_bytes(4, "big")
+repeated = {filler_start + 4 * i: strings[0] for i in range(500_000)}
+image += filler_word * len(repeated) + bytes(4)
+image += filler_word * ((SIZE - len(image)) // 4)
 with open("dump", "wb") as file:
     file.write(image)
 
@@ -53,7 +56,7 @@ assert planted.items() <= cited.items()
 # Words in the random half hit strings by luck. They're cited as lone pointers, and don't move.
 assert len(cited) > len(planted)
 expected = bytearray(image)
-for at, target in planted.items():
+for at, target in {**planted, **repeated}.items():
     expected[at : at + 4] = (0x1000 + target).to_bytes(4, "big")
 
 run("relocate", "dump", "--map", "map", "--to", "0x1000", "-o", "moved")
