@@ -333,6 +333,32 @@ test "an undecided report says if the vote left some bases out" {
   expect report.write(Survey([]), ranking, 5, 10).contains("only multiples of 4096 were sure")
 }
 
+test "whatever the verdict, a limited vote adds its warning as the second line, and only that" (
+  layout: Layout,
+  table_sizes: [Few; 2],
+  top: Few,
+  cite: Few,
+) {
+  var sample = Sample(layout, odd_base(layout))
+  for size in table_sizes {
+    sample.add_table(sample.add_strings(size))
+    sample.base += 0x2000
+  }
+
+  survey = Survey(sample.image)
+  var ranking = rank(survey, Search {})
+  (headline, some(rest)) =
+    report.write(survey, ranking, top, cite).cut('\n') else panic("a report has a headline")
+  expect not rest.contains("The image is large")
+
+  for alignment in [2, 4096] {
+    ranking.alignment = alignment
+    expect report.write(survey, ranking, top, cite)
+      == "{headline}\nThe image is large, so only multiples of {alignment} were sure to be tried"
+        + " as the base. --base tries any other.\n{rest}"
+  }
+}
+
 test "a word that's half filler and half zeros is no evidence" {
   var sample = Sample(:le32, 0x8a12_3400)
   for target in sample.add_strings(40) {
