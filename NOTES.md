@@ -29,7 +29,7 @@
 - A 64-bit leader is decided only if two of the pointers that it cites as `table` or `list` are side by side, 8 bytes apart. If that's all it lacks, the report says that it and its 32-bit reading differ only in width. `--width 64` lifts this, and so does a `--base` that's too high for 32 bits, or an image that crosses a multiple of 4 GiB.
 - A reading that lost on width isn't listed. It can still make a close contest. If the leader is the same pointers at another width, and a wider leader explains over three fifths of them by itself, that takes pointers of its own.
 - A base that isn't a multiple of 256 is undecided if fewer than four strings bear it out, or if it's up to two words short of one, as happens when strings start with their length. So is any base that rests on its lists: its strings earn under 4 points, and it has fewer votes beyond chance than half of its nodes. And so is one whose points all come from tables. `--base` lifts all of these.
-- In a large image the vote covers only aligned bases, and always the multiples of 4,096, if need be by a sample of the values. Others are found only where neighboring strings are all pointed at. An undecided report says when this applied.
+- In a large image the vote covers only aligned bases, and always the multiples of 4,096, if need be by a sample of the values. Others are found only where neighboring strings are all pointed at. Whenever this applied, the report's second line says so, decided or not.
 - A 64-bit base that isn't a multiple of 4,096 isn't proposed if the image would cross a multiple of 4 GiB.
 - Words are read at multiples of their width from the file's start, and also where the leading base would align them. If the leader has fewer than four strings, they're also read wherever its pointers could be parts of others, and at every offset if it has 16 bits, or 12 to 23 points. A dump that starts at an odd address may need `--unaligned`.
 - The well-supported pointers are those in a table or a mutually linked list. A lone word that hits a target may be luck, so it's cited, but moved only with `--lone`.

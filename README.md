@@ -52,6 +52,7 @@ On four cores, real programs of 1 to 5 MB take about a second, and one of 110 MB
 - **The bytes can't always settle the width.** 64 bits are decided only if two pointers in tables or lists are side by side, or 32 bits have no room at that base. So a real 64-bit image with only arrays of structures, or only lone pointers, needs `--width 64`. Bare 32-bit `{pointer, constant}` pairs still pass for a 64-bit table, and need `--width 32`.
 - **Numbers can pass for a table,** above all at a low base. A value under 256 is moved only if it's a list's link, or with `--lone`, so a real table's pointers to the first 256 addresses are left out too. Larger numbers that happen to form a table are still moved, so look over the map.
 - **Repeated entries are known only by the table beside them.** Identical structures in a row stay at the old base, and aren't counted as left out, since other fields part their pointers. Padding that spells a target's address and touches a table is all moved.
+- **A large image may be decided though a better base was never tried.** Its vote covers only aligned bases, which can happen with as little as 1 MB. The report's second line then says "The image is large, so only multiples of…", decided or not. If you suspect another base, give it with `--base` and compare the scores.
 
 ## What's proved
 These hold for every run that doesn't panic.

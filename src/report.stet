@@ -12,7 +12,7 @@ pub fn write(survey: Survey, ranking: Ranking, max_findings: Size, max_pointers:
   proved require ranking.is_of(survey)
 
   var report = "{headline(ranking)}\n"
-  if ranking.verdict() is not :decided and ranking.alignment > 1 {
+  if ranking.alignment > 1 {
     report.add("The image is large, so only multiples of {ranking.alignment} were sure to be ")
     report.add("tried as the base. --base tries any other.\n")
   }
