@@ -1,11 +1,7 @@
 # Notes
 
 ## Open questions about the spec
-- **Must the way back work from the moved image alone?** A second search can find other pointers than the first did, so it couldn't be exact. Relocating takes a map that `find --save` wrote, and the round trip holds when the same map is used both ways.
-- **How close is a "close contest"?** A rival has more than half of the leader's points. Or it has 4 points, and more than two thirds as many strings, or strings and linked records together. Or, whatever it scores, its own pointers reach more than two thirds as many targets, with a string counted twice.
-- **May an answer be decided if a rival could have been missed?** It is. A base that's never nominated isn't in the contest, however many pointers it has: one that isn't aligned, in a large image, or one with only a scattered list. Lone pointers can also be lost among small numbers, as at base 0. The alternative is a full vote, whose time grows with the square of the size, or to call every large image undecided.
-- **How long may filler's pattern be?** 256 bytes, as a record may. A longer one counts as data. With no limit, a ROM that's mirrored three times in its dump would be all filler.
-- **May a target start with zeros or filler?** A string can't. A record or a list's node can, since its first field may well be 0. It counts because of its steady field or its link, which can't be those.
+None.
 
 ## Rules that must always hold
 1. Every pointer that I'm shown, and every word in a saved map, reaches exactly its stated target: read with that width and byte order, the word is the base plus the target's offset.
@@ -37,3 +33,10 @@
 - A word that's passed over as filler is a table's repeated entry if it reaches a string or a record that was found, and an unbroken row of such words, side by side, joins it to a pointer that's cited as `table`, before or after it. It needn't be all filler, but one of its bytes has to be filler that isn't zero. So zero never qualifies, and nor do all ones. Repeated entries go in a map, under the rules for small values and shared bytes, and count as saved or left out. They aren't cited, and change no score or verdict. Other filler stays out, even with `--lone`.
 - Pointers that share bytes are left out of a map, even if one of them would be left out anyway for its small value.
 - An address is hexadecimal after 0x, or else decimal with no leading 0.
+
+### Settled by the owner
+- The way back needn't work from the moved image alone. Relocating takes a map that `find --save` wrote, and the round trip holds when the same map is used both ways.
+- A contest is close if a rival has more than half of the leader's points. Or it has 4 points, and more than two thirds as many strings, or strings and linked records together. Or, whatever it scores, its own pointers reach more than two thirds as many targets, with a string counted twice.
+- An answer may be decided though a rival could have been missed. A base that's never nominated isn't in the contest, however many pointers it has: one that isn't aligned, in a large image, or one with only a scattered list. Lone pointers can also be lost among small numbers, as at base 0.
+- 256 bytes is enough for filler's pattern. A longer one counts as data.
+- A string can't start with zeros or filler, but a record or a list's node can. It counts because of its steady field or its link, which can't be those.
