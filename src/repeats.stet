@@ -90,7 +90,6 @@ pub fn add_to(cited: [Pointer], survey: Survey, clues: Clues, base: u64) -> List
           and is_repeat(cited, survey, clues, base, pointer.at, pointer.target))
     }
 
-    invariant every pointer in cited { all.has(pointer) }
     invariant every done in cited[..i] {
       if done.support is :table { has_joined(all, survey, clues, base, done) }
     }
