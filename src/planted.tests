@@ -139,12 +139,13 @@ type Few = Size where 1 <= it <= 5
 // Slots of a table that name the same few targets again and again.
 data Reserved { targets: Few, times: Few }
 
-test "a whole table moves, whatever it repeats at its start, in its middle and at its end" (
+// Returns the offsets of the other words that move too.
+fn expect_whole_table_moves(
   layout: Layout,
   runs: [Reserved; 3],
   has_records: Bool,
   seed: u32,
-) {
+) -> List<Size> {
   [here, there] = [u64(0x8100), 0xc000].map(base => {
     var sample = Sample(layout, base, seed), entries = List<Size>()
     for i, run in runs {
@@ -158,10 +159,40 @@ test "a whole table moves, whatever it repeats at its start, in its middle and a
   }) else panic("there are two bases")
 
   survey = Survey(here.image)
-  search = Search { bits: layout.bits(), order: layout.order, base: here.base }
-  chosen = selection.select(survey, ranking.rank(survey, search), false)
-  expect chosen.map.words.map(word => word.at) == here.pointers
-  expect relocation.relocate(here.image, chosen.map, there.base) == there.image
+  ranked =
+    ranking.rank(survey, Search { bits: layout.bits(), order: layout.order, base: here.base })
+
+  // A record's random field can be a target's address by luck, and pass for part of a table.
+  lucky = ranked.cite(survey, ranked.findings[0])
+    .filter(pointer => pointer.at < here.pointers[0] and pointer.support is :table)
+  var expected = copy there.image
+  for pointer in lucky {
+    layout.store(edit expected, pointer.at, there.base + u64(pointer.target))
+  }
+
+  map = selection.select(survey, ranked, false).map
+  others = lucky.map(pointer => pointer.at)
+  expect map.words.map(word => word.at) == others + here.pointers
+  expect relocation.relocate(here.image, map, there.base) == expected
+  others
+}
+
+test "a whole table moves, whatever it repeats at its start, in its middle and at its end" (
+  layout: Layout,
+  runs: [Reserved; 3],
+  has_records: Bool,
+  seed: u32,
+) {
+  _ = expect_whole_table_moves(layout, runs, has_records, seed)
+}
+
+test "a large number that passes for a table's entry moves with it" {
+  expect expect_whole_table_moves(
+    :le16,
+    [Reserved { targets: 1, times: 1 }; 3],
+    true,
+    1_037_462_845,
+  ) == [854]
 }
 
 fn hex_in(field: Str) -> u64 {
