@@ -49,7 +49,7 @@ If the answer is undecided, add what you know with `--width`, `--order` or `--ba
 On four cores, real programs of 1 to 5 MB take about a second, and one of 110 MB takes about 12. Memory peaks at some 12 times a large image's size, or 40 with `--unaligned` or if it's nearly all pointers.
 
 ## Limits
-- **The bytes can't always settle the width.** 64 bits are decided only if two pointers in tables or lists are side by side, or 32 bits have no room at that base. So a real 64-bit image with only arrays of structures, or only lone pointers, needs `--width 64`. Bare 32-bit `{pointer, constant}` pairs still pass for a 64-bit table, and need `--width 32`.
+- **The bytes can't always settle the width.** 64 bits are decided only if two pointers in tables or lists are side by side, or 32 bits have no room at that base. So a real 64-bit image with only arrays of structures, or only lone pointers, needs `--width 64`. Bare 32-bit `{pointer, constant}` pairs still pass for a 64-bit table, and need `--width 32`. And a 64-bit program at a low base may hold so many 32-bit offsets that it's decided as 32-bit.
 - **Numbers can pass for a table,** above all at a low base. A value under 256 is moved only if it's a list's link, or with `--lone`, so a real table's pointers to the first 256 addresses are left out too. Larger numbers that happen to form a table are still moved, so look over the map.
 - **Repeated entries are known only by the table beside them.** Identical structures in a row stay at the old base, and aren't counted as left out, since other fields part their pointers. Padding that spells a target's address and touches a table is all moved.
 - **A large image may be decided though a better base was never tried.** Its vote covers only aligned bases, which can happen with as little as 1 MB. The report's second line then says "The image is large, so only multiples of…", decided or not. If you suspect another base, give it with `--base` and compare the scores.
@@ -84,6 +84,6 @@ These hold for every run that doesn't panic.
 The compiler also checks that the only way it writes a file is to create a new one. That a map's pointers are in order and don't overlap is checked at run time, and so is the order of the targets.
 
 ## What's only tested
-That the answer is the right one. It's an inference, and can be wrong. The tests plant tables, arrays of structures, lone pointers, lists and rings in every layout, at low, round, odd and high bases, with and without a second base. They compare the vote, its weighing and the search for tables with plain versions, and a moved image with a real linker's output.
+That the answer is the right one. It's an inference, and can be wrong. The tests plant tables with and without repeated entries, arrays of structures, lone pointers, lists and rings in every layout, at low, round, odd and high bases, with and without a second base. They compare the vote, its weighing and the search for tables with plain versions, and a moved image with a real linker's output.
 
 In one run of 300,000 images like those in src/planted.tests, one was decided despite a second base, and none at a base that wasn't planted. That one had no planted pointers to strings, so doubt an answer that rests on records and lists. A long `stet test --for` may draw such an image. Doubt a score that's barely 12, too: of 4,000 images whose tables pointed only at code, one was decided by luck, with 14.
