@@ -1,16 +1,18 @@
 # Notes
 
 ## Open questions about the spec
-None.
+- Is a word that's partly text and partly filler "passed over as text", for `--columns`? I took it as repeated entries do: it's filler if one of its bytes is filler that isn't zero, and so can be an address. A string's end, followed by zeros that are filler, is text.
 
 ## Rules that must always hold
 1. Every pointer that I'm shown, and every word in a saved map, reaches exactly its stated target: read with that width and byte order, the word is the base plus the target's offset.
-2. Zeros and repeated filler never count as evidence, as pointers or as targets, even where a repeated entry is moved.
+2. Zeros and repeated filler never count as evidence, as pointers or as targets, even where a repeated entry or an address in a column is moved.
 3. A close contest is reported as undecided, and I'm never handed pointers to relocate on a guess.
 4. Relocating to another base and back gives me the original bytes.
 5. Relocating changes only the listed pointers, and each still reaches the same target.
 6. My dump is never overwritten, and nor is any other file.
 7. Without `--lone`, a value under 256 is never saved in a map unless it's a list's link.
+8. `--columns` only adds: it changes no verdict, score or citation, and a map saved with it has every pointer that I'd get without it.
+9. Each word that `--columns` adds is an address in a column, and every address is either saved or shown as a comment.
 
 ## Other rules
 - An image is one unbroken range of addresses, and has to fit in the address space. So 16 bits are tried only up to 64 KiB.
@@ -28,11 +30,20 @@ None.
 - In a large image the vote covers only aligned bases, and always the multiples of 4,096, if need be by a sample of the values. Others are found only where neighboring strings are all pointed at. Whenever this applied, the report's second line says so, decided or not.
 - A 64-bit base that isn't a multiple of 4,096 isn't proposed if the image would cross a multiple of 4 GiB.
 - Words are read at multiples of their width from the file's start, and also where the leading base would align them. If the leader has fewer than four strings, they're also read wherever its pointers could be parts of others, and at every offset if it has 16 bits, or 12 to 23 points. A dump that starts at an odd address may need `--unaligned`.
-- The well-supported pointers are those in a table or a mutually linked list. A lone word that hits a target may be luck, so it's cited, but moved only with `--lone`.
+- The well-supported pointers are those in a table or a mutually linked list. A lone word that hits a target may be luck, so it's cited, but moved only with `--lone`, or with `--columns` if it's in a column.
 - A word whose value is under 256 goes in a map only if it's cited as `list`, or with `--lone`. Otherwise it counts as left out, though it's cited and scored like any other.
-- A word that's passed over as filler is a table's repeated entry if it reaches a string or a record that was found, and an unbroken row of such words, side by side, joins it to a pointer that's cited as `table`, before or after it. It needn't be all filler, but one of its bytes has to be filler that isn't zero. So zero never qualifies, and nor do all ones. Repeated entries go in a map, under the rules for small values and shared bytes, and count as saved or left out. They aren't cited, and change no score or verdict. Other filler stays out, even with `--lone`.
+- A word that's passed over as filler is a table's repeated entry if it reaches a string or a record that was found, and an unbroken row of such words, side by side, joins it to a pointer that's cited as `table`, before or after it. It needn't be all filler, but one of its bytes has to be filler that isn't zero. So zero never qualifies, and nor do all ones. Repeated entries go in a map, under the rules for small values and shared bytes, and count as saved or left out. They aren't cited, and change no score or verdict. Other filler stays out, even with `--lone`, unless `--columns` adds it.
 - Pointers that share bytes are left out of a map, even if one of them would be left out anyway for its small value.
 - An address is hexadecimal after 0x, or else decimal with no leading 0.
+
+### With `--columns`
+- It needs `--save`. It reads the words whose offset, or base plus offset, is a multiple of the decided width, or every word with `--unaligned`. Such a word is an *address* if its value lies inside the image, unless it's passed over as text or is one repeated byte.
+- A *column* is evenly spaced words, a whole number of words apart from 1 to 16, each an address or zero. It needs four different values among its addresses that aren't passed over as filler.
+- Each address in a column is added to the map, unless it shares bytes with another word that's cited (even as `lone`), is a repeated entry or is an address in a column. Added addresses alone are enough for a map.
+- An added line ends with ` # column`. One that the map would have had anyway, as with `--lone`, isn't marked or counted as added.
+- Each address that isn't saved is a comment, in order among the saved lines. A cited pointer or a repeated entry that isn't an address gets no comment. `relocate` refuses an adopted line that shares bytes with another.
+- "Left out" counts the cited pointers, repeated entries and addresses in columns that aren't saved, each once. The next line counts the marked lines and the commented ones, even if there are none.
+- If the answer is decided, and any of the image is in the lowest or highest 1 MiB of that width's addresses, the report is printed, nothing is saved and the exit code is 2. That error comes before the one for having nothing to save.
 
 ### Settled by the owner
 - The way back needn't work from the moved image alone. Relocating takes a map that `find --save` wrote, and the round trip holds when the same map is used both ways.
