@@ -1,9 +1,15 @@
 // Finds the words that hold an address inside the image, whatever is there, and the columns that
 // they form. This takes a decided interpretation, and is never evidence for one.
+import bitset { BitSet }
+import parallel
 import ./clues { Clues }
 import ./layout { Layout }
 import ./pointers { Word, is_in_order, reaches }
 import ./survey { Survey }
+import ./tables { Run, longest_run }
+
+const min_values = 4
+const max_spacing_words = 16
 
 // Ordinary numbers, positive or negative, are mostly this close to an end of the address space.
 const number_range = 1 << 20
@@ -90,4 +96,60 @@ inline fn read_word(image: [u8], clues: Clues, base: u64, at: Size) -> u64? {
   skew = at % layout.bytes
   is_read = clues.step == 1 or skew == 0 or skew == layout.aligned_skew(base)
   if is_read and at + layout.bytes <= image.size { layout.load(image, at) } else { none }
+}
+
+// The offsets of the words that a column may hold.
+type Slots {
+  all: BitSet,      // each address, and each zero that's read
+  counted: BitSet,  // the addresses that aren't passed over as filler
+}
+
+// Those of the image's addresses that are in a column.
+pub fn find(addresses: [Word], survey: Survey, clues: Clues, base: u64) -> List<Word> {
+  slots = find_slots(addresses, survey, clues, base)
+  by_spacing = parallel.filled_by(max_spacing_words, i => {
+    slots.in_columns((i + 1) * clues.layout.bytes, survey.image, clues.layout)
+  })
+
+  addresses.filter(word => by_spacing.any(found => found.has(word.at)))
+}
+
+fn find_slots(addresses: [Word], survey: Survey, clues: Clues, base: u64) -> Slots {
+  var all = BitSet(), counted = BitSet()
+  for at in 0..survey.image.size {
+    if read_word(survey.image, clues, base, at) == 0 { all.add(at) }
+  }
+
+  for word in addresses {
+    all.add(word.at)
+    if survey.could_point(word.at, clues.layout.bytes) { counted.add(word.at) }
+  }
+
+  Slots { all, counted }
+}
+
+// The slots that are in a column with this spacing. Each run is walked only from its start, or a
+// long stretch of zeros would take quadratic time.
+fn Slots.in_columns(self, spacing: Size, image: [u8], layout: Layout) -> BitSet {
+  var found = BitSet()
+  for first in 0..image.size {
+    if not @all.has(first) or @all.has(first - spacing) { continue }
+    run = longest_run(@all, first, spacing)
+    if run.length < min_values or not @has_enough_values(run, image, layout) { continue }
+
+    for k in 0..run.length { found.add(first + k * spacing) }
+  }
+
+  found
+}
+
+fn Slots.has_enough_values(self, run: Run, image: [u8], layout: Layout) -> Bool {
+  var values = List<u64>()
+  for k in 0..run.length {
+    at = run.first + k * run.spacing
+    if @counted.has(at) { values.push_unique(layout.load(image, at)) }
+    if values.size == min_values { return true }
+  }
+
+  false
 }

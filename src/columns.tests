@@ -55,3 +55,83 @@ test "text is no address, even where it runs into zeros" {
   sample.add_pointer(Size(value - sample.base))
   expect addresses_in(sample) == sample.pointers
 }
+
+fn columns_in(sample: Sample, grid: Grid = :aligned(0)) -> List<Size> {
+  survey = Survey(sample.image)
+  clues = Clues(survey, sample.layout, grid)
+  find(find_addresses(survey, clues, sample.base), survey, clues, sample.base).map(word => word.at)
+}
+
+test "a column has four values, up to 16 words apart" {
+  var sample = Sample(each(Layout.le32, :be64), 0x0800_0000)
+  (spacing, last) = (each(1, 3, 16, 17), each(1, 4))
+  for target in [1, 2, 3, last] {
+    sample.add_pointer(target)
+    for _ in 1..spacing { sample.add_word(7) }
+  }
+
+  expect columns_in(sample) == if spacing <= 16 and last == 4 { sample.pointers } else { [] }
+}
+
+test "zeros don't break a column, but any other word does" {
+  var sample = Sample(:le32, 0x0800_0000)
+  between = u64(each(0, 1, 0xffff_ffff))
+  sample.add_table([1, 2])
+  for _ in 0..100 { sample.add_word(0) }
+  sample.add_word(between)
+  sample.add_table([3, 4])
+  expect columns_in(sample) == if between == 0 { sample.pointers } else { [] }
+}
+
+test "a repeated handler neither breaks a column nor helps to make one" {
+  var sample = Sample(:le32, 0x0800_0000)
+  last = each(1, 4)
+  sample.add_table([1, 2, 9, 9, 9, 3, last])
+  expect columns_in(sample) == if last == 4 { sample.pointers } else { [] }
+}
+
+// The ticket's rules, as plainly as they can be put: the addresses, and those that are in a column.
+fn plain_columns(sample: Sample, is_unaligned: Bool) -> (List<Size>, List<Size>) {
+  Sample { image, layout, base, .. } = sample
+  survey = Survey(image)
+  bytes = layout.bytes
+  var slots = Map<Int, u64>(), addresses = List<Size>()
+  for at in 0..=image.size - bytes {
+    if not is_unaligned and at % bytes != 0 and (base + u64(at)) % u64(bytes) != 0 { continue }
+    value = layout.load(image, at)
+    is_address = base <= value < base + u64(image.size)
+      and Set.of(image[at..at + bytes]).size > 1
+      and (survey.could_point(at, bytes) or survey.is_hidden_by_filler(at, bytes))
+    if is_address { addresses.push(at) }
+    if is_address or value == 0 { slots[at] = value }
+  }
+
+  var in_columns = List<Size>()
+  for start in addresses {
+    for words in 1..=16 {
+      var values = Set<u64>()
+      for step in [-words * bytes, words * bytes] {
+        var at: Int = start
+        while slots.get(at) is some(value) {
+          if survey.could_point(at, bytes) { values.add(value) }
+          at += step
+        }
+      }
+
+      if values.size >= 4 { in_columns.push_unique(start) }
+    }
+  }
+
+  (addresses, in_columns)
+}
+
+test "the addresses and the columns are those that a plain search finds" (
+  seed: u32,
+  is_unaligned: Bool,
+) {
+  var sample = Sample(each(Layout.le32, :be32, :le64, :be64), 0x0800_0000 + u64(seed % 8), seed)
+  sample.add_jumble(sample.rng.below(120))
+  grid: Grid = if is_unaligned { :every_byte } else { :aligned(0) }
+  expect (addresses_in(sample, grid), columns_in(sample, grid))
+    == plain_columns(sample, is_unaligned)
+}

@@ -96,3 +96,17 @@ pub fn Sample.link(edit self, nodes: [Size], is_ring: Bool = false) {
     }
   }
 }
+
+// Adds a mix of addresses, repeated ones, zeros and numbers, and now and then cuts a word short.
+pub fn Sample.add_jumble(edit self, pieces: Size) {
+  for _ in 0..pieces {
+    target = Size(@rng.below(7))
+    match @rng.below(20) {
+      0..=6 => @add_pointer(target)
+      7 => for _ in 0..3 { @add_pointer(target) }
+      8..=11 => @add_word(0)
+      12 => @image.truncate(@image.size - 1)
+      else => @add_word(u64(@rng.between(1, 999)))
+    }
+  }
+}

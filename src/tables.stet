@@ -14,7 +14,7 @@ pub data Tables {
 }
 
 // `length` offsets, which start at `first` and are `spacing` apart.
-data Run { first: Size, spacing: Size, length: Size } where spacing > 0
+pub data Run { first: Size, spacing: Size, length: Size } where spacing > 0
 
 spec fn Run.has(self, at: Int) -> Bool {
   @first <= at < @first + @length * @spacing and (at - @first) % @spacing == 0
@@ -77,7 +77,7 @@ pub fn find(hits: [Word], clues: Clues, base: u64) -> Tables {
   Tables { entries, pinned: pinned.count() }
 }
 
-inline fn longest_run(offsets: BitSet, first: Size, spacing: Size) -> Run {
+pub inline fn longest_run(offsets: BitSet, first: Size, spacing: Size) -> Run {
   claim result.first == first and result.spacing == spacing
   claim every k in 0..result.length { offsets.has(first + k * spacing) }
 
