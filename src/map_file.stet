@@ -8,6 +8,7 @@
 // Blank lines, and whatever follows a #, are ignored.
 part proofs/map_file
 
+import bitset { BitSet }
 import ./address { hex, number }
 import ./layout { Layout }
 import ./pointers { Word }
@@ -23,6 +24,12 @@ pub table Problem | message: Str {
 }
 
 pub data BadLine { number: Size, problem: Problem }
+
+// What a map's comments tell the person who reviews it.
+pub data Remarks {
+  from_columns: BitSet = BitSet(),  // the offsets of the pointers that --columns added
+  unsaved: List<Word> = [],         // the addresses that aren't in the map, in order
+}
 
 // The fields of each line that has any.
 spec fn rows(text: [u8]) -> List<List<List<u8>>> {
@@ -57,14 +64,14 @@ spec fn is_row_of(fields: List<List<u8>>, word: Word) -> Bool {
 }
 
 // Nothing calls this. It's here for its claim: every map that's written is read back the same.
-pub fn reads_back(map: PointerMap, base: u64) -> Bool {
+pub fn reads_back(map: PointerMap, base: u64, remarks: Remarks) -> Bool {
   claim result
 
-  again = parse(write(map, base)) catch _ { return false }
+  again = parse(write(map, base, remarks)) catch _ { return false }
   again == map
 }
 
-pub fn write(map: PointerMap, base: u64) -> Text {
+pub fn write(map: PointerMap, base: u64, remarks: Remarks = Remarks {}) -> Text {
   claim spells(result, map)
 
   var text = "dumpbase map 1\n"
@@ -73,22 +80,46 @@ pub fn write(map: PointerMap, base: u64) -> Text {
   add_row(edit text, "size", hex(u64(map.image_size), 1))
   add_comment(edit text, "The image was found at {hex(base, 2 * map.layout.bytes)}.")
   add_comment(edit text, "Each line has a pointer's offset, and its target's.")
+  var unsaved = remarks.unsaved[..]
   for i, word in map.words {
     invariant text.bytes.last() == '\n' and rows(text).size == 3 + i
     invariant lists(rows(text), map.layout, map.image_size, map.words[..i])
 
-    add_row(edit text, hex(u64(word.at), 6), hex(u64(word.target), 6))
+    earlier = unsaved.find_where(other => other.at > word.at) else unsaved.size
+    add_unsaved(edit text, unsaved[..earlier])
+    unsaved = unsaved[earlier..]
+
+    is_marked = remarks.from_columns.has(word.at)
+    add_row(edit text, hex(u64(word.at), 6), hex(u64(word.target), 6), is_marked)
   }
 
+  add_unsaved(edit text, unsaved)
   text
 }
 
-fn add_row(edit text: Text, first: Str, second: Str) {
+fn add_row(edit text: Text, first: Str, second: Str, is_marked: Bool = false) {
   proved require text.bytes.last() == '\n', is_field(first), is_field(second)
   claim text.bytes.last() == '\n' and rows(text) == rows(old text) + [[first.bytes, second.bytes]]
 
-  proof rows_with_line(text, first.bytes + [' '] + second.bytes)
-  text.add("{first} {second}\n")
+  if is_marked {
+    proof rows_with_line(text, first.bytes + [' '] + second.bytes + " # column".bytes)
+    text.add("{first} {second} # column\n")
+  } else {
+    proof rows_with_line(text, first.bytes + [' '] + second.bytes)
+    text.add("{first} {second}\n")
+  }
+}
+
+// Each of these becomes a pointer's line if its # is deleted.
+fn add_unsaved(edit text: Text, words: [Word]) {
+  proved require text.bytes.last() == '\n'
+  claim text.bytes.last() == '\n' and rows(text) == rows(old text)
+
+  for word in words {
+    invariant text.bytes.last() == '\n' and rows(text) == rows(old text)
+
+    add_comment(edit text, "{hex(u64(word.at), 6)} {hex(u64(word.target), 6)}")
+  }
 }
 
 fn add_comment(edit text: Text, comment: Str) {

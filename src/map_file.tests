@@ -51,3 +51,27 @@ test "a map is written in the form that saved ones have" {
 
     """
 }
+
+test "added lines are marked, and unsaved addresses are comments that can be adopted" {
+  all = [0, 4, 8, 12, 16, 20].map(at => Word { at, target: at + 1 })
+  map = PointerMap { layout: :le32, image_size: 32, words: [all[1], all[4]] }
+  unsaved = all.filter(word => not map.words.has(word))
+  text = write(map, 0x800_0000, Remarks { from_columns: BitSet.of([16]), unsaved })
+  expect text == """
+    dumpbase map 1
+    layout le32
+    size 0x20
+    # The image was found at 0x08000000.
+    # Each line has a pointer's offset, and its target's.
+    # 0x000000 0x000001
+    0x000004 0x000005
+    # 0x000008 0x000009
+    # 0x00000c 0x00000d
+    0x000010 0x000011 # column
+    # 0x000014 0x000015
+
+    """
+
+  expect parse(text) == map
+  expect parse(text.replace("# 0x", " 0x")).words == all
+}
