@@ -31,7 +31,10 @@ data Find {
   cite: Size = 10,  // how many of the leader's pointers to list
   save: cli.File?,  // if it's decided, write a map of the well-supported pointers to this new file
   lone: Bool,       // put pointers in the map even if they're in no table or list
-} where save is not none or not lone, "--lone needs --save"
+  columns: Bool,    // add evenly spaced addresses to the map, whatever they point at
+}
+  where save is not none or not lone, "--lone needs --save",
+    save is not none or not columns, "--columns needs --save"
 
 data Relocate {
   map: cli.File,  // a map from find --save, which serves at any base
@@ -60,8 +63,9 @@ type Stopped { message: Text }
 fn find(image_file: Path, map_path: Path?, options: Find) -> u8 {
   // What's saved is the map that was selected for the image in the file.
   claim before io.save_new(_, saved) {
-    any selection.select(surveyed, _, with_lone) returned selected {
+    any selection.select(surveyed, _, with_lone, with_columns) returned selected {
       with_lone == options.lone
+        and with_columns == options.columns
         and map_file.spells(saved, selected.map)
         and any io.read(file, _) returned contents {
           file == image_file and contents == surveyed.image
@@ -91,18 +95,26 @@ fn find(image_file: Path, map_path: Path?, options: Find) -> u8 {
   print(report.write(survey, ranked, options.top, options.cite))
   path = map_path else return if ranked.verdict() is :decided { 0 } else { undecided_code }
 
-  chosen = selection.select(survey, ranked, options.lone) catch reason {
+  chosen = selection.select(survey, ranked, options.lone, options.columns) catch reason {
     match reason {
       :undecided => return complain(undecided_code, "no map was saved, since nothing was decided")
+      :among_numbers => fail Stopped {
+        message: "no map was saved, since --columns can't tell addresses from numbers at this base",
+      }
       :none_supported => fail Stopped {
         message: "no map was saved, since no pointer is well supported (see --lone)",
       }
     }
   }
 
-  io.save_new(path, map_file.write(chosen.map, chosen.base))
+  io.save_new(path, map_file.write(chosen.map, chosen.base, chosen.remarks))
   print("\nSaved a map of {pointer_count(chosen.map)}, ")
   print("and left out {chosen.left_out} with too little support.\n")
+  if options.columns {
+    print("Added from columns: {chosen.remarks.from_columns.count()}. ")
+    print("Addresses not in the map: {chosen.remarks.unsaved.size}.\n")
+  }
+
   0
 }
 

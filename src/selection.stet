@@ -1,6 +1,9 @@
 // Chooses the pointers that are sure enough to be rewritten.
-import ./clues { Kind }
+import bitset { BitSet }
+import ./clues { Clues, Kind }
+import ./columns
 import ./finding { Interpretation }
+import ./map_file { Remarks }
 import ./pointers { Pointer, Word }
 import ./ranking { Ranking }
 import ./relocation { PointerMap }
@@ -10,13 +13,21 @@ import ./survey { Survey }
 // Smaller values are common as sizes and counts, which can pass for a table under a low base.
 const min_table_value = 256
 
-pub type NoMap = undecided | none_supported
+pub type NoMap = undecided | among_numbers | none_supported
 
-pub data Selection { map: PointerMap, base: u64, left_out: Size }
+pub data Selection { map: PointerMap, base: u64, left_out: Size, remarks: Remarks }
+
+// The makings of a Selection, which may have no words.
+data Choice { words: List<Word>, left_out: Size, remarks: Remarks = Remarks {} }
 
 // A pointer is well supported if it's in a table or a list. A lone one may be a number that hits a
 // target by luck, and rewriting that would damage code or data.
-pub fn select(survey: Survey, ranking: Ranking, with_lone: Bool) -> Selection fails NoMap {
+pub fn select(
+  survey: Survey,
+  ranking: Ranking,
+  with_lone: Bool,
+  with_columns: Bool = false,
+) -> Selection fails NoMap {
   proved require ranking.is_of(survey)
   claim if succeeds { ranking.verdict() is :decided }
   claim if succeeds {
@@ -74,12 +85,57 @@ pub fn select(survey: Survey, ranking: Ranking, with_lone: Bool) -> Selection fa
 
   if ranking.verdict() is not :decided { fail :undecided }
   leader = ranking.findings[0]
+  if with_columns and columns.is_among_numbers(leader.layout, leader.base, survey.image.size) {
+    fail :among_numbers
+  }
+
   candidates = candidates_in(survey, ranking)
-  words = choose(candidates, with_lone, leader.interpretation())
+  usual = choose(candidates, with_lone, leader.interpretation())
+  Choice { words, left_out, remarks } = if with_columns {
+    add_columns(usual, candidates, survey, ranking.clues_of(leader), leader.base)
+  } else {
+    Choice { left_out: candidates.size - usual.size, words: usual }
+  }
+
   if words.is_empty() { fail :none_supported }
-  left_out = candidates.size - words.size
   map = PointerMap { layout: leader.layout, image_size: survey.image.size, words }
-  Selection { map, base: leader.base, left_out }
+  Selection { map, base: leader.base, left_out, remarks }
+}
+
+// `usual` are the candidates that are saved without --columns.
+fn add_columns(
+  usual: [Word],
+  candidates: [Pointer],
+  survey: Survey,
+  clues: Clues,
+  base: u64,
+) -> Choice {
+  addresses = columns.find_addresses(survey, clues, base)
+  in_columns = columns.find(addresses, survey, clues, base)
+  var contenders = offsets_of(in_columns)
+  for pointer in candidates { contenders.add(pointer.at) }
+
+  kept = offsets_of(usual)
+  var words = in_columns.filter(word => {
+    not kept.has(word.at) and not shares_bytes(contenders, word.at, clues.layout.bytes)
+  })
+
+  from_columns = offsets_of(words)
+  words.extend(usual)
+  words.sort_by_int(word => word.at)
+  unsaved = addresses.filter(word => not kept.has(word.at) and not from_columns.has(word.at))
+  Choice {
+    left_out: contenders.count() - words.size,
+    words,
+    remarks: Remarks { from_columns, unsaved },
+  }
+}
+
+fn offsets_of(words: [Word]) -> BitSet { BitSet.of(words.map(word => word.at)) }
+
+// Whether the word at `at` shares bytes with one at another of these offsets.
+fn shares_bytes(offsets: BitSet, at: Size, bytes: Size) -> Bool {
+  any other in at - bytes + 1..at + bytes { other != at and offsets.has(other) }
 }
 
 // The leader's words that count as either saved or left out.

@@ -76,3 +76,73 @@ test "a repeated entry and a pointer that share bytes are both left out" {
   other = Pointer { ..entry, at: 3, support: each(pointers.Support.table, :list, :repeat) }
   expect choose([entry, other], false, Interpretation { layout: :le32, base: 0x1000 }) == []
 }
+
+test "an address isn't added if it shares bytes with a candidate, even a lone one" {
+  var sample = Sample(:le32, 0x0800_0000)
+  sample.add_table([1, 2, 3, 4])
+  survey = Survey(sample.image)
+  support = each(pointers.Support.all)
+  at = each(12, 13)
+  other = Pointer { at, target: 0, kind: :string, support }
+
+  choice = add_columns([], [other], survey, Clues(survey, :le32), sample.base)
+  blocked = Int(at == 13)
+  expect choice.words.map(word => word.at) == sample.pointers[blocked..]
+  expect choice.remarks.unsaved.map(word => word.at) == sample.pointers[..blocked]
+  expect choice.left_out == 1 + blocked
+}
+
+test "addresses that share bytes keep each other out only if both are in columns" {
+  // Each pointer's last byte is the first of another address, which runs on into the next word.
+  var sample = Sample(:le32, 0x0800_0000)
+  others = each(3, 4)
+  for i in 0..4 {
+    sample.add_pointer(i + 1)
+    sample.add_word(if i < others { 0x7708_0000 + u64(i) } else { 7 })
+  }
+
+  sample.image.grow_to(0x400, 0xff)
+  survey = Survey(sample.image)
+  choice = add_columns([], [], survey, Clues(survey, :le32, :every_byte), sample.base)
+  expect choice.words.map(word => word.at) == if others == 3 { sample.pointers } else { [] }
+  expect (choice.left_out, choice.remarks.unsaved.size) == if others == 3 { (0, 3) } else { (8, 8) }
+}
+
+test "columns only add to a map, account for every address, and move there and back" (
+  seed: u32,
+  with_lone: Bool,
+  is_unaligned: Bool,
+) {
+  layout = each(Layout.le32, :be64)
+  var sample = Sample(layout, 0x0800_0000 + u64(seed % 4), seed)
+  strings = sample.add_strings(20)
+  sample.add_table(strings + [strings[0]; 3])
+  for target in strings[..4] {
+    sample.add_jumble(sample.rng.below(30))
+    sample.add_pointer(target)
+  }
+
+  (survey, base) = (Survey(sample.image), sample.base)
+  ranked =
+    ranking.rank(survey, Search { bits: layout.bits(), order: layout.order, base, is_unaligned })
+  usual = select(survey, ranked, with_lone).map.words
+  chosen = select(survey, ranked, with_lone, with_columns: true)
+
+  clues = ranked.clues_of(ranked.findings[0])
+  addresses = columns.find_addresses(survey, clues, base)
+  in_columns = columns.find(addresses, survey, clues, base)
+  counted = Set.of(
+    candidates_in(survey, ranked).map(pointer => pointer.at) + in_columns.map(word => word.at)
+  )
+  added = in_columns.filter(word => {
+    not usual.has(word) and counted.count(at => (at - word.at).abs() < layout.bytes) == 1
+  })
+
+  expect chosen.map.words == (usual + added).sorted_by(word => word.at)
+  expect chosen.remarks.from_columns.list() == added.map(word => word.at)
+  expect chosen.remarks.unsaved == addresses.filter(word => not chosen.map.words.has(word))
+  expect chosen.left_out == counted.count(at => chosen.map.words.all(word => word.at != at))
+
+  moved = relocation.relocate(sample.image, chosen.map, 0)
+  expect relocation.relocate(moved, chosen.map, base) == sample.image
+}
