@@ -42,7 +42,7 @@
 - Each address in a column is added to the map, unless it shares bytes with another word that's cited (even as `lone`), is a repeated entry or is an address in a column. Added addresses alone are enough for a map.
 - An added line ends with ` # column`. One that the map would have had anyway, as with `--lone`, isn't marked or counted as added.
 - Each address that isn't saved is a comment, in order among the saved lines. A cited pointer or a repeated entry that isn't an address gets no comment. `relocate` refuses an adopted line that shares bytes with another.
-- "Left out" counts the cited pointers, repeated entries and addresses in columns that aren't saved, each once. The next line counts the marked lines and the commented ones, even if there are none.
+- "Left out" counts the cited pointers, repeated entries and addresses in columns that aren't saved, each once. The next line counts the marked lines and the commented ones, even if there are none. Like "left out", its numbers have no commas.
 - If the answer is decided, and any of the image is in the lowest or highest 1 MiB of that width's addresses, the report is printed, nothing is saved and the exit code is 2. That error comes before the one for having nothing to save.
 
 ### Settled by the owner

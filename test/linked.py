@@ -33,9 +33,21 @@ def source():
     """
 
 
+def handlers_source():
+    """Adds pointers to code, which take --columns. The code itself holds no addresses."""
+    functions = [f"int handle{i}(int x) {{ return x * {i * i + 3} + {i}; }}" for i in range(16)]
+    entries = [f'{{"{word} handler", handle{i}, {i + 1}}}' for i, word in enumerate(WORDS[:10])]
+    vectors = ["handle10", "handle11"] + ["0"] * 7 + ["handle12", "0", "handle13", "handle14"] + ["handle15"] * 8
+    return source() + f"""
+        {" ".join(functions)}
+        struct {{ const char *name; int (*handler)(int); int id; }} entries[] = {{{", ".join(entries)}}};
+        int (*vectors[])(int) = {{{", ".join(vectors)}}};
+    """
+
+
 def link(bits, base, name):
     with open("script.ld", "w") as script:
-        script.write(f"SECTIONS {{ .all {base:#x} : {{ *(.rodata*) *(.data*) }} /DISCARD/ : {{ *(*) }} }}")
+        script.write(f"SECTIONS {{ .all {base:#x} : {{ *(.text*) *(.rodata*) *(.data*) }} /DISCARD/ : {{ *(*) }} }}")
     emulation = "elf_i386" if bits == 32 else "elf_x86_64"
     run("ld", "-m", emulation, "-T", "script.ld", "--oformat=binary", "-o", name, "data.o")
 
@@ -45,24 +57,27 @@ def read(name):
         return file.read()
 
 
-def check(bits, first, second):
+def check(code, bits, first, second, *options):
+    with open("data.c", "w") as file:
+        file.write(code)
     run("gcc", f"-m{bits}", "-fno-pic", "-c", "data.c")
-    link(bits, first, f"first{bits}")
-    link(bits, second, f"second{bits}")
+    link(bits, first, "first")
+    link(bits, second, "second")
 
-    report = run(PROGRAM, "find", f"first{bits}", "--save", f"map{bits}")
+    report = run(PROGRAM, "find", "first", "--save", "map", *options)
     headline = f"Decided: {bits}-bit little-endian at 0x{first:0{bits // 4}x}.\n"
     assert report.startswith(headline), report
 
-    run(PROGRAM, "relocate", f"first{bits}", "--map", f"map{bits}", "--to", hex(second), "-o", f"moved{bits}")
-    assert read(f"moved{bits}") == read(f"second{bits}"), report
+    run(PROGRAM, "relocate", "first", "--map", "map", "--to", hex(second), "-o", "moved")
+    assert read("moved") == read("second"), report
+    os.remove("map")
+    os.remove("moved")
 
 
 if os.uname().machine != "x86_64" or not (shutil.which("gcc") and shutil.which("ld")):
     with open(os.environ["SKIP_FILE"], "w") as reason:
         reason.write("needs gcc and ld for x86-64")
 else:
-    with open("data.c", "w") as file:
-        file.write(source())
-    check(32, 0x0800_4000, 0xBFC0_0120)
-    check(64, 0x40_0000, 0xFFFF_FFFF_8100_0000)
+    for layout in [(32, 0x0800_4000, 0xBFC0_0120), (64, 0x40_0000, 0xFFFF_FFFF_8100_0000)]:
+        check(source(), *layout)
+        check(handlers_source(), *layout, "--columns")
