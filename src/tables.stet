@@ -80,6 +80,7 @@ pub fn find(hits: [Word], clues: Clues, base: u64) -> Tables {
 pub inline fn longest_run(offsets: BitSet, first: Size, spacing: Size) -> Run {
   claim result.first == first and result.spacing == spacing
   claim every k in 0..result.length { offsets.has(first + k * spacing) }
+  claim not offsets.has(first + result.length * spacing)
 
   var length: Size = 0
   while offsets.has(first + length * spacing) { length += 1 }
