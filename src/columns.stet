@@ -159,11 +159,18 @@ spec fn is_in_spaced(survey: Survey, clues: Clues, base: Int, spacing: Int, at: 
   }
 }
 
-pub spec fn is_in_column(survey: Survey, clues: Clues, base: Int, at: Int) -> Bool {
+spec fn is_in_column(survey: Survey, clues: Clues, base: Int, at: Int) -> Bool {
   opaque
   any words in 1..17 {
     is_in_spaced(survey, clues, base, words * clues.layout.bytes, at)
   }
+}
+
+// Whether a word is an address, and is in a column.
+pub spec fn is_entry(survey: Survey, clues: Clues, base: Int, word: Word) -> Bool {
+  opaque
+  is_address(survey, clues, base, word.at, word.target)
+    and is_in_column(survey, clues, base, word.at)
 }
 
 // The offsets of the words that a column may hold.
@@ -180,14 +187,23 @@ spec fn Slots.are_from(self, survey: Survey, clues: Clues, base: Int) -> Bool {
 // Those of the image's addresses that are in a column.
 pub fn find(addresses: [Word], survey: Survey, clues: Clues, base: u64) -> List<Word> {
   proved require are_addresses(addresses, survey, clues, base, survey.image.size)
-  claim every word in result {
-    addresses.has(word) and is_in_column(survey, clues, base, word.at)
-  }
+  claim every word: Word { result.has(word) == is_entry(survey, clues, base, word) }
 
   slots = find_slots(addresses, survey, clues, base)
   by_spacing = parallel.filled_by(max_spacing_words, i => {
     slots.in_columns((i + 1) * clues.layout.bytes, survey, clues, base)
   })
+
+  prove every words in 1..17 {
+    every at: Size {
+      by_spacing[words - 1].has(at)
+        == is_in_spaced(survey, clues, base, words * clues.layout.bytes, at)
+    }
+  }
+
+  prove every at: Size {
+    is_in_column(survey, clues, base, at) == by_spacing.any(found => found.has(at))
+  }
 
   addresses.filter(word => by_spacing.any(found => found.has(word.at)))
 }

@@ -37,17 +37,20 @@ pub fn select(
   claim if succeeds {
     result.map.image_size == survey.image.size and every word in result.map.words {
       pointers.reaches(survey.image, result.map.layout, result.base, word.at, word.target)
-        and any kind: Kind {
+        and (result.remarks.from_columns.has(word.at) or any kind: Kind {
           pointers.is_target(survey, result.map.layout, word.target, kind)
-        }
+        })
     }
   }
 
   // The harm: rewriting zeros, a number that only hits a target by luck, or filler that's no part
-  // of a table.
+  // of a table or a column.
   claim if succeeds and ranking.cite(survey, ranking.findings[0]) returns shown {
     every word in result.map.words {
-      if survey.is_evidence(word.at, result.map.layout.bytes) {
+      if result.remarks.from_columns.has(word.at) {
+        with_columns
+          and columns.is_entry(survey, ranking.clues_of(ranking.findings[0]), result.base, word)
+      } else if survey.is_evidence(word.at, result.map.layout.bytes) {
         with_lone
           or pointers.is_in_table(survey, result.map.layout, result.base, word.at)
           or pointers.is_in_list(survey, result.map.layout, result.base, word.at)
@@ -72,8 +75,19 @@ pub fn select(
     }
   }
 
+  // Nor does --columns rewrite a number that's within 1 MiB of zero, above or below.
+  claim if succeeds and with_columns {
+    every word in result.map.words {
+      0x10_0000
+        <= result.map.layout.spelled(survey.image, word.at)
+        <= result.map.layout.max_address - 0x10_0000
+    }
+  }
+
   // The other harm: leaving a well-supported pointer behind, at the old base.
-  claim if ranking.verdict() is :decided and candidates_in(survey, ranking) returns all {
+  claim if ranking.verdict() is :decided
+      and not (with_columns and is_refused(survey, ranking))
+      and candidates_in(survey, ranking) returns all {
     every pointer in all {
       if is_due(all, pointer, with_lone, ranking.findings[0].interpretation()) {
         succeeds and any word in result.map.words {
@@ -81,6 +95,35 @@ pub fn select(
         }
       }
     }
+  }
+
+  // Or an address in a column, when those were asked for.
+  claim if ranking.verdict() is :decided
+      and with_columns
+      and not is_refused(survey, ranking)
+      and candidates_in(survey, ranking) returns all {
+    every word: Word {
+      if is_due_in_column(
+        all,
+        survey,
+        ranking.clues_of(ranking.findings[0]),
+        ranking.findings[0].base,
+        word,
+      ) {
+        succeeds and result.map.words.has(word)
+      }
+    }
+  }
+
+  // Or leaving any address behind without saying so.
+  claim if succeeds and with_columns {
+    are_the_rest(
+      result.remarks.unsaved,
+      result.map.words,
+      survey,
+      ranking.clues_of(ranking.findings[0]),
+      result.base,
+    )
   }
 
   if ranking.verdict() is not :decided { fail :undecided }
@@ -102,6 +145,64 @@ pub fn select(
   Selection { map, base: leader.base, left_out, remarks }
 }
 
+// Nothing calls this. It's here for its claim: unless --columns is refused, its map has every word
+// that's saved without it, and the others are just the ones that are marked.
+pub fn columns_only_add(survey: Survey, ranking: Ranking, with_lone: Bool) -> Bool {
+  proved require ranking.is_of(survey)
+  claim result
+
+  usual = select(survey, ranking, with_lone) catch _ { return true }
+  more = select(survey, ranking, with_lone, with_columns: true) catch reason {
+    return reason is :among_numbers
+  }
+
+  usual.map.words.all(word => more.map.words.has(word))
+    and more.map.words.all(
+      word => usual.map.words.has(word) != more.remarks.from_columns.has(word.at)
+    )
+}
+
+spec fn is_refused(survey: Survey, ranking: Ranking) -> Bool {
+  columns.is_among_numbers(ranking.findings[0].layout, ranking.findings[0].base, survey.image.size)
+}
+
+// Whether a word is an address in a column, and shares no byte with another, or with a candidate.
+spec fn is_due_in_column(
+  candidates: [Pointer],
+  survey: Survey,
+  clues: Clues,
+  base: Int,
+  word: Word,
+) -> Bool {
+  opaque
+  columns.is_entry(survey, clues, base, word)
+    and (every other in candidates { not overlap(word.at, other.at, clues.layout.bytes) })
+    and every other: Word {
+      if columns.is_entry(survey, clues, base, other) {
+        not overlap(word.at, other.at, clues.layout.bytes)
+      }
+    }
+}
+
+spec fn overlap(at: Int, other: Int, bytes: Int) -> Bool {
+  other != at and at - bytes < other < at + bytes
+}
+
+// Whether `unsaved` has just the addresses that `saved` doesn't.
+spec fn are_the_rest(
+  unsaved: [Word],
+  saved: [Word],
+  survey: Survey,
+  clues: Clues,
+  base: Int,
+) -> Bool {
+  opaque
+  every word: Word {
+    unsaved.has(word)
+      == (columns.is_address(survey, clues, base, word.at, word.target) and not saved.has(word))
+  }
+}
+
 // `usual` are the candidates that are saved without --columns.
 fn add_columns(
   usual: [Word],
@@ -110,10 +211,49 @@ fn add_columns(
   clues: Clues,
   base: u64,
 ) -> Choice {
+  proved require every word in usual {
+    pointers.reaches(survey.image, clues.layout, base, word.at, word.target)
+  }
+
+  claim every word: Word {
+    result.words.has(word)
+      == (usual.has(word) or is_due_in_column(candidates, survey, clues, base, word))
+  }
+
+  claim every word in result.words { result.remarks.from_columns.has(word.at) != usual.has(word) }
+  claim every word in result.words {
+    pointers.reaches(survey.image, clues.layout, base, word.at, word.target)
+  }
+
+  claim are_the_rest(result.remarks.unsaved, result.words, survey, clues, base)
+
   addresses = columns.find_addresses(survey, clues, base)
   in_columns = columns.find(addresses, survey, clues, base)
+  prove every word in in_columns {
+    pointers.reaches(survey.image, clues.layout, base, word.at, word.target)
+  }
+
+  // These words keep out an address that shares their bytes, and count as either saved or left out.
   var contenders = offsets_of(in_columns)
-  for pointer in candidates { contenders.add(pointer.at) }
+  contenders.add_all(BitSet.of(candidates.map(pointer => pointer.at)))
+  prove every at: Size {
+    contenders.has(at)
+      == ((any word in in_columns { word.at == at })
+        or any pointer in candidates { pointer.at == at })
+  }
+
+  prove every word: Word {
+    every other: Size {
+      if is_due_in_column(candidates, survey, clues, base, word) and contenders.has(other) {
+        not overlap(word.at, other, clues.layout.bytes)
+      }
+    }
+  }
+
+  prove every word: Word {
+    is_due_in_column(candidates, survey, clues, base, word)
+      == (in_columns.has(word) and not shares_bytes(contenders, word.at, clues.layout.bytes))
+  }
 
   kept = offsets_of(usual)
   var words = in_columns.filter(word => {
@@ -121,8 +261,20 @@ fn add_columns(
   })
 
   from_columns = offsets_of(words)
+  prove every word: Word {
+    if pointers.reaches(survey.image, clues.layout, base, word.at, word.target) {
+      kept.has(word.at) == usual.has(word) and from_columns.has(word.at) == words.has(word)
+    }
+  }
+
+  spec added = words
   words.extend(usual)
   words.sort_by_int(word => word.at)
+  prove every word: Word { words.has(word) == (usual.has(word) or added.has(word)) }
+  prove every word: Word {
+    addresses.has(word) == columns.is_address(survey, clues, base, word.at, word.target)
+  }
+
   unsaved = addresses.filter(word => not kept.has(word.at) and not from_columns.has(word.at))
   Choice {
     left_out: contenders.count() - words.size,
@@ -131,10 +283,18 @@ fn add_columns(
   }
 }
 
-fn offsets_of(words: [Word]) -> BitSet { BitSet.of(words.map(word => word.at)) }
+fn offsets_of(words: [Word]) -> BitSet {
+  claim every at: Int {
+    result.has(at) == any word in words { word.at == at }
+  }
+
+  BitSet.of(words.map(word => word.at))
+}
 
 // Whether the word at `at` shares bytes with one at another of these offsets.
 fn shares_bytes(offsets: BitSet, at: Size, bytes: Size) -> Bool {
+  claim result == any other: Size { offsets.has(other) and overlap(at, other, bytes) }
+
   any other in at - bytes + 1..at + bytes { other != at and offsets.has(other) }
 }
 
