@@ -262,17 +262,7 @@ fn Slots.in_columns(self, spacing: Size, survey: Survey, clues: Clues, base: u64
     }
 
     run = Run { first, spacing, length: @column_length(first, spacing, survey, clues, base) }
-    spec before = found
     add_run(edit found, run)
-    prove every other: Run {
-      if has_run(before, other) { has_run(found, other) }
-    }
-
-    prove every other: Run {
-      if other.first == first and other.spacing == spacing and other.length <= run.length {
-        has_run(found, other)
-      }
-    }
   }
 
   prove every run: Run {
@@ -289,14 +279,7 @@ fn add_run(edit offsets: BitSet, run: Run) {
     offsets.has(at) == ((old offsets).has(at) or is_in_run(run, at))
   }
 
-  for k in 0..run.length {
-    invariant every at: Size {
-      offsets.has(at)
-        == ((old offsets).has(at) or any i in 0..k { at == run.first + i * run.spacing })
-    }
-
-    offsets.add(run.first + k * run.spacing)
-  }
+  for k in 0..run.length { offsets.add(run.first + k * run.spacing) }
 }
 
 // The length of the longest column that starts at `first`, or 0 if none does.
@@ -326,7 +309,6 @@ fn Slots.column_length(
     }
   } by {
     prove not is_slot(survey, clues, base, other.first + run.length * other.spacing)
-    prove other.length <= run.length
     longer_run_has_values(survey, clues, base, other, run, 0)
   }
 
@@ -342,21 +324,9 @@ fn Slots.has_enough_values(self, run: Run, survey: Survey, clues: Clues, base: u
   var values = List<u64>()
   for k in 0..run.length {
     invariant values.size < 4 and are_values(values, survey, clues, base, run)
-    invariant every i in 0..k {
-      if counts(survey, clues, base, run.first + i * run.spacing) {
-        any value in values {
-          value == clues.layout.spelled(survey.image, run.first + i * run.spacing)
-        }
-      }
-    }
 
     at = run.first + k * run.spacing
-    if @counted.has(at) {
-      value = clues.layout.load(survey.image, at)
-      prove has_value(survey, clues, base, run, value)
-      values.push_unique(value)
-    }
-
+    if @counted.has(at) { values.push_unique(clues.layout.load(survey.image, at)) }
     prove are_values(values, survey, clues, base, run)
     if values.size == min_values { return true }
   }

@@ -116,8 +116,6 @@ fn add_unsaved(edit text: Text, words: [Word]) {
   claim text.bytes.last() == '\n' and rows(text) == rows(old text)
 
   for word in words {
-    invariant text.bytes.last() == '\n' and rows(text) == rows(old text)
-
     add_comment(edit text, "{hex(u64(word.at), 6)} {hex(u64(word.target), 6)}")
   }
 }

@@ -271,9 +271,6 @@ fn add_columns(
   words.extend(usual)
   words.sort_by_int(word => word.at)
   prove every word: Word { words.has(word) == (usual.has(word) or added.has(word)) }
-  prove every word: Word {
-    addresses.has(word) == columns.is_address(survey, clues, base, word.at, word.target)
-  }
 
   unsaved = addresses.filter(word => not kept.has(word.at) and not from_columns.has(word.at))
   Choice {

@@ -51,16 +51,6 @@ proof fn longer_run_has_values(
   } by {
     has_value_at(survey, clues, base, longer, k + shift, run.first + k * run.spacing)
   }
-
-  prove every value: u64 {
-    if has_value(survey, clues, base, run, value) { has_value(survey, clues, base, longer, value) }
-  }
-
-  prove every values: List<u64> {
-    if are_values(values, survey, clues, base, run) {
-      are_values(values, survey, clues, base, longer)
-    }
-  }
 }
 
 proof fn has_value_at(survey: Survey, clues: Clues, base: Int, run: Run, k: Int, at: Int) {
@@ -75,18 +65,11 @@ proof fn found_from_earlier(found: BitSet, survey: Survey, clues: Clues, base: I
     has_columns_before(found, survey, clues, base, run.spacing, run.first)
   claim has_run(found, run)
 
-  prove run.length > 0
   prove is_slot(survey, clues, base, run.first + (run.length - 1) * run.spacing)
-  prove run.length <= survey.image.size
 
   longer = Run { first: run.first - run.spacing, spacing: run.spacing, length: run.length + 1 }
   longer_run_has_values(survey, clues, base, run, longer, 1)
-  prove every k in 1..longer.length {
-    is_slot(survey, clues, base, run.first + (k - 1) * run.spacing)
-  }
 
-  prove is_column(survey, clues, base, longer)
-  prove has_run(found, longer)
   prove every k in 0..run.length { is_in_run(longer, run.first + k * run.spacing) } by {
     step_is_in_run(longer, k + 1, run.first + k * run.spacing)
   }
@@ -100,9 +83,6 @@ proof fn step_is_in_run(run: Run, k: Int, at: Int) {
 proof fn column_starts_at_a_slot(survey: Survey, clues: Clues, base: Int, run: Run) {
   require is_column(survey, clues, base, run)
   claim is_slot(survey, clues, base, run.first) and run.first < survey.image.size
-
-  prove run.length > 0
-  prove is_slot(survey, clues, base, run.first + 0 * run.spacing)
 }
 
 proof fn nothing_new_starts(
@@ -122,7 +102,6 @@ proof fn nothing_new_starts(
       has_run(found, run)
     }
   } by {
-    column_starts_at_a_slot(survey, clues, base, run)
     found_from_earlier(found, survey, clues, base, run)
   }
 }
