@@ -38,7 +38,30 @@ Find its base, move it, and move it back:
 
 If the answer is undecided, add what you know with `--width`, `--order` or `--base`. Try `--unaligned` for a machine that doesn't align its pointers, such as a 6502 or a 68000. `find --help` lists the rest. The exit code is 0 for a decided answer or a finished move, 1 for undecided, and 2 for an error.
 
-**Keep the map, and use the same one for the way back.** It's a text file of offsets, so it serves at any base, and you can delete lines that you doubt. It lists only the pointers in tables and linked lists, unless you add `--lone`. A run of equal pointers is filler, which is never cited or scored, but it's listed too if it continues a table with no gap, as reserved slots do. Pointers to code or into the middle of an object, and addresses that instructions build, aren't found. So a moved image is for study, and won't usually run.
+**Keep the map, and use the same one for the way back.** It's a text file of offsets, so it serves at any base, and you can delete lines that you doubt. It lists only the pointers in tables and linked lists, unless you add `--lone` or `--columns`. A run of equal pointers is filler, which is never cited or scored, but it's listed too if it continues a table with no gap, as reserved slots do. Pointers to code or into the middle of an object take `--columns`, and addresses that instructions build aren't found. So a moved image is for study, and won't usually run.
+
+## Moving whole tables
+With `--columns`, any word whose value lies inside the image is an *address*, whatever is there, unless it's text or one repeated byte. The map then also gets every address in a *column*: evenly spaced words, 1 to 16 words apart, that are all addresses or zero, with four different addresses that aren't filler. That takes in vector tables, and the handlers in this table of `{name, handler, number}`:
+
+    python3 -c "
+    image, words = bytes(16), []
+    for i, name in enumerate(b'help reset status dump erase calibrate sleep version ping reboot'.split()):
+        words += 0x08000000 + len(image), 0x08000081 + i * i, i + 1
+        image += name + bytes(1)
+    words += 5, 9, 0x080000f5
+    open('commands.bin', 'wb').write(image.ljust(256, bytes(1)) + b''.join(w.to_bytes(4, 'big') for w in words))"
+
+    $ ./dumpbase find commands.bin --top 0 --cite 0 --save commands.map --columns
+    Decided: 32-bit big-endian at 0x08000000.
+
+    Saved a map of 20 pointers, and left out 0 with too little support.
+    Added from columns: 10. Addresses not in the map: 1.
+    $ tail -n 3 commands.map
+    0x00016c 0x00004a
+    0x000170 0x0000d2 # column
+    # 0x000180 0x0000f5
+
+Each added line is marked, and every address that isn't saved is a comment, which you can adopt by deleting its `#`. An address isn't added if it shares bytes with a cited pointer, a repeated entry or another address in a column. Words are read where their offset or their own address is aligned, or everywhere with `--unaligned`.
 
 ## How it decides
 1. It sets aside zeros, filler and text, and finds where strings and repeated records start.
@@ -46,12 +69,14 @@ If the answer is undecided, add what you know with `--width`, `--order` or `--ba
 3. The leading bases earn a point or so for each vote that sets them apart from every base within 256 bytes, and more for pointer tables and mutually linked lists.
 4. The leader wins if it has 12 points, and twice as many as any other. NOTES.md has the other reasons to be undecided.
 
-On four cores, real programs of 1 to 5 MB take about a second, and one of 110 MB takes about 12. Memory peaks at some 12 times a large image's size, or 40 with `--unaligned` or if it's nearly all pointers.
+On four cores, real programs of 1 to 5 MB take about a second, and one of 110 MB takes about 12. Memory peaks at some 12 times a large image's size, or 40 with `--unaligned` or if it's nearly all pointers. At 64 MiB, `--columns` adds 1 to 6 seconds.
 
 ## Limits
 - **The bytes can't always settle the width.** 64 bits are decided only if two pointers in tables or lists are side by side, or 32 bits have no room at that base. So a real 64-bit image with only arrays of structures, or only lone pointers, needs `--width 64`. Bare 32-bit `{pointer, constant}` pairs still pass for a 64-bit table, and need `--width 32`. And a 64-bit program at a low base may hold so many 32-bit offsets that it's decided as 32-bit.
 - **Numbers can pass for a table,** above all at a low base. A value under 256 is moved only if it's a list's link, or with `--lone`, so a real table's pointers to the first 256 addresses are left out too. Larger numbers that happen to form a table are still moved, so look over the map.
-- **Repeated entries are known only by the table beside them.** Identical structures in a row stay at the old base, and aren't counted as left out, since other fields part their pointers. Padding that spells a target's address and touches a table is all moved.
+- **Repeated entries are known only by the table beside them.** Identical structures in a row stay at the old base, and aren't counted as left out, since other fields part their pointers. `--columns` moves them if they're in a column, and otherwise shows them as comments. Padding that spells a target's address and touches a table is all moved.
+- **`--columns` is refused near either end of the address space,** where ordinary numbers look like addresses. If any of the image is in the lowest or highest 1 MiB, as every 16-bit image is, it prints the report, saves nothing and exits with 2. A saved map can still move an image to such a base, and back.
+- **Elsewhere, numbers or padding may still pass for part of a column,** and are then moved. No stretch of zeros is too long for a column to cross. So look over the lines marked `# column`.
 - **A large image may be decided though a better base was never tried.** Its vote covers only aligned bases, which can happen with as little as 1 MB. The report's second line then says "The image is large, so only multiples of…", decided or not. If you suspect another base, give it with `--base` and compare the scores.
 
 ## What's proved
@@ -65,8 +90,8 @@ These hold for every run that doesn't panic.
 **Zeros and filler**
 - The search for filler finds all of it, and nothing else, where filler is a repeated pattern of up to 256 bytes.
 - No word that's cited, given to the vote or checked for tables and lists is all ones, or only zeros and filler.
-- No word in a map is zero or all ones. One that's filler is a repeated entry: it reaches a string or a record that was found, and an unbroken row of such words joins it to a pointer that's cited as `table`.
-- No target is just zeros and filler. A string starts with four printable bytes that aren't filler. A record or a node may start with filler, but a record has a field in its first 256 bytes that isn't, and a node has such a word among its first 8.
+- No word in a map is zero or all ones. One that's filler is an address that `--columns` added, or else a repeated entry: it reaches a string or a record that was found, and an unbroken row of such words joins it to a pointer that's cited as `table`.
+- No target is just zeros and filler, except that of an address that `--columns` adds. A string starts with four printable bytes that aren't filler. A record or a node may start with filler, but a record has a field in its first 256 bytes that isn't, and a node has such a word among its first 8.
 - A base's votes from strings are no more than the values that are exactly their addresses, and likewise for records. The counting that picks the nominees, and turning votes and checks into a score, are only tested.
 
 **Close contests**
@@ -75,15 +100,21 @@ These hold for every run that doesn't panic.
 - `find` exits with 0, or saves a map, only for a decided answer.
 
 **Maps and relocating**
-- Without `--lone`, each pointer in a map is in a table or a list or is a repeated entry, and one whose value is under 256 is in a list.
+- Without `--lone`, each pointer in a map is in a table or a list, is a repeated entry or was added by `--columns`, and one whose value is under 256 is in a list.
 - A map has each pointer that's cited as `list`, and each repeated entry or pointer cited as `table` whose value is 256 or more. With `--lone`, it has every cited pointer and repeated entry. The exception is one that shares bytes with another cited pointer or repeated entry, where a lone pointer counts only with `--lone`. The count of those left out is only tested.
 - The file that `--save` writes reads back as the map that was chosen. Any map's file, even an edited one, is refused or is read as just the pointers that it lists.
 - The file that `relocate` writes differs from the one that it read only in the map's pointers, and each of those reaches the same target at the new base. The move succeeds whenever the map describes the image and there's room at both bases. That there's room at the base that `find` decides on is checked on every run.
 - Whenever an image can be moved, the same map moves it back, and that restores every byte.
 
+**Columns**
+- Unless `--columns` is refused, its map has every pointer that would be saved without it. Each word that it adds is an address in a column. That it leaves the rest of the report alone, and that `--unaligned` reaches it, are only tested.
+- Every address in a column is saved, unless it shares bytes with another one, a cited pointer or a repeated entry.
+- The addresses that are picked to be comments are just those that aren't saved. Writing the comments and the marks, and counting them, are only tested, though it's proved that they don't change how the map reads back.
+- No word in a map that's saved with `--columns` has a value in the lowest or highest 1 MiB.
+
 The compiler also checks that the only way it writes a file is to create a new one. That a map's pointers are in order and don't overlap is checked at run time, and so is the order of the targets.
 
 ## What's only tested
-That the answer is the right one. It's an inference, and can be wrong. The tests plant tables with and without repeated entries, arrays of structures, lone pointers, lists and rings in every layout, at low, round, odd and high bases, with and without a second base. They compare the vote, its weighing and the search for tables with plain versions, and a moved image with a real linker's output.
+That the answer is the right one. It's an inference, and can be wrong. The tests plant tables with and without repeated entries, arrays of structures, lone pointers, lists and rings in every layout, at low, round, odd and high bases, with and without a second base. They compare the vote, its weighing and the searches for tables and columns with plain versions, and a moved image with a real linker's output, with and without `--columns`.
 
 In one run of 300,000 images like those in src/planted.tests, one was decided despite a second base, and none at a base that wasn't planted. That one had no planted pointers to strings, so doubt an answer that rests on records and lists. A long `stet test --for` may draw such an image. Doubt a score that's barely 12, too: of 4,000 images whose tables pointed only at code, one was decided by luck, with 14.
