@@ -1,18 +1,21 @@
 # Notes
 
 ## Open questions about the spec
-- Is a word that's partly text and partly filler "passed over as text", for `--columns`? I took it as repeated entries do: it's filler if one of its bytes is filler that isn't zero, and so can be an address. A string's end, followed by zeros that are filler, is text.
+- Should `--checksum` move an image whose checksum is already wrong? The ticket sets the word whatever it held, but then no move back could restore it, which breaks rule 4. So I refuse, unless `--to` is the image's present base. That isn't a move to another base, so it just corrects the checksum, and the corrected copy can then be moved.
+- Should the checksum be allowed to overwrite a pointer that's in the map? That breaks rules 4 and 5, so I refuse. If the word isn't really a pointer, delete its line from the map.
 
 ## Rules that must always hold
 1. Every pointer that I'm shown, and every word in a saved map, reaches exactly its stated target: read with that width and byte order, the word is the base plus the target's offset.
 2. Zeros and repeated filler never count as evidence, as pointers or as targets, even where a repeated entry or an address in a column is moved.
 3. A close contest is reported as undecided, and I'm never handed pointers to relocate on a guess.
-4. Relocating to another base and back gives me the original bytes.
-5. Relocating changes only the listed pointers, and each still reaches the same target.
+4. Relocating to another base and back gives me the original bytes, with the same map and any `--checksum` both ways.
+5. Relocating changes only the listed pointers and the word that `--checksum` names, and each pointer still reaches the same target.
 6. My dump is never overwritten, and nor is any other file.
 7. Without `--lone`, a value under 256 is never saved in a map unless it's a list's link.
 8. `--columns` only adds: it changes no verdict, score or citation, and a map saved with it has every pointer that I'd get without it.
 9. Each word that `--columns` adds is an address in a column, and every address is either saved or shown as a comment.
+10. In an image that's written with `--checksum`, the words up to and including the checksum add up to zero.
+11. The checksum is the only thing that `--checksum` changes.
 
 ## Other rules
 - An image is one unbroken range of addresses, and has to fit in the address space. So 16 bits are tried only up to 64 KiB.
@@ -45,9 +48,16 @@
 - "Left out" counts the cited pointers, repeated entries and addresses in columns that aren't saved, each once. The next line counts the marked lines and the commented ones, even if there are none. Like "left out", its numbers have no commas.
 - If the answer is decided, and any of the image is in the lowest or highest 1 MiB of that width's addresses, the report is printed, nothing is saved and the exit code is 2. That error comes before the one for having nothing to save.
 
+### With `--checksum`
+- The offset is written as an address is. Words have the map's width and byte order, and lie at multiples of that width from the file's start, whatever the base. Their sum wraps at that width.
+- The checksum's line follows the "Moved" line, even if the word stays the same. "Was" is the word in the file that was read.
+- Errors about the map and the new base come first. Then it's refused if the checksum isn't an aligned word inside the image, then if setting it would change a pointer, and then if it was wrong before a move to another base. Each exits with 2 and writes nothing.
+- The checksum may share bytes with a pointer, so long as setting it leaves those bytes as the move wrote them.
+
 ### Settled by the owner
 - The way back needn't work from the moved image alone. Relocating takes a map that `find --save` wrote, and the round trip holds when the same map is used both ways.
 - A contest is close if a rival has more than half of the leader's points. Or it has 4 points, and more than two thirds as many strings, or strings and linked records together. Or, whatever it scores, its own pointers reach more than two thirds as many targets, with a string counted twice.
 - An answer may be decided though a rival could have been missed. A base that's never nominated isn't in the contest, however many pointers it has: one that isn't aligned, in a large image, or one with only a scattered list. Lone pointers can also be lost among small numbers, as at base 0.
 - 256 bytes is enough for filler's pattern. A longer one counts as data.
 - A string can't start with zeros or filler, but a record or a list's node can. It counts because of its steady field or its link, which can't be those.
+- A word that's partly text and partly nonzero filler counts as filler, so it can be an address for `--columns`. A string's end, followed by zeros that are filler, is text.
