@@ -157,6 +157,10 @@ fn explain(refusal: Refusal, map: PointerMap) -> Text {
     :wrong_pointer(at) =>
       "the map doesn't fit this image: the word at 0x{at.hex(6)} misses its target"
     :no_room => "at that base, the image would run past the last {map.layout.bits()}-bit address"
+    :misplaced_checksum => "the checksum must be an aligned word inside the image"
+    :overwrites(at) => "setting the checksum would change the pointer at 0x{at.hex(6)}"
+    :wrong_checksum => "the checksum is already wrong, so moving back wouldn't restore this image."
+      + " Check its offset, or correct it first with --to the present base"
   }
 }
 

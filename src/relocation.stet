@@ -3,6 +3,7 @@
 // A map holds offsets and no addresses, so the same one serves at every base. That's what makes
 // the way back exact. A second search might not find the same pointers: a number that meant
 // nothing at the old base can look like a pointer at the new one.
+import ./checksum
 import ./layout { Layout }
 import ./pointers { Word, reaches }
 
@@ -17,6 +18,9 @@ pub type Refusal =
   | wrong_size
   | wrong_pointer(Size)  // the word at this offset doesn't give the same base as the others
   | no_room              // the image would run past the last address
+  | misplaced_checksum   // the checksum isn't an aligned word inside the image
+  | overwrites(Size)     // setting the checksum would change the pointer at this offset
+  | wrong_checksum       // it's wrong before the move, so no move back could restore it
 
 // Whether the image is at `base`, going by every pointer in the map.
 spec fn is_at(image: [u8], map: PointerMap, base: Int) -> Bool {
@@ -64,6 +68,29 @@ pub fn relocate(image: [u8], map: PointerMap, to: u64) -> List<u8> fails Refusal
 
   var moved = image.list()
   for word in map.words { map.layout.store(edit moved, word.at, to + u64(word.target)) }
+  moved
+}
+
+// Relocates, and then sets the checksum at `offset`.
+pub fn relocate_with_checksum(image: [u8], map: PointerMap, to: u64, offset: u64) -> List<u8>
+    fails Refusal {
+  layout = map.layout
+  from = current_base(image, map)
+  var moved = relocate(image, map, to)
+
+  at = Size.of(offset) else fail :misplaced_checksum
+  if at % layout.bytes != 0 or at + layout.bytes > image.size { fail :misplaced_checksum }
+
+  layout.store(edit moved, at, checksum.needed(moved, layout, at))
+  for word in map.words {
+    if layout.load(moved, word.at) != to + u64(word.target) { fail :overwrites(word.at) }
+  }
+
+  // An image that stays at its base has no way back to keep, so its checksum may be corrected.
+  if to != from and layout.load(image, at) != checksum.needed(image, layout, at) {
+    fail :wrong_checksum
+  }
+
   moved
 }
 
