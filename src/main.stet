@@ -37,9 +37,10 @@ data Find {
     save is not none or not columns, "--columns needs --save"
 
 data Relocate {
-  map: cli.File,  // a map from find --save, which serves at any base
-  to: Address,    // the new base address
-  out: cli.File,  // the new file to write
+  map: cli.File,       // a map from find --save, which serves at any base
+  to: Address,         // the new base address
+  out: cli.File,       // the new file to write
+  checksum: Address?,  // set the word at this offset so that the words through it add up to zero
 }
 
 Command is cli.Cli
@@ -54,7 +55,7 @@ Find is cli.Cli {
 }
 
 Relocate is cli.Cli {
-  map as "--map MAP", to as "--to ADDRESS", out as "-o --out FILE"
+  map as "--map MAP", to as "--to ADDRESS", out as "-o --out FILE", checksum as "--checksum OFFSET"
 }
 
 // Why a command stopped, in words for the user.
@@ -118,16 +119,22 @@ fn find(image_file: Path, map_path: Path?, options: Find) -> u8 {
   0
 }
 
-fn relocate(image_file: Path, map_path: Path, out: Path, to: u64) -> u8 {
-  // What's saved is the image in the file, moved to `to` by the map that the other file lists.
+fn relocate(image_file: Path, map_path: Path, out: Path, to: u64, checksum: u64?) -> u8 {
+  // What's saved is the image in the file, moved to `to` by the map that the other file lists, and
+  // with the checksum set if one was asked for.
   claim before io.save_new(_, saved) {
-    any relocation.relocate(original, by_map, base) returned relocated {
-      saved == relocated
-        and base == to
-        and (any io.read(file, _) returned contents { file == image_file and contents == original })
-        and any io.read_text(file, _) returned text {
-          file == map_path and map_file.spells(text, by_map)
-        }
+    any io.read(file, _) returned original {
+      file == image_file and any map_file.parse(text) returned by_map {
+        map_file.spells(text, by_map)
+          and (any io.read_text(source, _) returned contents {
+            source == map_path and contents == text
+          })
+          and match checksum {
+            none => relocation.relocate(original, by_map, to) returned saved
+            some(offset) =>
+              relocation.relocate_with_checksum(original, by_map, to, offset) returned saved
+          }
+      }
     }
   }
 
@@ -138,7 +145,10 @@ fn relocate(image_file: Path, map_path: Path, out: Path, to: u64) -> u8 {
 
   (from, moved) = (
     relocation.current_base(image, map),
-    relocation.relocate(image, map, to),
+    match checksum {
+      none => relocation.relocate(image, map, to)
+      some(offset) => relocation.relocate_with_checksum(image, map, to, offset)
+    },
   ) catch refusal {
     fail Stopped { message: explain(refusal, map) }
   }
@@ -146,6 +156,12 @@ fn relocate(image_file: Path, map_path: Path, out: Path, to: u64) -> u8 {
   io.save_new(out, moved)
   (from_text, to_text) = (map.layout.address_text(from), map.layout.address_text(to))
   print("Moved {pointer_count(map)} from base {from_text} to {to_text}.\n")
+  if checksum is some(offset) {
+    was = map.layout.address_text(map.layout.load(image, Size(offset)))
+    now = map.layout.address_text(map.layout.load(moved, Size(offset)))
+    print("Checksum at 0x{offset.hex(6)}: was {was}, now {now}.\n")
+  }
+
   0
 }
 
@@ -174,8 +190,13 @@ fn main() -> u8 {
   command = cli.read<Command>("dumpbase") catch e { return cli.report(e) }
   match command {
     :find(image, options) => find(image.path(), options.save?.path(), options)
-    :relocate(image, options) =>
-      relocate(image.path(), options.map.path(), options.out.path(), options.to.value)
+    :relocate(image, options) => relocate(
+      image.path(),
+      options.map.path(),
+      options.out.path(),
+      options.to.value,
+      options.checksum?.value,
+    )
   } catch e {
     match e {
       Stopped(stopped) => complain(error_code, stopped.message)
