@@ -1,8 +1,9 @@
 #!/usr/bin/env python3
 """Runs $PROGRAM on a 32 MiB image whose base isn't aligned, checks every pointer that it cites
-against the image's bytes, and relocates the image there and back."""
+against the image's bytes, and relocates the image there and back, with and without a checksum."""
 import os
 import random
+import struct
 import subprocess
 
 PROGRAM = os.environ["PROGRAM"]
@@ -17,6 +18,11 @@ def run(*arguments):
 def read(name):
     with open(name, "rb") as file:
         return file.read()
+
+
+def with_checksum(image):
+    total = sum(word for (word,) in struct.iter_unpack(">I", image[:-4]))
+    return image[:-4] + (-total % 2**32).to_bytes(4, "big")
 
 
 rng = random.Random(1)
@@ -63,3 +69,13 @@ run("relocate", "dump", "--map", "map", "--to", "0x1000", "-o", "moved")
 assert read("moved") == expected
 run("relocate", "moved", "--map", "map", "--to", hex(BASE), "-o", "back")
 assert read("back") == image
+
+# The last word becomes a checksum of all the rest, and is kept right there and back.
+summed = with_checksum(image)
+for source, base, out, contents in [
+    ("dump", BASE, "summed", summed),
+    ("summed", 0x1000, "summed-moved", with_checksum(expected)),
+    ("summed-moved", BASE, "summed-back", summed),
+]:
+    run("relocate", source, "--map", "map", "--to", hex(base), "-o", out, "--checksum", hex(SIZE - 4))
+    assert read(out) == contents, out
