@@ -71,9 +71,53 @@ pub fn relocate(image: [u8], map: PointerMap, to: u64) -> List<u8> fails Refusal
   moved
 }
 
+// Whether `moved` is the image at `to`, with a right checksum at `at`, and no other change.
+spec fn is_moved_with_checksum(
+  moved: [u8],
+  image: [u8],
+  map: PointerMap,
+  to: Int,
+  at: Int,
+) -> Bool {
+  moved.size == image.size
+    and is_at(moved, map, to)
+    and checksum.is_right(moved, map.layout, at)
+    and every i in 0..image.size {
+      is_in_a_pointer(map, i) or at <= i < at + map.layout.bytes or moved[i] == image[i]
+    }
+}
+
+proof fn same_base_same_pointers(a: [u8], b: [u8], map: PointerMap, base: Int) {
+  require is_at(a, map, base), is_at(b, map, base)
+  claim every i in 0..a.size {
+    if is_in_a_pointer(map, i) { a[i] == b[i] }
+  }
+
+  prove every word in map.words {
+    every i in word.at..word.at + map.layout.bytes { a[i] == b[i] }
+  } by {
+    map.layout.same_number_same_bytes(a, b, word.at)
+  }
+}
+
 // Relocates, and then sets the checksum at `offset`.
 pub fn relocate_with_checksum(image: [u8], map: PointerMap, to: u64, offset: u64) -> List<u8>
     fails Refusal {
+  claim if succeeds { is_moved_with_checksum(result, image, map, to, offset) }
+
+  claim if succeeds {
+    is_at(image, map, to) or checksum.is_right(image, map.layout, offset)
+  }
+
+  // It's refused only if no image would do, or a wrong checksum would be lost in the move.
+  claim every base: u64, wanted: List<u8> {
+    if is_at(image, map, base)
+        and (base == to or checksum.is_right(image, map.layout, offset))
+        and is_moved_with_checksum(wanted, image, map, to, offset) {
+      succeeds and result == wanted
+    }
+  }
+
   layout = map.layout
   from = current_base(image, map)
   var moved = relocate(image, map, to)
@@ -81,15 +125,23 @@ pub fn relocate_with_checksum(image: [u8], map: PointerMap, to: u64, offset: u64
   at = Size.of(offset) else fail :misplaced_checksum
   if at % layout.bytes != 0 or at + layout.bytes > image.size { fail :misplaced_checksum }
 
-  layout.store(edit moved, at, checksum.needed(moved, layout, at))
+  spec unsummed = moved
+  checksum.set(edit moved, layout, at)
+  prove every wanted: List<u8> {
+    if is_moved_with_checksum(wanted, image, map, to, at) { moved == wanted }
+  } by {
+    if is_moved_with_checksum(wanted, image, map, to, at) {
+      same_base_same_pointers(unsummed, wanted, map, to)
+      checksum.only_one_is_right(moved, wanted, layout, at)
+    }
+  }
+
   for word in map.words {
     if layout.load(moved, word.at) != to + u64(word.target) { fail :overwrites(word.at) }
   }
 
   // An image that stays at its base has no way back to keep, so its checksum may be corrected.
-  if to != from and layout.load(image, at) != checksum.needed(image, layout, at) {
-    fail :wrong_checksum
-  }
+  if to != from and not checksum.verify(image, layout, at) { fail :wrong_checksum }
 
   moved
 }
@@ -108,5 +160,17 @@ pub fn moving_back_restores(image: [u8], map: PointerMap, to: u64) -> Bool {
     map.layout.same_number_same_bytes(back, image, word.at)
   }
 
+  back == image
+}
+
+// The same with a checksum, for a move to another base.
+pub fn moving_back_restores_checksum(image: [u8], map: PointerMap, to: u64, offset: u64) -> Bool {
+  claim result
+
+  from = current_base(image, map) catch _ { return true }
+  if to == from { return true }
+  moved = relocate_with_checksum(image, map, to, offset) catch _ { return true }
+  prove is_moved_with_checksum(image, moved, map, from, offset)
+  back = relocate_with_checksum(moved, map, from, offset) catch _ { return false }
   back == image
 }
