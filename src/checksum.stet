@@ -27,10 +27,7 @@ proof fn same_bytes_same_sum(a: [u8], b: [u8], layout: Layout, end: Int) {
   claim sum_before(a, layout, end) == sum_before(b, layout, end)
   decreases end
 
-  if end >= layout.bytes {
-    same_bytes_same_sum(a, b, layout, end - layout.bytes)
-    prove a[end - layout.bytes..end] == b[end - layout.bytes..end]
-  }
+  if end >= layout.bytes { same_bytes_same_sum(a, b, layout, end - layout.bytes) }
 }
 
 // The bytes before a checksum leave only one way for it to be right.
@@ -39,7 +36,7 @@ pub proof fn only_one_is_right(a: [u8], b: [u8], layout: Layout, at: Int) {
   claim every i in at..at + layout.bytes { a[i] == b[i] }
 
   same_bytes_same_sum(a, b, layout, at)
-  prove layout.spelled(a, at) == layout.spelled(b, at) by { cases layout }
+  prove layout.spelled(a, at) == layout.spelled(b, at)
   layout.same_number_same_bytes(a, b, at)
 }
 

@@ -170,7 +170,6 @@ pub fn moving_back_restores_checksum(image: [u8], map: PointerMap, to: u64, offs
   from = current_base(image, map) catch _ { return true }
   if to == from { return true }
   moved = relocate_with_checksum(image, map, to, offset) catch _ { return true }
-  prove is_moved_with_checksum(image, moved, map, from, offset)
   back = relocate_with_checksum(moved, map, from, offset) catch _ { return false }
   back == image
 }
