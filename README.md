@@ -63,6 +63,26 @@ With `--columns`, any word whose value lies inside the image is an *address*, wh
 
 Each added line is marked, and every address that isn't saved is a comment, which you can adopt by deleting its `#`. An address isn't added if it shares bytes with a cited pointer, a repeated entry or another address in a column. Words are read where their offset or their own address is aligned, or everywhere with `--unaligned`.
 
+## Keeping a checksum right
+Many boot ROMs want an image's first eight words to add up to zero, and other images end with a word that does that for all the rest. Give `relocate` that word's offset, as in `--checksum 0x1c`. Once the pointers are moved, it sets the word so that the words from the start of the file, up to and including it, add up to zero. Words have the map's width and byte order, and the sum wraps at that width. Other kinds of checksum, such as CRCs, aren't handled.
+
+This ends the first example's image with a checksum, and moves it:
+
+    python3 -c "
+    import struct
+    image = open('dump.bin', 'rb').read()
+    open('rom.bin', 'wb').write(image + struct.pack('>I', -sum(struct.unpack('>39I', image)) % 2**32))"
+
+    $ ./dumpbase find rom.bin --save rom.map > /dev/null
+    $ ./dumpbase relocate rom.bin --map rom.map --to 0x20000000 -o rom2.bin --checksum 0x9c
+    Moved 7 pointers from base 0x08000000 to 0x20000000.
+    Checksum at 0x00009c: was 0x013c54a1, now 0x593c54a1.
+
+Use the same `--checksum` for the way back. It's refused, and nothing is written, if:
+- **The checksum isn't an aligned word inside the image.**
+- **Setting it would change a pointer in the map.** If that word isn't really a pointer, delete its line.
+- **It's already wrong,** since moving back couldn't restore it. If the offset is right, first make a corrected copy, by giving `--checksum` with the image's present base as `--to`. Then move that copy.
+
 ## How it decides
 1. It sets aside zeros, filler and text, and finds where strings and repeated records start.
 2. Each distinct word votes for every base that would make it the address of one of those. Records that point at each other also nominate their base.
@@ -103,8 +123,13 @@ These hold for every run that doesn't panic.
 - Without `--lone`, each pointer in a map is in a table or a list, is a repeated entry or was added by `--columns`, and one whose value is under 256 is in a list.
 - A map has each pointer that's cited as `list`, and each repeated entry or pointer cited as `table` whose value is 256 or more. With `--lone`, it has every cited pointer and repeated entry. The exception is one that shares bytes with another cited pointer or repeated entry, where a lone pointer counts only with `--lone`. The count of those left out is only tested.
 - The file that `--save` writes reads back as the map that was chosen. Any map's file, even an edited one, is refused or is read as just the pointers that it lists.
-- The file that `relocate` writes differs from the one that it read only in the map's pointers, and each of those reaches the same target at the new base. The move succeeds whenever the map describes the image and there's room at both bases. That there's room at the base that `find` decides on is checked on every run.
-- Whenever an image can be moved, the same map moves it back, and that restores every byte.
+- Without `--checksum`, the file that `relocate` writes differs from the one that it read only in the map's pointers, and each of those reaches the same target at the new base. The move succeeds whenever the map describes the image and there's room at both bases. That there's room at the base that `find` decides on is checked on every run.
+- Whenever an image can be moved without `--checksum`, the same map moves it back, and that restores every byte.
+
+**Checksums**
+- In a file that's written with `--checksum`, the checksum is an aligned word, and the words up to and including it add up to zero. Nothing but the checksum and the map's pointers differs from the file that was read. That each pointer still reaches its target is checked on every run. The "Checksum at" line is only tested.
+- The move succeeds whenever the map describes the image and such a file exists, unless the checksum is wrong before a move to another base. Which error is given is only tested.
+- Whenever an image can be moved to another base with `--checksum`, the same map and offset move it back, and that restores every byte.
 
 **Columns**
 - Unless `--columns` is refused, its map has every pointer that would be saved without it. Each word that it adds is an address in a column. That it leaves the rest of the report alone, and that `--unaligned` reaches it, are only tested.
