@@ -100,23 +100,30 @@ On four cores, real programs of 1 to 5 MB take about a second, and one of 110 MB
 - **A large image may be decided though a better base was never tried.** Its vote covers only aligned bases, which can happen with as little as 1 MB. The report's second line then says "The image is large, so only multiples of…", decided or not. If you suspect another base, give it with `--base` and compare the scores.
 
 ## What's proved
-These hold for every run that doesn't panic.
+These hold for every run that doesn't panic. They share three gaps:
+- **Nothing proves that a word is really a pointer.** Numbers, or letters in a string, can meet the rules for a table or a column, and are then moved.
+- **Telling text from other bytes is only tested.** A word that's taken for text isn't cited, moved or shown as a comment, even if it's a pointer.
+- **Passing the command line's options to the proved code is only tested.**
 
 **Cited pointers**
 - Each pointer that's cited or put in a map reaches exactly its target: its bytes spell the base plus the target's offset, inside the image. Printing it is only tested.
 - One that's said to be in a table or a list is in one, as NOTES.md defines them. That every table and list is noticed is only tested.
-- Each word that's read is cited if it reaches a string or a record that was found, unless it's zeros, filler or text. Every string that ends in a NUL is found. Finding the other strings, all the records and the text is only tested.
+- Each word that's read is cited if it reaches a string or a record that was found, unless it's zeros, filler, text or one repeated byte. Finding the records is only tested.
+- Every string of four or more printable ASCII bytes and a NUL is found. Shorter ones, such as "ok", aren't. Nor is filler part of a string, so one that starts with eight spaces or dashes is found only from where they end. Finding strings with no NUL is only tested.
 
 **Zeros and filler**
-- The search for filler finds all of it, and nothing else, where filler is a repeated pattern of up to 256 bytes.
+- The search for filler finds all of it, and nothing else, where filler is a pattern of up to 256 bytes, repeated three times or more over at least 8 bytes.
 - No word that's cited, given to the vote or checked for tables and lists is all ones, or only zeros and filler.
 - No word in a map is zero or all ones. One that's filler is an address that `--columns` added, or else a repeated entry: it reaches a string or a record that was found, and an unbroken row of such words joins it to a pointer that's cited as `table`.
 - No target is just zeros and filler, except that of an address that `--columns` adds. A string starts with four printable bytes that aren't filler. A record or a node may start with filler, but a record has a field in its first 256 bytes that isn't, and a node has such a word among its first 8.
 - A base's votes from strings are no more than the values that are exactly their addresses, and likewise for records. The counting that picks the nominees, and turning votes and checks into a score, are only tested.
 
 **Close contests**
-- Every nominee is examined. An answer is decided only if it has 12 points, and nothing else that was examined is a close rival by its points, strings or linked records, as NOTES.md defines that. That includes those that aren't listed. The one exception is the leader's own base at another width, to within a word, when the wider of the two leads with over three fifths of the pointers, or the narrower leads and the wider has no more than that. A rival that's found to have enough pointers of its own stops a decision too, with no exception. Finding those, which bases are nominated, what they score and the choice of width, apart from the next rule, are only tested.
-- A 64-bit answer is decided only if two pointers are side by side, each in a table or a list, or else `--width`, `--base` or crossing a multiple of 4 GiB rules out its 32-bit reading. That such an image does get decided is only tested.
+- Every base that's nominated is examined. Which ones are nominated, and what they score, are only tested, so the true base may not be among them.
+- An answer is decided only if it has 12 points, and nothing else that was examined, listed or not, is a close rival by its points, strings or linked records, as NOTES.md defines that.
+- The one exception is the leader's own base, to within a word, at another width. A wider leader may ignore it if the leader explains over three fifths as many pointers. A narrower leader may if the wider reading explains no more than three fifths as many.
+- A rival that's found to have enough pointers of its own always stops a decision. Finding such rivals is only tested.
+- A 64-bit answer is decided only if two pointers are side by side, each in a table or a list, or else `--width`, `--base` or crossing a multiple of 4 GiB rules out its 32-bit reading. That such an image does get decided, and the rest of the choice of width, are only tested.
 - `find` exits with 0, or saves a map, only for a decided answer.
 
 **Maps and relocating**
@@ -128,7 +135,7 @@ These hold for every run that doesn't panic.
 
 **Checksums**
 - In a file that's written with `--checksum`, the checksum is an aligned word, and the words up to and including it add up to zero. Nothing but the checksum and the map's pointers differs from the file that was read. That each pointer still reaches its target is checked on every run. The "Checksum at" line is only tested.
-- The move succeeds whenever the map describes the image and such a file exists, unless the checksum is wrong before a move to another base. Which error is given is only tested.
+- A move that would work without `--checksum` is refused only for the three reasons under "Keeping a checksum right". Which error is given is only tested.
 - Whenever an image can be moved to another base with `--checksum`, the same map and offset move it back, and that restores every byte.
 
 **Columns**
