@@ -665,3 +665,60 @@ test "a wrong checksum has to be corrected before the image is moved" with scena
     expect read_file_bytes("out") == boot_rom(0x2020_2000, 0x2f3f_1e14)
   })
 }
+
+const subjects = "boot sensor motor ready failed battery timeout door open valve clock link reset"
+  + " help status dump erase sleep ping calibrate"
+
+// A 16-bit ROM whose messages lie in four blocks of 256 bytes, with a table of them at `table_at`.
+fn z80_rom(table_at: Size) -> List<u8> {
+  var sample = Sample(:le16, 0x1000), starts = List<Size>()
+  sample.image.grow_to(18, 0)
+  for i, subject in subjects.words().list() {
+    if i is 5 | 11 | 17 { sample.image.grow_to(sample.image.size.round_up(256), 0) }
+    starts.push(sample.image.size)
+    sample.image.extend("{subject} is not responding\0")
+  }
+
+  sample.image.grow_to(table_at, 0)
+  for start in starts { sample.add_pointer(start) }
+  sample.image.grow_to(0x398, 0)
+  sample.image
+}
+
+const find_and_save = "find dump --top 0 --cite 0 --save map"
+
+fn undecided(reason: Str) -> CommandResult {
+  CommandResult {
+    exit_code: 1,
+    stdout: "Undecided: {reason}\n",
+    stderr: "dumpbase: no map was saved, since nothing was decided\n",
+  }
+}
+
+fn saved_map(answer: Str, saved: Size, left_out: Size = 0) -> CommandResult {
+  CommandResult {
+    stdout: "Decided: {answer}.\n\n"
+      + "Saved a map of {saved} pointers, and left out {left_out} with too little support.\n",
+  }
+}
+
+test "a table at an odd offset is a close contest between the byte orders" with scenarios {
+  with_image(z80_rom(0x361), () => {
+    expect run_command(find_and_save + each("", " --width 16", " --base 0x1000", " --unaligned"))
+      == undecided(
+        "a close contest between 16-bit little-endian at 0x1000 and 16-bit big-endian at 0x1000."
+      )
+    expect read_file("map") is none
+
+    expect run_command(find_and_save + " --order little --unaligned")
+      == saved_map("16-bit little-endian at 0x1000", 20)
+    expect run_command("find dump --top 0 --cite 0 --order big")
+      == CommandResult { stdout: "Decided: 16-bit big-endian at 0x1000.\n" }
+  })
+}
+
+test "the same table at an even offset is decided" with scenarios {
+  with_image(z80_rom(0x360), () => {
+    expect run_command(find_and_save) == saved_map("16-bit little-endian at 0x1000", 20)
+  })
+}
