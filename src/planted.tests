@@ -75,6 +75,26 @@ test "two bases with the same evidence are never decided" (plan: Plan, rival: Pl
   for search in plan.searches() { expect answer(planted(plan, rival), search) is none }
 }
 
+type Entries = Size where 12 <= it <= 60
+
+test "a table is never decided in the wrong byte order, and is decided if it's aligned" (
+  layout: Layout,
+  skew: Cut,
+  count: Entries,
+  has_other_fields: Bool,
+  seed: u32,
+) {
+  var sample = Sample(layout, odd_base(layout).round_down(256), seed)
+  strings = sample.add_strings(count, 20, 30)
+  sample.image.grow_by(skew, 0)
+  if has_other_fields { sample.add_structures(strings) } else { sample.add_table(strings) }
+
+  expect answer(sample) is not some((decided, _)) or decided.order == layout.order
+  if skew % layout.bytes == 0 and not has_other_fields {
+    expect answer(sample) == (layout, sample.base)
+  }
+}
+
 // Ways for a rival to have plenty of pointers, and little to show for them.
 type Handicap = among_records | among_even_strings | near_the_leader | like_a_twin
 
