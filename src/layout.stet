@@ -16,6 +16,11 @@ pub table Layout | bytes: Size | order: Order | max_address: u64 {
 
 pub fn Layout.bits(self) -> Int { 8 * @bytes }
 
+pub fn Layout.in_other_order(self) -> Layout {
+  Layout.all.first_where(other => other.bytes == @bytes and other.order != @order)
+    else panic("each width comes in both orders")
+}
+
 pub fn Layout.label(self) -> Text { "{@bits()}-bit {@order.name}-endian" }
 
 pub fn Layout.address_text(self, address: u64) -> Text { "0x{address.hex(2 * @bytes)}" }

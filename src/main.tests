@@ -710,8 +710,9 @@ test "a table at an odd offset is a close contest between the byte orders" with 
       )
     expect read_file("map") is none
 
+    // The zero before the table and its first byte spell an address too.
     expect run_command(find_and_save + " --order little --unaligned")
-      == saved_map("16-bit little-endian at 0x1000", 20)
+      == saved_map("16-bit little-endian at 0x1000", 20, left_out: 1)
     expect run_command("find dump --top 0 --cite 0 --order big")
       == CommandResult { stdout: "Decided: 16-bit big-endian at 0x1000.\n" }
   })

@@ -4,6 +4,7 @@ import ./clues { Clues, Grid }
 import ./finding { Finding, Interpretation, examine }
 import ./layout { Bits, Layout, Order }
 import ./nominees { Nominees }
+import ./orders { Reread }
 import ./pointers { Pointer }
 import ./rivals
 import ./survey { Survey }
@@ -30,6 +31,9 @@ pub type Ranking {
   is_base_given: Bool,
   other_width: Interpretation? = none,  // a twin that the leader's pointers don't rule out
   rivals: List<Finding> = [],           // those with too many pointers of their own to be ignored
+
+  // A table's readings in both byte orders, the higher score first, if the order is in doubt.
+  pub readonly both_orders: (Finding, Finding)? = none,
 }
   // No rival is lost between the vote and the verdict.
   claim @nominations.size == @clues.size
@@ -66,11 +70,14 @@ pub fn rank(survey: Survey, search: Search) -> Ranking {
   }
 
   layouts = search.layouts(survey.image.size)
-  grid: Grid = if search.is_unaligned { :every_byte } else { :aligned(0) }
-  usual = parallel.map(layouts, layout => Clues(survey, layout, grid))
+  usual = parallel.map(layouts, layout => Clues(survey, layout, search.grid(0)))
   var ranking = Ranking { is_base_given: search.base is not none }
   ranking.add_clues(usual, survey, search)
   if not search.is_unaligned { ranking.add_skews(survey, search) }
+  if search.order is none and ranking.verdict() is not :too_weak {
+    ranking.try_other_order(survey, search)
+  }
+
   if ranking.verdict() is :decided { ranking.cross_examine(survey, search) }
   ranking
 }
@@ -92,6 +99,25 @@ fn Ranking.add_skews(edit self, survey: Survey, search: Search) {
     if skewed.is_empty() { return }
     @add_clues(skewed, survey, search)
   }
+}
+
+// If a table isn't aligned, the leader may be reading it one byte off. But an aligned table reads
+// nearly as well that way too, so the other reading is only ranked if it reaches more strings.
+fn Ranking.try_other_order(edit self, survey: Survey, search: Search) {
+  proved require @is_of(survey)
+  claim @is_of(survey)
+
+  leader = @findings[0]
+  table = Reread(survey, leader.layout, @cite(survey, leader))
+  if not table.could_reach_more(survey.image.size) { return }
+
+  skew = (leader.skew + table.shift).floor_mod(leader.layout.bytes)
+  clues = Clues(survey, table.layout, search.grid(skew))
+  bases =
+    nominate(survey, clues, search).bases.filter(base => table.reaches_more(base, clues.strings))
+  rival = bases.map(base => examine(survey, clues, base)).max_by(found => found.score()) else return
+  @both_orders = if rival.score() > leader.score() { (rival, leader) } else { (leader, rival) }
+  @add_clues([clues], survey, Search { ..search, base: rival.base })
 }
 
 // Looks for what speaks against the leader in its very pointers, which a finding only counts.
@@ -255,7 +281,9 @@ pub fn Ranking.verdict(self) -> Verdict {
     }
   }
 
-  claim if result is :decided { @other_width is none }
+  claim if result is :decided { @other_width is none and @both_orders is none }
+
+  if @both_orders is not none { return :order_in_doubt }
 
   is_anchored = @is_base_given or @findings.first() is some(leader) and leader.is_anchored()
   verdict.decide(
@@ -307,6 +335,10 @@ pub fn Search.layouts(self, image_size: Size) -> List<Layout> {
       and (@order is none or @order == layout.order)
       and layout.fits(@base else 0, image_size)
   })
+}
+
+fn Search.grid(self, skew: Size) -> Grid {
+  if @is_unaligned { :every_byte } else { :aligned(skew) }
 }
 
 fn nominate(survey: Survey, clues: Clues, search: Search) -> Nominees {

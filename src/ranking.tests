@@ -79,7 +79,8 @@ test "pointers at odd offsets are found on request" {
   sample.add_table(strings)
 
   // At aligned offsets, the table's bytes make several smaller tables in the other byte order.
-  expect ranked(sample).verdict() == :close_contest(1)
+  ranking = ranked(sample)
+  expect ranking.verdict() == :order_in_doubt and ranking.findings[0].base == sample.base
   expect_found(sample, Search { is_unaligned: true })
 }
 
@@ -554,4 +555,35 @@ test on_wide_structures {
   0x1_0040_0000, 0x1000, Search { base: 0x1_0040_0000 } => :decided
   0x5_ffff_f000, 0x1000, Search {}                      => :width_in_doubt
   0x5_ffff_f000, 0x1001, Search {}                      => :decided
+}
+
+test "a table that's one byte off is a contest between its two readings, the higher score first" {
+  (layout, skew, misread_base) = each(
+    (Layout.le16, 1, u64(0x4000)),
+    (:be16, 1, 0x4000),
+    (:le32, 3, 0x4012_8a00),
+    (:be32, 1, 0x4012_8a00),
+  )
+
+  var sample = Sample(layout, 0x8a12_4000 & layout.max_address)
+  strings = sample.add_strings(12, 20, 22)
+  sample.image.grow_by(skew, 0)
+  sample.add_table(strings)
+
+  ranking = ranked(sample)
+  expect ranking.verdict() == :order_in_doubt
+  expect ranking.both_orders == (ranking.findings[0], ranking.findings[1])
+  expect ranking.findings[..2].map(finding => (finding.layout, finding.base))
+    == [(layout, sample.base), (layout.in_other_order(), misread_base)]
+
+  // A base that's given rules out a reading at another.
+  expect (ranked(sample, Search { base: misread_base }).verdict() is :decided) == (layout.bytes > 2)
+}
+
+test "a table of records isn't doubted for the strings that it would reach at another base" {
+  var sample = Sample(:be16, 0xc000)
+  strings = sample.add_strings(40, 7, 7)
+  sample.add_table(strings[..5] + sample.add_records(30))
+  sample.add_lone_pointers(sample.add_strings(40))
+  expect_found(sample)
 }

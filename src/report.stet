@@ -38,6 +38,10 @@ fn headline(ranking: Ranking) -> Text {
     :too_weak => "Undecided: no interpretation has the {verdict.min_score} points that it takes."
     :close_contest(rival) =>
       contest(ranking.findings[0], ranking.contenders()[rival].interpretation())
+    :order_in_doubt => {
+      (first, second) = ranking.both_orders else panic("only two readings put the order in doubt")
+      contest(first, second.interpretation())
+    }
     :unanchored => {
       leader = describe(ranking.findings[0].interpretation())
       "Undecided: {leader} leads, but may be a few bytes off. --base confirms it."

@@ -5,8 +5,8 @@ import ./clues { Clues }
 import ./pointers { Word, is_in_order }
 import ./votes { nearby }
 
-const min_targets = 4
-const max_spacing_words = 16
+pub const min_targets = 4
+pub const max_spacing_words = 16
 
 pub data Tables {
   entries: BitSet,  // the offset of each word that's in a table

@@ -8,6 +8,7 @@ pub type Verdict =
   | too_weak                    // nothing scores enough
   | close_contest(rival: Size)  // the interpretation at this index is too close to the leader
   | width_in_doubt              // the leader's pointers read nearly as well at another width
+  | order_in_doubt              // a table reads better one byte off, in the other byte order
   | unanchored                  // the leader may be a few bytes off
 
 // `strings` is how many strings it finds pointers to, and `linked` how many records it finds in

@@ -1,0 +1,86 @@
+// A table can be read in either byte order. One byte off, each word has the low byte of one pointer
+// and the upper bytes of its neighbor, which is a good address whenever the two are close. But such
+// a misreading loses a string at one end of the table, and wherever the upper bytes change.
+import bitset { BitSet }
+import ./clues { Targets }
+import ./layout { Layout }
+import ./pointers { Pointer }
+import ./survey { Survey }
+import ./tables { max_spacing_words, min_targets }
+
+// What a misreading lost isn't cited, so a table is followed this many entries past those that are.
+const margin = 8
+
+// The leader's table, as it reads one byte off in the other byte order.
+pub type Reread {
+  pub readonly layout: Layout,
+  pub readonly shift: Int,  // how far each of its words is from the leader's with the same low byte
+  values: List<u64>,        // in order, and each only once
+  leaders_strings: Size,    // how many different strings the leader's words reach
+}
+
+// `layout` and `cited` are the leader's.
+pub fn Reread.new(survey: Survey, layout: Layout, cited: [Pointer]) -> Reread {
+  (other, bytes) = (layout.in_other_order(), layout.bytes)
+  shift = if layout.order is :big { bytes - 1 } else { 1 - bytes }
+
+  // A pointer to a record counts for neither side, though it would reach a string at some base.
+  var slots = table_slots(cited, bytes)
+  for pointer in cited {
+    if pointer.kind is not :string { slots.remove(pointer.at) }
+  }
+
+  var values = List<u64>()
+  for slot in slots.iter() {
+    at = slot + shift
+    if 0 <= at <= survey.image.size - bytes and survey.could_point(at, bytes) {
+      values.push(other.load(survey.image, at))
+    }
+  }
+
+  values.sort()
+  values.dedup()
+  reached = cited.filter(pointer => slots.has(pointer.at)).map(pointer => pointer.target)
+  Reread { layout: other, shift, values, leaders_strings: BitSet.of(reached).count() }
+}
+
+// The offsets of the tables' pointers to strings, and of the entries around them.
+fn table_slots(cited: [Pointer], bytes: Size) -> BitSet {
+  entries = cited
+    .filter(pointer => pointer.support is :table and pointer.kind is :string)
+    .map(pointer => pointer.at)
+  var slots = BitSet()
+  if entries.size < min_targets { return slots }
+
+  spacing = usual_spacing(entries, bytes)
+  for entry in entries {
+    for at in entry - margin * spacing..=entry + margin * spacing by spacing {
+      if at >= 0 { slots.add(at) }
+    }
+  }
+
+  slots
+}
+
+// About as many entries are any multiple of a table's spacing apart, so this takes the shortest.
+fn usual_spacing(entries: [Size], bytes: Size) -> Size {
+  is_entry = BitSet.of(entries)
+  pairs =
+    List.filled_by(max_spacing_words, i => entries.count(at => is_entry.has(at + (i + 1) * bytes)))
+  shortest = pairs.find_where(count => pairs.all(other => 2 * count >= other))
+    else panic("some spacing has the most pairs")
+  (shortest + 1) * bytes
+}
+
+// Whether enough values are close enough together to beat the leader at any base. They seldom are
+// if a wide table was read rightly, and that saves a vote.
+pub fn Reread.could_reach_more(self, image_size: Size) -> Bool {
+  any i in @leaders_strings..@values.size {
+    @values[i] - @values[i - @leaders_strings] < u64(image_size)
+  }
+}
+
+pub fn Reread.reaches_more(self, base: u64, strings: Targets) -> Bool {
+  reached = @values.count(value => Size.of(i128(value) - base) is some(at) and strings.has(at))
+  reached > @leaders_strings
+}
