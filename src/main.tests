@@ -723,3 +723,25 @@ test "the same table at an even offset is decided" with scenarios {
     expect run_command(find_and_save) == saved_map("16-bit little-endian at 0x1000", 20)
   })
 }
+
+test "structures that hold a name don't decide on a base that's 12 bytes too low" with scenarios {
+  var sample = Sample(:le32, 0x0800_0000), starts = List<Size>()
+  sample.image.clear()
+  for i, name in subjects.words().list() {
+    sample.image.grow_to(i / 7 * 256 + i % 7 * 20, 0)
+    starts.push(sample.image.size)
+    for number in [i + 1, i % 4 + 1, 256 * (i % 3 + 1)] { sample.add_word(u64(number)) }
+    sample.image.extend(name)
+  }
+
+  sample.image.grow_to(0x284, 0)
+  for start in starts { sample.add_pointer(start) }
+
+  with_image(sample.image, () => {
+    leader = "32-bit little-endian at 0x07fffff4"
+    expect run_command(find_and_save)
+      == undecided("{leader} leads, but may be a few bytes off. --base confirms it.")
+    expect read_file("map") is none
+    expect run_command(find_and_save + " --base 0x07fffff4") == saved_map(leader, 20)
+  })
+}
