@@ -69,6 +69,12 @@ pub fn rank(survey: Survey, search: Search) -> Ranking {
     pointers.has_adjacent(survey, result.findings[0].layout, result.findings[0].base)
   }
 
+  // Or taking a name inside each structure for the structure's start, in an image that starts on a
+  // page.
+  claim if result.verdict() returns outcome and outcome is :decided and search.base is none {
+    every short in 1..256 { (result.findings[0].base + short) % 4096 != 0 }
+  }
+
   layouts = search.layouts(survey.image.size)
   usual = parallel.map(layouts, layout => Clues(survey, layout, search.grid(0)))
   var ranking = Ranking { is_base_given: search.base is not none }

@@ -384,6 +384,26 @@ test "no header of up to two words, such as a count and a length, decides on a b
   expect ranked(sample).verdict() is not :decided
 }
 
+type Header = Size where 1 <= it <= 255
+
+test "a name that's up to 255 bytes into its structure never decides on a base below the page" (
+  layout: Layout,
+  header: Header,
+  seed: u32,
+) {
+  var sample = Sample(layout, odd_base(layout).round_down(4096), seed)
+  sample.add_noise(header)
+  sample.add_table(sample.add_strings(40).map(name => name - header))
+  expect ranked(sample).verdict() is not :decided
+}
+
+test "a base that's 256 bytes or more short of a page is decided" {
+  layout = each(Layout.all)
+  var sample = Sample(layout, 0x9000 - u64(each(256, 280, 4088)))
+  sample.add_table(sample.add_strings(40))
+  expect_found(sample)
+}
+
 // A table of pointers to strings, and to records whose fields are half a pointer wide.
 fn with_small_records(wide: Layout, narrow: Layout, base: u64, strings: Size) -> Sample {
   var sample = Sample(narrow, base)
