@@ -1,7 +1,7 @@
 // Scores one interpretation of an image.
 import ./clues { Clues, Targets }
 import ./layout { Layout }
-import ./nominees { round_base }
+import ./nominees { page_size, round_base }
 import ./pointers
 import ./survey { Survey, min_terminated_string }
 import ./votes { Votes }
@@ -11,6 +11,10 @@ const anchoring_strings = 4
 
 // The most words that are expected before a string's text, such as its length and a count of uses.
 const max_header_words = 2
+
+// A name may be this far into its structure. Only a base just short of a page is doubted for that,
+// since every base is within this much of a round one.
+const max_name_offset = 255
 
 pub data Interpretation { layout: Layout, base: u64 }
 
@@ -88,9 +92,10 @@ fn check_points(targets: Size) -> Size {
 
 // Whether the base can be trusted to the byte. If targets start earlier than they seem to, it's
 // too low by as much, and a mistake like that would hardly make it round. Where a record starts is
-// always a guess, and a string may start with its length.
+// always a guess, and a string may start with its length, or be one field of a structure.
 pub fn Finding.is_anchored(self) -> Bool {
   if @rests_on_lists() or @rests_on_tables() { return false }
+  if page_size - @base % page_size <= max_name_offset { return false }
 
   past_round = @base % round_base
   max_header = u64(max_header_words * @layout.bytes)

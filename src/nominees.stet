@@ -9,7 +9,7 @@ import ./tally
 // A base that's a multiple of this is taken to be no accident.
 pub const round_base: u64 = 256
 
-const page_size: u64 = 4096
+pub const page_size: u64 = 4096
 
 pub data Nominees {
   bases: List<u64>,  // which may repeat
