@@ -745,3 +745,32 @@ test "structures that hold a name don't decide on a base that's 12 bytes too low
     expect run_command(find_and_save + " --base 0x07fffff4") == saved_map(leader, 20)
   })
 }
+
+// Thirty short words and a table of them, at a base where two letters can spell an address.
+fn word_list(base: u64) -> List<u8> {
+  words = "door radar wave late ready mask case help java fault rate link panel cable data save"
+    + " valve base lamp alarm table label path papa name motor boot open halt page"
+  var sample = Sample(:le16, base), starts = List<Size>()
+  for word in words.words() {
+    if word == "label" { sample.image.grow_to(0x100, 0) }
+    starts.push(sample.image.size)
+    sample.image.extend("{word}\0")
+  }
+
+  sample.image.grow_to(0x140, 0)
+  for start in starts { sample.add_pointer(start) }
+  sample.image.grow_by(16, 0)
+  sample.image
+}
+
+test "letters in a table's strings are left out, though they're cited" with scenarios {
+  with_image(word_list(0x6100), () => {
+    report = run_command("find dump --cite 99").stdout
+    expect report.contains("0x00012a  0x6170  0x000070  table    string \"lamp\"\n")
+
+    expect run_command(find_and_save + each("", " --lone"))
+      == saved_map("16-bit little-endian at 0x6100", 30, left_out: 5)
+    expect run_command("relocate dump --map map --to 0x8000 -o moved").exit_code == 0
+    expect read_file_bytes("moved") == word_list(0x8000)
+  })
+}
