@@ -1,6 +1,6 @@
 // Plants pointers in drawn images, and compares what's decided with what was planted.
 import codec
-import ./layout { Layout }
+import ./layout { Layout, Order }
 import ./ranking { Search }
 import ./samples { Sample, odd_base }
 import ./relocation
@@ -152,6 +152,23 @@ test "a map has the planted pointers, and moves them as if they'd been planted t
   map = selection.select(survey, ranking.rank(survey, search_for(layout, shape)), false).map
   expect map.words.map(word => word.at) == here.pointers.sorted()
   expect relocation.relocate(here.image, map, there.base) == there.image
+}
+
+test "a move leaves a table's strings as they were, though their letters spell addresses" (
+  order: Order,
+  with_lone: Bool,
+  is_unaligned: Bool,
+  seed: u32,
+) {
+  var sample = Sample(if order is :big { :be16 } else { :le16 }, 0x6100, seed)
+  strings = sample.add_strings(150, 4, 7)
+  text_end = sample.image.size
+  sample.add_table(strings)
+
+  survey = Survey(sample.image)
+  ranked = ranking.rank(survey, Search { bits: 16, order, base: sample.base, is_unaligned })
+  map = selection.select(survey, ranked, with_lone).map
+  expect relocation.relocate(sample.image, map, 0x8000)[..text_end] == sample.image[..text_end]
 }
 
 type Few = Size where 1 <= it <= 5

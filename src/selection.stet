@@ -4,6 +4,7 @@ import ./clues { Clues, Kind }
 import ./columns
 import ./finding { Interpretation }
 import ./map_file { Remarks }
+import ./named
 import ./pointers { Pointer, Word }
 import ./ranking { Ranking }
 import ./relocation { PointerMap }
@@ -64,6 +65,16 @@ pub fn select(
           word.target,
         )
       }
+    }
+  }
+
+  // Nor is text rewritten, if a table or a list points at it. A node may start with its own link.
+  claim if succeeds and ranking.cite(survey, ranking.findings[0]) returns shown {
+    every word in result.map.words {
+      (any link in shown { link.at == word.at and link.support is :list })
+        or every at in word.at..word.at + result.map.layout.bytes {
+          not named.is_named(shown, survey, at)
+        }
     }
   }
 

@@ -32,6 +32,13 @@ spec fn is_character(image: [u8], at: Int) -> Bool {
     and not filler.is_filler(image, at)
 }
 
+// Whether the byte at `at` is a character of the string that starts at `start`, or is its NUL.
+pub spec fn is_part_of_string(image: [u8], start: Int, at: Int) -> Bool {
+  0 <= start <= at < image.size
+    and (every i in start..at { is_character(image, i) })
+    and (is_character(image, at) or image[at] == 0)
+}
+
 // Whether `starts` has each run of four or more characters whose NUL comes before `limit`.
 spec fn has_strings_before(starts: [Size], image: [u8], limit: Int) -> Bool {
   opaque
