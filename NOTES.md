@@ -16,6 +16,7 @@
 9. Each word that `--columns` adds is an address in a column, and every address is either saved or shown as a comment.
 10. In an image that's written with `--checksum`, the words up to and including the checksum add up to zero.
 11. The checksum is the only thing that `--checksum` changes.
+12. Apart from a list's links, no saved word shares a byte with a string that a cited table or list points at.
 
 ## Other rules
 - An image is one unbroken range of addresses, and has to fit in the address space. So 16 bits are tried only up to 64 KiB.
@@ -37,14 +38,15 @@
 - For that rule, the leader's table is its pointers to strings that are cited as `table`, if there are four, and the 8 entries on each side of those, at the spacing that's usual among them. Entries that it cites for a record or a node count for neither reading.
 - The well-supported pointers are those in a table or a mutually linked list. A lone word that hits a target may be luck, so it's cited, but moved only with `--lone`, or with `--columns` if it's in a column.
 - A word whose value is under 256 goes in a map only if it's cited as `list`, or with `--lone`. Otherwise it counts as left out, though it's cited and scored like any other.
-- A word that's passed over as filler is a table's repeated entry if it reaches a string or a record that was found, and an unbroken row of such words, side by side, joins it to a pointer that's cited as `table`, before or after it. It needn't be all filler, but one of its bytes has to be filler that isn't zero. So zero never qualifies, and nor do all ones. Repeated entries go in a map, under the rules for small values and shared bytes, and count as saved or left out. They aren't cited, and change no score or verdict. Other filler stays out, even with `--lone`, unless `--columns` adds it.
-- Pointers that share bytes are left out of a map, even if one of them would be left out anyway for its small value.
+- A word that's passed over as filler is a table's repeated entry if it reaches a string or a record that was found, and an unbroken row of such words, side by side, joins it to a pointer that's cited as `table`, before or after it. It needn't be all filler, but one of its bytes has to be filler that isn't zero. So zero never qualifies, and nor do all ones. Repeated entries go in a map, under the rules for small values, strings and shared bytes, and count as saved or left out. They aren't cited, and change no score or verdict. Other filler stays out, even with `--lone`, unless `--columns` adds it.
+- Under rule 12, a string runs up to the first byte that's filler or isn't printable, and includes that byte if it's a NUL. A word that shares a byte with it counts as left out, even with `--lone` or `--columns`, and is cited and scored like any other.
+- Pointers that share bytes are left out of a map, even if one of them would be left out anyway for its small value or under rule 12.
 - An address is hexadecimal after 0x, or else decimal with no leading 0.
 
 ### With `--columns`
 - It needs `--save`. It reads the words whose offset, or base plus offset, is a multiple of the decided width, or every word with `--unaligned`. Such a word is an *address* if its value lies inside the image, unless it's passed over as text or is one repeated byte.
 - A *column* is evenly spaced words, a whole number of words apart from 1 to 16, each an address or zero. It needs four different values among its addresses that aren't passed over as filler.
-- Each address in a column is added to the map, unless it shares bytes with another word that's cited (even as `lone`), is a repeated entry or is an address in a column. Added addresses alone are enough for a map.
+- Each address in a column is added to the map, unless it shares bytes with another word that's cited (even as `lone`), is a repeated entry or is an address in a column, or rule 12 keeps it out. Added addresses alone are enough for a map.
 - An added line ends with ` # column`. One that the map would have had anyway, as with `--lone`, isn't marked or counted as added.
 - Each address that isn't saved is a comment, in order among the saved lines. A cited pointer or a repeated entry that isn't an address gets no comment. `relocate` refuses an adopted line that shares bytes with another.
 - "Left out" counts the cited pointers, repeated entries and addresses in columns that aren't saved, each once. The next line counts the marked lines and the commented ones, even if there are none. Like "left out", its numbers have no commas.

@@ -72,9 +72,7 @@ pub fn select(
   claim if succeeds and ranking.cite(survey, ranking.findings[0]) returns shown {
     every word in result.map.words {
       (any link in shown { link.at == word.at and link.support is :list })
-        or every at in word.at..word.at + result.map.layout.bytes {
-          not named.is_named(shown, survey, at)
-        }
+        or not named.has_named_byte(shown, survey, word.at, result.map.layout.bytes)
     }
   }
 
@@ -100,7 +98,14 @@ pub fn select(
       and not (with_columns and is_refused(survey, ranking))
       and candidates_in(survey, ranking) returns all {
     every pointer in all {
-      if is_due(all, pointer, with_lone, ranking.findings[0].interpretation()) {
+      if is_due(all, pointer, with_lone, ranking.findings[0].interpretation())
+          and (pointer.support is :list
+            or not named.has_named_byte(
+              all,
+              survey,
+              pointer.at,
+              ranking.findings[0].layout.bytes,
+            )) {
         succeeds and any word in result.map.words {
           word.at == pointer.at and word.target == pointer.target
         }
@@ -144,9 +149,10 @@ pub fn select(
   }
 
   candidates = candidates_in(survey, ranking)
-  usual = choose(candidates, with_lone, leader.interpretation())
+  text = named.find(candidates, survey)
+  usual = choose(candidates, text, with_lone, leader.interpretation())
   Choice { words, left_out, remarks } = if with_columns {
-    add_columns(usual, candidates, survey, ranking.clues_of(leader), leader.base)
+    add_columns(usual, candidates, text, survey, ranking.clues_of(leader), leader.base)
   } else {
     Choice { left_out: candidates.size - usual.size, words: usual }
   }
@@ -177,7 +183,8 @@ spec fn is_refused(survey: Survey, ranking: Ranking) -> Bool {
   columns.is_among_numbers(ranking.findings[0].layout, ranking.findings[0].base, survey.image.size)
 }
 
-// Whether a word is an address in a column, and shares no byte with another, or with a candidate.
+// Whether a word is an address in a column, and shares no byte with another, with a candidate, or
+// with a string that a table or a list points at.
 spec fn is_due_in_column(
   candidates: [Pointer],
   survey: Survey,
@@ -187,6 +194,7 @@ spec fn is_due_in_column(
 ) -> Bool {
   opaque
   columns.is_entry(survey, clues, base, word)
+    and not named.has_named_byte(candidates, survey, word.at, clues.layout.bytes)
     and (every other in candidates { not overlap(word.at, other.at, clues.layout.bytes) })
     and every other: Word {
       if columns.is_entry(survey, clues, base, other) {
@@ -218,10 +226,12 @@ spec fn are_the_rest(
 fn add_columns(
   usual: [Word],
   candidates: [Pointer],
+  text: BitSet,
   survey: Survey,
   clues: Clues,
   base: u64,
 ) -> Choice {
+  proved require every at: Size { text.has(at) == named.is_named(candidates, survey, at) }
   proved require every word in usual {
     pointers.reaches(survey.image, clues.layout, base, word.at, word.target)
   }
@@ -263,12 +273,16 @@ fn add_columns(
 
   prove every word: Word {
     is_due_in_column(candidates, survey, clues, base, word)
-      == (in_columns.has(word) and not shares_bytes(contenders, word.at, clues.layout.bytes))
+      == (in_columns.has(word)
+        and not shares_bytes(contenders, word.at, clues.layout.bytes)
+        and not has_byte_in(text, word.at, clues.layout.bytes))
   }
 
   kept = offsets_of(usual)
   var words = in_columns.filter(word => {
-    not kept.has(word.at) and not shares_bytes(contenders, word.at, clues.layout.bytes)
+    not kept.has(word.at)
+      and not shares_bytes(contenders, word.at, clues.layout.bytes)
+      and not has_byte_in(text, word.at, clues.layout.bytes)
   })
 
   from_columns = offsets_of(words)
@@ -306,6 +320,10 @@ fn shares_bytes(offsets: BitSet, at: Size, bytes: Size) -> Bool {
   any other in at - bytes + 1..at + bytes { other != at and offsets.has(other) }
 }
 
+fn has_byte_in(text: BitSet, at: Size, bytes: Size) -> Bool {
+  any i in at..at + bytes { text.has(i) }
+}
+
 // The leader's words that count as either saved or left out.
 fn candidates_in(survey: Survey, ranking: Ranking) -> List<Pointer> {
   proved require ranking.is_of(survey)
@@ -323,18 +341,26 @@ fn candidates_in(survey: Survey, ranking: Ranking) -> List<Pointer> {
   repeats.add_to(ranking.cite(survey, leader), survey, ranking.clues_of(leader), leader.base)
 }
 
-fn choose(candidates: [Pointer], with_lone: Bool, reading: Interpretation) -> List<Word> {
+// `text` has the bytes of the strings that tables and lists point at.
+fn choose(
+  candidates: [Pointer],
+  text: BitSet,
+  with_lone: Bool,
+  reading: Interpretation,
+) -> List<Word> {
   proved require pointers.are_in_order(candidates)
   claim every word in result {
     any pointer in candidates {
       word.at == pointer.at
         and word.target == pointer.target
         and is_trusted(pointer, with_lone, reading.base)
+        and not is_text(pointer, text, reading.layout.bytes)
     }
   }
 
   claim every pointer in candidates {
-    if is_due(candidates, pointer, with_lone, reading) {
+    if is_due(candidates, pointer, with_lone, reading)
+        and not is_text(pointer, text, reading.layout.bytes) {
       any word in result { word.at == pointer.at and word.target == pointer.target }
     }
   }
@@ -343,19 +369,27 @@ fn choose(candidates: [Pointer], with_lone: Bool, reading: Interpretation) -> Li
   var words = List<Word>()
   for i, pointer in wanted {
     invariant every done in wanted[..i] {
-      if is_due(candidates, done, with_lone, reading) {
+      if is_due(candidates, done, with_lone, reading)
+          and not is_text(done, text, reading.layout.bytes) {
         any word in words { word.at == done.at and word.target == done.target }
       }
     }
 
     is_small = reading.base + u64(pointer.target) < min_table_value
     if is_small and not with_lone and pointer.support is not :list { continue }
+    if is_text(pointer, text, reading.layout.bytes) { continue }
     if not overlaps_another(wanted, i, reading.layout.bytes) {
       words.push(Word { at: pointer.at, target: pointer.target })
     }
   }
 
   words
+}
+
+// A link is borne out by the one that answers it, so it's a pointer even if its bytes are
+// printable.
+fn is_text(pointer: Pointer, text: BitSet, bytes: Size) -> Bool {
+  pointer.support is not :list and has_byte_in(text, pointer.at, bytes)
 }
 
 spec fn is_trusted(pointer: Pointer, with_lone: Bool, base: Int) -> Bool {

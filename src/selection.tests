@@ -50,14 +50,42 @@ test "a value under 256 is chosen only as a link, or on request" {
   (base, value) = (each(0, 200), each(255, 256))
   (support, with_lone) = (each(pointers.Support.table, :list), each(false, true))
   pointer = Pointer { at: 0, target: value - base, kind: :record, support }
-  chosen = choose([pointer], with_lone, Interpretation { layout: :le32, base: u64(base) })
+  chosen = choose([pointer], BitSet(), with_lone, Interpretation { layout: :le32, base: u64(base) })
   expect chosen.is_empty() == ((value, support, with_lone) == (255, :table, false))
 }
 
 test "a table's small value may be the real pointer, so a word that shares its bytes stays too" {
   small = Pointer { at: 0, target: 16, kind: :string, support: :table }
   large = Pointer { ..small, at: 3, target: 0x1000 }
-  expect choose([small, large], false, Interpretation { layout: :le32, base: 0 }) == []
+  expect choose([small, large], BitSet(), false, Interpretation { layout: :le32, base: 0 }) == []
+}
+
+test "a word with any byte of a string that's pointed at is left out, unless it's a link" {
+  (support, with_lone, byte) = (each(pointers.Support.all), each(false, true), each(7..=12))
+  pointer = Pointer { at: 8, target: 0, kind: :string, support }
+  reading = Interpretation { layout: :le32, base: 0x1000 }
+  chosen = choose([pointer], BitSet.of([byte]), with_lone, reading)
+  is_wanted = with_lone or support is not :lone
+  expect chosen.size == Int(is_wanted and (support is :list or byte is 7 | 12))
+}
+
+test "a column's address is only a comment if it has the NUL of a string that a table points at" {
+  // Each of these strings is followed by the last three bytes of an address.
+  var sample = Sample(:be32, 0x0012_3400), tails = List<Size>()
+  var strings = sample.add_strings(20)
+  for target in 1..=5 {
+    tails.push(sample.image.size + 4)
+    if target < 5 { strings.push(sample.image.size) }
+    sample.image.extend(["boot", "halt", "idle", "ping", "wait"][target - 1])
+    sample.add_pointer(target)
+  }
+
+  sample.add_noise(200)
+  sample.add_table(strings)
+  survey = Survey(sample.image)
+  chosen = select(survey, ranking.rank(survey, Search {}), each(false, true), with_columns: true)
+  expect chosen.map.words.map(word => word.at) == sample.pointers[4..]
+  expect chosen.remarks.unsaved.map(word => word.at) == tails[..4] and chosen.left_out == 4
 }
 
 test "repeated entries with a small value are left out, but still join those beyond them" {
@@ -74,7 +102,8 @@ test "repeated entries with a small value are left out, but still join those bey
 test "a repeated entry and a pointer that share bytes are both left out" {
   entry = Pointer { at: 0, target: 16, kind: :string, support: :repeat }
   other = Pointer { ..entry, at: 3, support: each(pointers.Support.table, :list, :repeat) }
-  expect choose([entry, other], false, Interpretation { layout: :le32, base: 0x1000 }) == []
+  expect choose([entry, other], BitSet(), false, Interpretation { layout: :le32, base: 0x1000 })
+    == []
 }
 
 test "an address isn't added if it shares bytes with a candidate, even a lone one" {
@@ -85,7 +114,7 @@ test "an address isn't added if it shares bytes with a candidate, even a lone on
   at = each(12, 13)
   other = Pointer { at, target: 0, kind: :string, support }
 
-  choice = add_columns([], [other], survey, Clues(survey, :le32), sample.base)
+  choice = add_columns([], [other], BitSet(), survey, Clues(survey, :le32), sample.base)
   blocked = Int(at == 13)
   expect choice.words.map(word => word.at) == sample.pointers[blocked..]
   expect choice.remarks.unsaved.map(word => word.at) == sample.pointers[..blocked]
@@ -103,7 +132,7 @@ test "addresses that share bytes keep each other out only if both are in columns
 
   sample.image.grow_to(0x400, 0xff)
   survey = Survey(sample.image)
-  choice = add_columns([], [], survey, Clues(survey, :le32, :every_byte), sample.base)
+  choice = add_columns([], [], BitSet(), survey, Clues(survey, :le32, :every_byte), sample.base)
   expect choice.words.map(word => word.at) == if others == 3 { sample.pointers } else { [] }
   expect (choice.left_out, choice.remarks.unsaved.size) == if others == 3 { (0, 3) } else { (8, 8) }
 }
@@ -134,8 +163,11 @@ test "columns only add to a map, account for every address, and move there and b
   counted = Set.of(
     candidates_in(survey, ranked).map(pointer => pointer.at) + in_columns.map(word => word.at)
   )
+  text = named.find(ranked.cite(survey, ranked.findings[0]), survey)
   added = in_columns.filter(word => {
-    not usual.has(word) and counted.count(at => (at - word.at).abs() < layout.bytes) == 1
+    not usual.has(word)
+      and text.count_in(word.at, word.at + layout.bytes) == 0
+      and counted.count(at => (at - word.at).abs() < layout.bytes) == 1
   })
 
   expect chosen.map.words == (usual + added).sorted_by(word => word.at)

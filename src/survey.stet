@@ -146,3 +146,20 @@ pub fn Survey.is_hidden_by_filler(self, at: Size, bytes: Size) -> Bool {
     and @image[at..at + bytes].any(byte => byte != 0xff)
     and any i in at..at + bytes { @image[i] != 0 and @contents[i] is :filler }
 }
+
+// Where the string that starts at `start` ends, past its NUL if it has one.
+pub fn Survey.string_end(self, start: Size) -> Size {
+  claim every at: Int {
+    is_part_of_string(@image, start, at) == (start <= at < result)
+  }
+
+  var end = start
+  while @has_character_at(end) { end += 1 }
+  if @image.get(end) == 0 { end + 1 } else { end }
+}
+
+fn Survey.has_character_at(self, at: Int) -> Bool {
+  claim result == is_character(@image, at)
+
+  0 <= at < @image.size and printable.has(@image[at]) and @contents[at] is not :filler
+}
