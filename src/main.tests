@@ -774,3 +774,31 @@ test "letters in a table's strings are left out, though they're cited" with scen
     expect read_file_bytes("moved") == word_list(0x8000)
   })
 }
+
+test "16-bit structures with a 1 after each name aren't decided as 32-bit" with scenarios {
+  var sample = Sample(:le16, 0x1000), starts = List<Size>()
+  for name in subjects.words() {
+    if name == "calibrate" { sample.image.grow_to(0x100, 0) }
+    starts.push(sample.image.size)
+    sample.image.extend("{name}\0")
+  }
+
+  sample.image.grow_to(0x120, 0)
+  for i, start in starts {
+    sample.add_pointer(start)
+    for number in [1, 0x1100 + 7 * i * i % 128, i] { sample.add_word(u64(number)) }
+  }
+
+  with_image(sample.image, () => {
+    wide = "32-bit little-endian at 0x00011000"
+    narrow = "16-bit little-endian at 0x1000"
+    expect run_command(find_and_save) == undecided(
+      "a close contest between {wide} and {narrow}. They differ only in width, which --width settles."
+    )
+    expect read_file("map") is none
+
+    (option, answer) =
+      each((" --width 16", narrow), (" --width 32", wide), (" --base 0x11000", wide))
+    expect run_command(find_and_save + option) == saved_map(answer, 20)
+  })
+}
