@@ -50,22 +50,24 @@ spec fn are_examined(examined: [Finding], clues: Clues, bases: [u64]) -> Bool {
   }
 }
 
-// Whether a finding has 64 bits, and neither the user nor the image's size rules out its low half.
-spec fn could_be_32_bit(finding: Finding, survey: Survey, search: Search) -> Bool {
-  low_half = finding.base % 0x1_0000_0000
-  finding.layout.bytes == 8
+// Whether a finding has 64 bits, or 32 with an upper half under 256, and neither the user nor the
+// image's size rules out its low half.
+spec fn could_be_half_as_wide(finding: Finding, survey: Survey, search: Search) -> Bool {
+  addresses = if finding.layout.bytes == 8 { 0x1_0000_0000 } else { 0x1_0000 }
+  low_half = finding.base % addresses
+  (finding.layout.bytes == 8 or (finding.layout.bytes == 4 and finding.base < 0x100_0000))
     and search.bits is none
     and (search.base is none or search.base == low_half)
-    and low_half + survey.image.size <= 0x1_0000_0000
+    and low_half + survey.image.size <= addresses
 }
 
 pub fn rank(survey: Survey, search: Search) -> Ranking {
   claim result.is_of(survey)
 
-  // The harm: taking the field beside each 32-bit pointer for its upper half.
+  // The harm: taking the field beside each pointer for its upper half.
   claim if result.verdict() returns outcome
       and outcome is :decided
-      and could_be_32_bit(result.findings[0], survey, search) {
+      and could_be_half_as_wide(result.findings[0], survey, search) {
     pointers.has_adjacent(survey, result.findings[0].layout, result.findings[0].base)
   }
 
@@ -130,7 +132,7 @@ fn Ranking.try_other_order(edit self, survey: Survey, search: Search) {
 fn Ranking.cross_examine(edit self, survey: Survey, search: Search) {
   proved require @is_of(survey)
   claim @is_of(survey)
-  claim if @other_width is none and could_be_32_bit(@findings[0], survey, search) {
+  claim if @other_width is none and could_be_half_as_wide(@findings[0], survey, search) {
     pointers.has_adjacent(survey, @findings[0].layout, @findings[0].base)
   }
 

@@ -527,6 +527,27 @@ test "32-bit structures are never decided as 64-bit, whatever constant is beside
   expect ranking.verdict() is not :decided or ranking.findings[0].layout.bytes < 8
 }
 
+test "16-bit structures are never decided as wider, whatever small constant is beside a pointer" (
+  order: Order,
+  constant: u8,
+  other_fields: Fields,
+  is_base_given: Bool,
+  is_unaligned: Bool,
+  seed: u16,
+) {
+  var sample = Sample(if order is :big { :be16 } else { :le16 }, 0xc000, seed)
+  for target in sample.add_strings(30) {
+    if order is :big { sample.add_word(constant) }
+    sample.add_pointer(target)
+    if order is :little { sample.add_word(constant) }
+    for _ in 0..other_fields { sample.add_word(u64(sample.rng.below(2000))) }
+  }
+
+  base: u64? = if is_base_given { sample.base } else { none }
+  ranking = ranked(sample, Search { base, is_unaligned })
+  expect ranking.verdict() is not :decided or ranking.findings[0].layout.bytes == 2
+}
+
 // Adds an array of structures of two words, whose pointers are never side by side.
 fn Sample.add_named_ids(edit self, names: [Size]) {
   for id, name in names {
