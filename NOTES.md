@@ -29,6 +29,7 @@
 - A value votes once, however often it's stored.
 - If the same pointers read well at two widths, the wider wins if it explains nine tenths of them, and the narrower if that's three fifths or less. In between, it's undecided, as it is if the wider only adds zeros to aligned words and isn't aligned itself. Nor does the narrower win if over three fifths of its pointers have the same upper half, whatever the wider scores, unless that half is zero and four strings show that it isn't aligned. So 64-bit code at a low base, which holds many 32-bit addresses, may need `--width`.
 - A 64-bit leader is decided only if two of the pointers that it cites as `table` or `list` are side by side, 8 bytes apart. If that's all it lacks, the report says that it and its 32-bit reading differ only in width. `--width 64` lifts this, and so does a `--base` that's too high for 32 bits, or an image that crosses a multiple of 4 GiB.
+- The same goes for a 32-bit leader whose base is under 0x01000000, with two pointers 4 bytes apart, and its 16-bit reading. `--width 32` lifts this, and so does a `--base` that's too high for 16 bits, or an image that crosses a multiple of 64 KiB.
 - A reading that lost on width isn't listed. It can still make a close contest. If the leader is the same pointers at another width, and a wider leader explains over three fifths of them by itself, that takes pointers of its own.
 - A base that isn't a multiple of 256 is undecided if fewer than four strings bear it out, or if it's up to two words short of one, as happens when strings start with their length. So is a base that's 1 to 255 bytes short of a multiple of 4,096, as when structures hold their names. So is any base that rests on its lists: its strings earn under 4 points, and it has fewer votes beyond chance than half of its nodes. And so is one whose points all come from tables. `--base` lifts all of these.
 - In a large image the vote covers only aligned bases, and always the multiples of 4,096, if need be by a sample of the values. Others are found only where neighboring strings are all pointed at. Whenever this applied, the report's second line says so, decided or not.

@@ -497,12 +497,22 @@ test "64-bit addresses form a column, just above the lowest 1 MiB" with scenario
 test "--columns is refused near either end of the address space" with scenarios {
   base = u64(each(0xf_0000, 0xffef_ff00))
   with_image(commands(base), () => {
-    expect run_command(find_columns) == CommandResult {
+    width = if base == 0xf_0000 { " --width 32" } else { "" }
+    expect run_command(find_columns + width) == CommandResult {
       ..refused("no map was saved, since --columns can't tell addresses from numbers at this base"),
       stdout: "Decided: 32-bit little-endian at 0x{base.hex(8)}.\n",
     }
 
     expect read_file("map") is none
+  })
+}
+
+test "32-bit structures at a low base take --width" with scenarios {
+  with_image(commands(0xf_0000), () => {
+    expect run_command(find_columns) == undecided(
+      "a close contest between 32-bit little-endian at 0x000f0000 and 16-bit little-endian at"
+        + " 0x0000. They differ only in width, which --width settles."
+    )
   })
 }
 
@@ -797,8 +807,9 @@ test "16-bit structures with a 1 after each name aren't decided as 32-bit" with 
     )
     expect read_file("map") is none
 
-    (option, answer) =
-      each((" --width 16", narrow), (" --width 32", wide), (" --base 0x11000", wide))
-    expect run_command(find_and_save + option) == saved_map(answer, 20)
+    // Five of the handlers pass for lone 16-bit pointers.
+    expect run_command(find_and_save + " --width 16") == saved_map(narrow, 20, left_out: 5)
+    expect run_command("find dump --top 0 --cite 0 {each("--width 32", "--base 0x11000")}")
+      == CommandResult { stdout: "Decided: {wide}.\n" }
   })
 }

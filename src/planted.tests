@@ -31,15 +31,21 @@ fn answer(sample: Sample, search: Search = Search {}) -> (Layout, u64)? {
   (ranked.findings[0].layout, ranked.findings[0].base)
 }
 
-// 64-bit pointers that are never side by side can't be decided without --width.
-fn search_for(layout: Layout, shape: Shape) -> Search {
-  if layout.bytes == 8 and shape is :structures | :lone { Search { bits: 64 } } else { Search {} }
+// Pointers that are never side by side take --width, if they have 64 bits, or 32 and a low base.
+fn search_for(sample: Sample, shape: Shape) -> Search {
+  could_be_narrower =
+    sample.layout.bytes == 8 or (sample.layout.bytes == 4 and sample.base < 0x100_0000)
+  if could_be_narrower and shape is :structures | :lone {
+    Search { bits: sample.layout.bits() }
+  } else {
+    Search {}
+  }
 }
 
-// The plain search, and another if that one can never decide.
+// The plain search, and another if that one may never decide.
 fn Plan.searches(self) -> List<Search> {
   var searches: List<Search> = [Search {}]
-  searches.push_unique(search_for(@layout, @shape))
+  searches.push_unique(search_for(Sample(@layout, 0), @shape))
   searches
 }
 
@@ -136,7 +142,7 @@ test "each shape that casts votes is decided at a round base" {
   search = if (layout, shape) == (:le16, :record_table) {
     Search { order: :little }
   } else {
-    search_for(layout, shape)
+    search_for(sample, shape)
   }
 
   expect answer(sample, search) == (layout, sample.base)
@@ -149,7 +155,7 @@ test "a map has the planted pointers, and moves them as if they'd been planted t
   there.plant(shape, 40)
 
   survey = Survey(here.image)
-  map = selection.select(survey, ranking.rank(survey, search_for(layout, shape)), false).map
+  map = selection.select(survey, ranking.rank(survey, search_for(here, shape)), false).map
   expect map.words.map(word => word.at) == here.pointers.sorted()
   expect relocation.relocate(here.image, map, there.base) == there.image
 }

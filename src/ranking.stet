@@ -141,9 +141,8 @@ fn Ranking.cross_examine(edit self, survey: Survey, search: Search) {
   @rivals = @rivals_of(leader, survey)
   if search.bits is not none { return }
 
-  twin =
-    twins.narrowed(survey.image.size, leader, cited) else twins.widened(survey.image, leader, cited)
-  if search.base is none or search.base == twin?.base { @other_width = twin }
+  @other_width = search.if_allowed(twins.narrowed(survey.image.size, leader, cited))
+    else search.if_allowed(twins.widened(survey.image, leader, cited))
 }
 
 fn Ranking.rivals_of(self, finding: Finding, survey: Survey) -> List<Finding> {
@@ -343,6 +342,11 @@ pub fn Search.layouts(self, image_size: Size) -> List<Layout> {
       and (@order is none or @order == layout.order)
       and layout.fits(@base else 0, image_size)
   })
+}
+
+// A twin, unless the user has named another base.
+fn Search.if_allowed(self, twin: Interpretation?) -> Interpretation? {
+  if @base is none or @base == twin?.base { twin } else { none }
 }
 
 fn Search.grid(self, skew: Size) -> Grid {

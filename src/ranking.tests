@@ -558,10 +558,16 @@ fn Sample.add_named_ids(edit self, names: [Size]) {
   @add_noise(200)
 }
 
-test "only a table's or a list's pointers that are side by side decide on 64 bits" {
-  (wide, narrow) = each((Layout.le64, Layout.le32), (:be64, :be32))
+test "only a table's or a list's pointers that are side by side decide on the wider reading" {
+  (wide, base, narrow, low_half) = each(
+    (Layout.le64, u64(0x7f12_8040_0000), Layout.le32, u64(0x8040_0000)),
+    (:be64, 0x7f12_8040_0000, :be32, 0x8040_0000),
+    (:le32, 0x92_8000, :le16, 0x8000),
+    (:be32, 0x92_8000, :be16, 0x8000),
+  )
+
   search = Search { is_unaligned: each(false, true) }
-  var sample = Sample(wide, 0x7f12_8040_0000)
+  var sample = Sample(wide, base)
   strings = sample.add_strings(40)
   sample.add_named_ids(strings)
   sample.add_table(strings[..2])  // These are too few to be a table.
@@ -569,7 +575,7 @@ test "only a table's or a list's pointers that are side by side decide on 64 bit
 
   ranking = ranked(sample, search)
   expect ranking.verdict() == :width_in_doubt and ranking.findings[0].layout == wide
-  expect ranking.leaders_twin() == Interpretation { layout: narrow, base: 0x8040_0000 }
+  expect ranking.leaders_twin() == Interpretation { layout: narrow, base: low_half }
 
   if each(false, true) {
     sample.add_table(strings[..4])
@@ -580,11 +586,15 @@ test "only a table's or a list's pointers that are side by side decide on 64 bit
   expect_found(sample, search)
 }
 
-fn on_wide_structures(base: u64, image_size: Size, search: Search) -> Verdict {
-  var sample = Sample(:le64, base)
+fn on_structures(layout: Layout, base: u64, image_size: Size, search: Search) -> Verdict {
+  var sample = Sample(layout, base)
   sample.add_named_ids(sample.add_strings(40))
   sample.image.grow_to(image_size, 0)
   ranked(sample, search).verdict()
+}
+
+fn on_wide_structures(base: u64, image_size: Size, search: Search) -> Verdict {
+  on_structures(:le64, base, image_size, search)
 }
 
 // They're decided only where 32 bits are ruled out.
@@ -627,4 +637,16 @@ test "a table of records isn't doubted for the strings that it would reach at an
   sample.add_table(strings[..5] + sample.add_records(30))
   sample.add_lone_pointers(sample.add_strings(40))
   expect_found(sample)
+}
+
+// 32-bit ones are decided where 16 bits are ruled out, or would take an upper half of 256 or more.
+test on_structures {
+  :le32, 0xff_f000, 0x1000, Search {}                => :width_in_doubt
+  :be32, 0xff_f000, 0x1000, Search { order: :big }   => :width_in_doubt
+  :le32, 0xff_f000, 0x1000, Search { bits: 32 }      => :decided
+  :le32, 0xff_f000, 0x1001, Search {}                => :decided
+  :le32, 0x100_0000, 0x1000, Search {}               => :decided
+  :be32, 0x100_0000, 0x1000, Search {}               => :decided
+  :be32, 0xf000, 0x1000, Search { base: 0xf000 }     => :width_in_doubt
+  :be32, 0x1_0000, 0x1000, Search { base: 0x1_0000 } => :decided
 }

@@ -7,6 +7,10 @@ import ./layout { Layout }
 import ./pointers { Pointer }
 import ./verdict
 
+// A 16-bit structure's other fields are mostly small numbers, which only make a 32-bit base this
+// low.
+const max_doubted_32_bit_base: u64 = 0x00ff_ffff
+
 type Winner = wide | narrow | in_doubt
 
 // Whether `narrow` reads the low part of `wide`'s addresses, to within a word.
@@ -75,12 +79,20 @@ pub fn widened(image: [u8], narrow: Finding, cited: [Pointer]) -> Interpretation
   none
 }
 
-// The 32-bit twin of a 64-bit finding, unless its pointers rule that out. A constant field beside
-// each 32-bit pointer passes for an upper half, so that takes two pointers with nothing between.
+// The twin that's half as wide, unless the finding's pointers rule that out. A constant field
+// beside each narrow pointer passes for an upper half, so that takes two pointers with nothing
+// between.
 pub fn narrowed(image_size: Size, wide: Finding, cited: [Pointer]) -> Interpretation? {
-  narrow: Layout = if wide.layout.order is :big { :be32 } else { :le32 }
+  narrow: Layout = match wide.layout {
+    :le64 => :le32
+    :be64 => :be32
+    :le32 if wide.base <= max_doubted_32_bit_base => :le16
+    :be32 if wide.base <= max_doubted_32_bit_base => :be16
+    else => return none
+  }
+
   base = wide.base & narrow.max_address
-  if not is_wider(wide.layout, narrow) or not narrow.fits(base, image_size) { return none }
+  if not narrow.fits(base, image_size) { return none }
 
   supported =
     BitSet.of(cited.filter(pointer => pointer.support is not :lone).map(pointer => pointer.at))
