@@ -813,3 +813,22 @@ test "16-bit structures with a 1 after each name aren't decided as 32-bit" with 
       == CommandResult { stdout: "Decided: {wide}.\n" }
   })
 }
+
+test "--columns doesn't take the ends of messages for a column" with scenarios {
+  var sample = Sample(:le32, 0x006c_6900)
+  for name in sample.add_names(0x90) { sample.add_pointer(name) }
+  sample.add_word(5)
+  for target in [0x41, 0x4b, 0x59, 0x67] { sample.add_pointer(target) }
+  sample.add_word(6)
+  sample.image.grow_to(0x120, 0)
+  sample.image.extend("sensor fail\0burned coil\0bad stencil\0check anvil\0\u{1}\u{2}\u{3}\u{4}")
+
+  with_image(sample.image, () => {
+    answer = "32-bit little-endian at 0x006c6900"
+    expect run_command(find_columns)
+      == saved_with_columns(14, left_out: 0, added: 4, unsaved: 0, answer: answer)
+    ending = "0x0000bc 0x000041 # column\n0x0000c0 0x00004b # column\n"
+      + "0x0000c4 0x000059 # column\n0x0000c8 0x000067 # column\n"
+    expect read_file("map") is some(map) and map.ends_with(ending)
+  })
+}
