@@ -28,12 +28,14 @@ spec fn reads(clues: Clues, base: Int, at: Int) -> Bool {
   clues.step == 1 or at % clues.layout.bytes == 0 or (base + at) % clues.layout.bytes == 0
 }
 
-// Whether the word at `at` is read, reaches `target`, and is neither text nor one repeated byte.
+// Whether the word at `at` is read, reaches `target`, and isn't text, a string's end or one
+// repeated byte.
 pub spec fn is_address(survey: Survey, clues: Clues, base: Int, at: Int, target: Int) -> Bool {
   bytes = clues.layout.bytes
   reaches(survey.image, clues.layout, base, at, target)
     and reads(clues, base, at)
     and (survey.is_evidence(at, bytes) or survey.is_filler_word(at, bytes))
+    and not survey.is_string_tail(at, bytes)
     and any i in at..at + bytes { survey.image[i] != survey.image[at] }
 }
 

@@ -56,6 +56,25 @@ test "text is no address, even where it runs into zeros" {
   expect addresses_in(sample) == sample.pointers
 }
 
+type Letters = Size where 4 <= it <= 20
+
+test "the end of a string is no address, whatever follows its NUL" (
+  layout: Layout,
+  length: Letters,
+  seed: u32,
+) {
+  var sample = Sample(layout, 0, seed)
+  start = sample.add_strings(1, length, length)[0]
+  nul = start + length
+  in_word = each(1..min(layout.bytes, length))
+  at = nul - in_word
+  sample.image.truncate(at + layout.bytes)
+  sample.add_noise(each(0, 8))
+
+  sample.base = layout.load(sample.image, at)
+  expect not addresses_in(sample, :every_byte).has(at)
+}
+
 fn columns_in(sample: Sample, grid: Grid = :aligned(0)) -> List<Size> {
   survey = Survey(sample.image)
   clues = Clues(survey, sample.layout, grid)

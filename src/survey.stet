@@ -87,6 +87,17 @@ pub spec fn Survey.is_filler_word(self, at: Int, bytes: Int) -> Bool {
     and (any i in at..at + bytes { @image[i] != 0xff })
 }
 
+// Whether the word at `at` holds only the end of a found string that starts before it, and then
+// zeros.
+pub spec fn Survey.is_string_tail(self, at: Int, bytes: Int) -> Bool {
+  opaque
+  0 <= at and at + bytes <= @image.size and any end in at + 1..at + bytes {
+    (every i in end..at + bytes { @image[i] == 0 }) and any start in @strings {
+      start < at and every i in start..end { is_character(@image, i) }
+    }
+  }
+}
+
 pub fn Survey.new(take image: List<u8>) -> Survey {
   claim result.image == old image
 
