@@ -45,7 +45,7 @@
 - An address is hexadecimal after 0x, or else decimal with no leading 0.
 
 ### With `--columns`
-- It needs `--save`. It reads the words whose offset, or base plus offset, is a multiple of the decided width, or every word with `--unaligned`. Such a word is an *address* if its value lies inside the image, unless it's passed over as text or is one repeated byte.
+- It needs `--save`. It reads the words whose offset, or base plus offset, is a multiple of the decided width, or every word with `--unaligned`. Such a word is an *address* if its value lies inside the image, unless it's passed over as text, is one repeated byte, or holds only the end of a found string that starts before it, and then one or more zeros.
 - A *column* is evenly spaced words, a whole number of words apart from 1 to 16, each an address or zero. It needs four different values among its addresses that aren't passed over as filler.
 - Each address in a column is added to the map, unless it shares bytes with another word that's cited (even as `lone`), is a repeated entry or is an address in a column, or rule 12 keeps it out. Added addresses alone are enough for a map.
 - An added line ends with ` # column`. One that the map would have had anyway, as with `--lone`, isn't marked or counted as added.

@@ -84,6 +84,7 @@ inline fn target_of(survey: Survey, clues: Clues, base: u64, at: Size) -> Size? 
 
   bytes = clues.layout.bytes
   if survey.image[at..at + bytes].all(byte => byte == survey.image[at]) { return none }
+  if survey.only_ends_string(at, bytes) { return none }
   if survey.could_point(at, bytes) or survey.is_hidden_by_filler(at, bytes) {
     Size(target)
   } else {

@@ -109,6 +109,16 @@ test "a repeated handler neither breaks a column nor helps to make one" {
   expect columns_in(sample) == if last == 4 { sample.pointers } else { [] }
 }
 
+fn is_plainly_an_end(survey: Survey, at: Size, bytes: Size) -> Bool {
+  survey.strings.any(start => {
+    nul = start + survey.image[start..].find_or_end(0)
+    start < at < nul < at + bytes
+      and survey.image[nul..at + bytes].all(byte => byte == 0)
+      and survey.image[start..nul].all(byte => byte is ' '..='~' | '\t' | '\n' | '\r')
+      and not survey.contents[start..nul].has(:filler)
+  })
+}
+
 // The ticket's rules, as plainly as they can be put: the addresses, and those that are in a column.
 fn plain_columns(sample: Sample, is_unaligned: Bool) -> (List<Size>, List<Size>) {
   Sample { image, layout, base, .. } = sample
@@ -121,6 +131,7 @@ fn plain_columns(sample: Sample, is_unaligned: Bool) -> (List<Size>, List<Size>)
     is_address = base <= value < base + u64(image.size)
       and Set.of(image[at..at + bytes]).size > 1
       and (survey.could_point(at, bytes) or survey.is_hidden_by_filler(at, bytes))
+      and not is_plainly_an_end(survey, at, bytes)
     if is_address { addresses.push(at) }
     if is_address or value == 0 { slots[at] = value }
   }
@@ -150,6 +161,22 @@ test "the addresses and the columns are those that a plain search finds" (
 ) {
   var sample = Sample(each(Layout.le32, :be32, :le64, :be64), 0x0800_0000 + u64(seed % 8), seed)
   sample.add_jumble(sample.rng.below(120))
+  grid: Grid = if is_unaligned { :every_byte } else { :aligned(0) }
+  expect (addresses_in(sample, grid), columns_in(sample, grid))
+    == plain_columns(sample, is_unaligned)
+}
+
+test "the plain search agrees where addresses are printable, and follow letters" (
+  seed: u32,
+  is_unaligned: Bool,
+) {
+  var sample = Sample(each(Layout.le32, :le64), 0x006c_6941, seed)
+  for _ in 0..8 {
+    sample.add_jumble(sample.rng.below(12))
+    sample.image.extend("sensor f".bytes[..sample.rng.below(9)])
+    sample.add_pointer(sample.rng.below(7))
+  }
+
   grid: Grid = if is_unaligned { :every_byte } else { :aligned(0) }
   expect (addresses_in(sample, grid), columns_in(sample, grid))
     == plain_columns(sample, is_unaligned)

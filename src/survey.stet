@@ -169,6 +169,23 @@ pub fn Survey.string_end(self, start: Size) -> Size {
   if @image.get(end) == 0 { end + 1 } else { end }
 }
 
+// Whether the word at `at` is the last characters of a string that starts before it, and then
+// zeros. Its NUL isn't text, so `could_point` may let it pass.
+pub fn Survey.only_ends_string(self, at: Size, bytes: Size) -> Bool {
+  require at + bytes <= @image.size
+  claim result == @is_string_tail(at, bytes)
+
+  var end = at
+  while end < at + bytes and @has_character_at(end) { end += 1 }
+  if end == at or end == at + bytes or @image[end..at + bytes].any(byte => byte != 0) {
+    return false
+  }
+
+  var start = at
+  while @has_character_at(start - 1) { start -= 1 }
+  start < at and end - start >= min_terminated_string
+}
+
 fn Survey.has_character_at(self, at: Int) -> Bool {
   claim result == is_character(@image, at)
 

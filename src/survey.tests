@@ -41,3 +41,18 @@ test "filler may hide a pointer, unless it's zeros or all ones" {
   byte = u8(each(0, 0x88, 0xff))
   expect Survey(List.filled(16, byte)).is_hidden_by_filler(8, each(2, 4, 8)) == (byte == 0x88)
 }
+
+fn ends_string_at(image: Str, at: Size) -> Bool { Survey(image.bytes).only_ends_string(at, 4) }
+
+test ends_string_at {
+  "fail\0", 1        => true
+  "fail\0\0\0", 3    => true
+  "fail\0\0\0\0", 4  => false
+  "fail\0x", 2       => false
+  "ail\0", 0         => false
+  "il\0\0\0", 1      => false
+  "sensor\0", 2      => false
+  "--------ail\0", 8 => false
+}
+
+expect not Survey("fail\0\0\0\0".bytes).only_ends_string(0, 8)
