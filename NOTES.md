@@ -35,7 +35,7 @@
 - In a large image the vote covers only aligned bases, and always the multiples of 4,096, if need be by a sample of the values. Others are found only where neighboring strings are all pointed at. Whenever this applied, the report's second line says so, decided or not.
 - A 64-bit base that isn't a multiple of 4,096 isn't proposed if the image would cross a multiple of 4 GiB.
 - Words are read at multiples of their width from the file's start, and also where the leading base would align them. If the leader has fewer than four strings, they're also read wherever its pointers could be parts of others, and at every offset if it has 16 bits, or 12 to 23 points. A dump that starts at an odd address may need `--unaligned`.
-- If the leader has 12 points, its table is also read one byte off in the other byte order, so that each word keeps its low byte. If that reaches more different strings at a base that's nominated for it, the report is a close contest between those two readings, the higher score first, whatever else is in doubt. Both are listed. `--order` lifts this, and with `--base` only that base is tried.
+- If the leader has 12 points, its table is also read one byte off in the other byte order, so that each word keeps its low byte. If that reaches more different strings at some base, where it scores 4 points or more, the report is a close contest between those two readings, the higher score first, whatever else is in doubt. Both are listed. `--order` lifts this, and with `--base` only that base is tried.
 - For that rule, the leader's table is its pointers to strings that are cited as `table`, if there are four, and the 8 entries on each side of those, at the spacing that's usual among them. Entries that it cites for a record or a node count for neither reading.
 - The well-supported pointers are those in a table or a mutually linked list. A lone word that hits a target may be luck, so it's cited, but moved only with `--lone`, or with `--columns` if it's in a column.
 - A word whose value is under 256 goes in a map only if it's cited as `list`, or with `--lone`. Otherwise it counts as left out, though it's cited and scored like any other.

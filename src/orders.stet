@@ -2,11 +2,13 @@
 // and the upper bytes of its neighbor, which is a good address whenever the two are close. But such
 // a misreading loses a string at one end of the table, and wherever the upper bytes change.
 import bitset { BitSet }
+import sorted/numbers
 import ./clues { Targets }
 import ./layout { Layout }
 import ./pointers { Pointer }
 import ./survey { Survey }
 import ./tables { max_spacing_words, min_targets }
+import ./tally
 
 // What a misreading lost isn't cited, so a table is followed this many entries past those that are.
 const margin = 8
@@ -38,7 +40,7 @@ pub fn Reread.new(survey: Survey, layout: Layout, cited: [Pointer]) -> Reread {
     }
   }
 
-  values.sort()
+  numbers.sort_u64s(edit values)
   values.dedup()
   reached = cited.filter(pointer => slots.has(pointer.at)).map(pointer => pointer.target)
   Reread { layout: other, shift, values, leaders_strings: BitSet.of(reached).count() }
@@ -72,12 +74,16 @@ fn usual_spacing(entries: [Size], bytes: Size) -> Size {
   (shortest + 1) * bytes
 }
 
-// Whether enough values are close enough together to beat the leader at any base. They seldom are
-// if a wide table was read rightly, and that saves a vote.
-pub fn Reread.could_reach_more(self, image_size: Size) -> Bool {
-  any i in @leaders_strings..@values.size {
-    @values[i] - @values[i - @leaders_strings] < u64(image_size)
+// The bases at which the table does best. `budget` is roughly a number of votes.
+pub fn Reread.nominate(self, survey: Survey, budget: Int) -> List<u64> {
+  // If a wide table was read rightly, too few of these values are close enough to share a base.
+  could_reach_more = any i in @leaders_strings..@values.size {
+    @values[i] - @values[i - @leaders_strings] < u64(survey.image.size)
   }
+
+  if not could_reach_more { return [] }
+  max_base = @layout.max_address - u64(survey.image.size - 1)
+  tally.run(@values, survey.strings, max_base, budget, _ => true).most_voted
 }
 
 pub fn Reread.reaches_more(self, base: u64, strings: Targets) -> Bool {

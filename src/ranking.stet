@@ -117,13 +117,24 @@ fn Ranking.try_other_order(edit self, survey: Survey, search: Search) {
 
   leader = @findings[0]
   table = Reread(survey, leader.layout, @cite(survey, leader))
-  if not table.could_reach_more(survey.image.size) { return }
+  nominated: List<u64> = if search.base is some(base) {
+    [base]
+  } else {
+    table.nominate(survey, vote_budget)
+  }
+
+  bases = nominated.filter(base => table.reaches_more(base, @clues_of(leader).strings))
+  if bases.is_empty() { return }
 
   skew = (leader.skew + table.shift).floor_mod(leader.layout.bytes)
   clues = Clues(survey, table.layout, search.grid(skew))
-  bases =
-    nominate(survey, clues, search).bases.filter(base => table.reaches_more(base, clues.strings))
-  rival = bases.map(base => examine(survey, clues, base)).max_by(found => found.score()) else return
+
+  // A few words reach a few strings at some base by chance, but that base scores next to nothing.
+  rival = bases
+      .map(base => examine(survey, clues, base))
+      .filter(found => verdict.is_promising(found.score()))
+      .max_by(found => found.score())
+    else return
   @both_orders = if rival.score() > leader.score() { (rival, leader) } else { (leader, rival) }
   @add_clues([clues], survey, Search { ..search, base: rival.base })
 }
