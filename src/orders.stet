@@ -9,6 +9,7 @@ import ./pointers { Pointer }
 import ./survey { Survey }
 import ./tables { max_spacing_words, min_targets }
 import ./tally
+import ./votes
 
 // What a misreading lost isn't cited, so a table is followed this many entries past those that are.
 const margin = 8
@@ -86,7 +87,6 @@ pub fn Reread.nominate(self, survey: Survey, budget: Int) -> List<u64> {
   tally.run(@values, survey.strings, max_base, budget, _ => true).most_voted
 }
 
-pub fn Reread.reaches_more(self, base: u64, strings: Targets) -> Bool {
-  reached = @values.count(value => Size.of(i128(value) - base) is some(at) and strings.has(at))
-  reached > @leaders_strings
+pub fn Reread.reaches_more(self, survey: Survey, base: u64) -> Bool {
+  votes.weigh(@values, base, Targets(survey.strings)).count > @leaders_strings
 }

@@ -82,11 +82,7 @@ pub fn rank(survey: Survey, search: Search) -> Ranking {
   var ranking = Ranking { is_base_given: search.base is not none }
   ranking.add_clues(usual, survey, search)
   if not search.is_unaligned { ranking.add_skews(survey, search) }
-  if search.order is none and ranking.verdict() is not :too_weak {
-    ranking.try_other_order(survey, search)
-  }
-
-  if ranking.verdict() is :decided { ranking.cross_examine(survey, search) }
+  if ranking.verdict() is not :too_weak { ranking.cross_examine(survey, search) }
   ranking
 }
 
@@ -109,51 +105,51 @@ fn Ranking.add_skews(edit self, survey: Survey, search: Search) {
   }
 }
 
-// If a table isn't aligned, the leader may be reading it one byte off. But an aligned table reads
-// nearly as well that way too, so the other reading is only ranked if it reaches more strings.
-fn Ranking.try_other_order(edit self, survey: Survey, search: Search) {
+// Looks for what speaks against the leader in its very pointers, which a finding only counts.
+fn Ranking.cross_examine(edit self, survey: Survey, search: Search) {
   proved require @is_of(survey)
   claim @is_of(survey)
+  claim if @verdict() returns outcome
+      and outcome is :decided
+      and could_be_half_as_wide(@findings[0], survey, search) {
+    pointers.has_adjacent(survey, @findings[0].layout, @findings[0].base)
+  }
 
   leader = @findings[0]
-  table = Reread(survey, leader.layout, @cite(survey, leader))
+  cited = @cite(survey, leader)
+  if search.order is none and other_reading(survey, search, leader, cited) is some(rival) {
+    @both_orders = if rival.score() > leader.score() { (rival, leader) } else { (leader, rival) }
+    clues = Clues(survey, rival.layout, search.grid(rival.skew))
+    @add_clues([clues], survey, Search { ..search, base: rival.base })
+  }
+
+  if @verdict() is not :decided { return }
+  @rivals = @rivals_of(leader, survey)
+  if search.bits is not none { return }
+
+  @other_width = search.if_allowed(twins.narrowed(survey.image.size, leader, cited))
+    else search.if_allowed(twins.widened(survey.image, leader, cited))
+}
+
+// If a table isn't aligned, the leader may be reading it one byte off, in the wrong byte order. But
+// an aligned table reads nearly as well that way too, so the other reading has to reach more
+// strings.
+fn other_reading(survey: Survey, search: Search, leader: Finding, cited: [Pointer]) -> Finding? {
+  table = Reread(survey, leader.layout, cited)
   nominated: List<u64> = if search.base is some(base) {
     [base]
   } else {
     table.nominate(survey, vote_budget)
   }
 
-  bases = nominated.filter(base => table.reaches_more(base, @clues_of(leader).strings))
-  if bases.is_empty() { return }
-
-  skew = (leader.skew + table.shift).floor_mod(leader.layout.bytes)
-  clues = Clues(survey, table.layout, search.grid(skew))
+  bases = nominated.filter(base => table.reaches_more(survey, base))
+  if bases.is_empty() { return none }
 
   // A few words reach a few strings at some base by chance, but that base scores next to nothing.
-  rival = bases
-      .map(base => examine(survey, clues, base))
-      .filter(found => verdict.is_promising(found.score()))
-      .max_by(found => found.score())
-    else return
-  @both_orders = if rival.score() > leader.score() { (rival, leader) } else { (leader, rival) }
-  @add_clues([clues], survey, Search { ..search, base: rival.base })
-}
-
-// Looks for what speaks against the leader in its very pointers, which a finding only counts.
-fn Ranking.cross_examine(edit self, survey: Survey, search: Search) {
-  proved require @is_of(survey)
-  claim @is_of(survey)
-  claim if @other_width is none and could_be_half_as_wide(@findings[0], survey, search) {
-    pointers.has_adjacent(survey, @findings[0].layout, @findings[0].base)
-  }
-
-  leader = @findings[0]
-  cited = @cite(survey, leader)
-  @rivals = @rivals_of(leader, survey)
-  if search.bits is not none { return }
-
-  @other_width = search.if_allowed(twins.narrowed(survey.image.size, leader, cited))
-    else search.if_allowed(twins.widened(survey.image, leader, cited))
+  skew = (leader.skew + table.shift).floor_mod(leader.layout.bytes)
+  clues = Clues(survey, table.layout, search.grid(skew))
+  found = bases.map(base => examine(survey, clues, base))
+  found.filter(rival => verdict.is_promising(rival.score())).max_by(rival => rival.score())
 }
 
 fn Ranking.rivals_of(self, finding: Finding, survey: Survey) -> List<Finding> {
