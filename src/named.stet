@@ -16,6 +16,7 @@ pub spec fn is_named(cited: [Pointer], survey: Survey, at: Int) -> Bool {
 
 // Whether the word at `at` has such a byte.
 pub spec fn has_named_byte(cited: [Pointer], survey: Survey, at: Int, bytes: Int) -> Bool {
+  opaque
   any i in at..at + bytes { is_named(cited, survey, i) }
 }
 

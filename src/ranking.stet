@@ -121,14 +121,24 @@ fn Ranking.cross_examine(edit self, survey: Survey, search: Search) {
     @both_orders = if rival.score() > leader.score() { (rival, leader) } else { (leader, rival) }
     clues = Clues(survey, rival.layout, search.grid(rival.skew))
     @add_clues([clues], survey, Search { ..search, base: rival.base })
+    return
   }
 
   if @verdict() is not :decided { return }
   @rivals = @rivals_of(leader, survey)
   if search.bits is not none { return }
 
-  @other_width = search.if_allowed(twins.narrowed(survey.image.size, leader, cited))
-    else search.if_allowed(twins.widened(survey.image, leader, cited))
+  narrow = twins.narrowed(survey.image.size, leader, cited)
+  prove if could_be_half_as_wide(leader, survey, search) and narrow is some(twin) {
+    search.base is none or search.base == twin.base
+  }
+
+  prove if could_be_half_as_wide(leader, survey, search) and narrow is none {
+    pointers.has_adjacent(survey, leader.layout, leader.base)
+  }
+
+  @other_width =
+    search.if_allowed(narrow) else search.if_allowed(twins.widened(survey.image, leader, cited))
 }
 
 // If a table isn't aligned, the leader may be reading it one byte off, in the wrong byte order. But

@@ -150,11 +150,21 @@ pub fn select(
 
   candidates = candidates_in(survey, ranking)
   text = named.find(candidates, survey)
+  prove every at: Size {
+    has_byte_in(text, at, leader.layout.bytes)
+      == named.has_named_byte(candidates, survey, at, leader.layout.bytes)
+  }
+
   usual = choose(candidates, text, with_lone, leader.interpretation())
   Choice { words, left_out, remarks } = if with_columns {
     add_columns(usual, candidates, text, survey, ranking.clues_of(leader), leader.base)
   } else {
     Choice { left_out: candidates.size - usual.size, words: usual }
+  }
+
+  prove every word in words {
+    (any link in candidates { link.at == word.at and link.support is :list })
+      or not named.has_named_byte(candidates, survey, word.at, leader.layout.bytes)
   }
 
   if words.is_empty() { fail :none_supported }
@@ -335,6 +345,13 @@ fn candidates_in(survey: Survey, ranking: Ranking) -> List<Pointer> {
       ranking.clues_of(ranking.findings[0]),
       ranking.findings[0].base,
     )
+  }
+
+  // Repeated entries name no more strings.
+  claim if ranking.cite(survey, ranking.findings[0]) returns cited {
+    every at: Int {
+      named.is_named(result, survey, at) == named.is_named(cited, survey, at)
+    }
   }
 
   leader = ranking.findings[0]
