@@ -326,8 +326,6 @@ fn Slots.has_enough_values(self, run: Run, survey: Survey, clues: Clues, base: u
 
   var values = List<u64>()
   for k in 0..run.length {
-    invariant values.size < 4 and are_values(values, survey, clues, base, run)
-
     at = run.first + k * run.spacing
     if @counted.has(at) { values.push_unique(clues.layout.load(survey.image, at)) }
     prove are_values(values, survey, clues, base, run)

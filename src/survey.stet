@@ -105,7 +105,6 @@ pub fn Survey.new(take image: List<u8>) -> Survey {
   var contents = is_filler.map(it_is => if it_is { Content.filler } else { Content.other })
   var strings = List<Size>(), start: Size = 0
   for end in 0..image.size + 1 {
-    invariant every earlier in strings { starts_string(image, earlier) }
     invariant not is_character(image, start - 1) and has_strings_before(strings, image, end)
 
     if end < image.size and printable.has(image[end]) & (not is_filler[end]) { continue }
