@@ -1,8 +1,7 @@
 # Notes
 
 ## Open questions about the spec
-- Should `--checksum` move an image whose checksum is already wrong? The ticket sets the word whatever it held, but then no move back could restore it, which breaks rule 4. So I refuse, unless `--to` is the image's present base. That isn't a move to another base, so it just corrects the checksum, and the corrected copy can then be moved.
-- Should the checksum be allowed to overwrite a pointer that's in the map? That breaks rules 4 and 5, so I refuse. If the word isn't really a pointer, delete its line from the map.
+None.
 
 ## Rules that must always hold
 1. Every pointer that I'm shown, and every word in a saved map, reaches exactly its stated target: read with that width and byte order, the word is the base plus the target's offset.
@@ -35,7 +34,7 @@
 - In a large image the vote covers only aligned bases, and always the multiples of 4,096, if need be by a sample of the values. Others are found only where neighboring strings are all pointed at. Whenever this applied, the report's second line says so, decided or not.
 - A 64-bit base that isn't a multiple of 4,096 isn't proposed if the image would cross a multiple of 4 GiB.
 - Words are read at multiples of their width from the file's start, and also where the leading base would align them. If the leader has fewer than four strings, they're also read wherever its pointers could be parts of others, and at every offset if it has 16 bits, or 12 to 23 points. A dump that starts at an odd address may need `--unaligned`.
-- If the leader has 12 points, its table is also read one byte off in the other byte order, so that each word keeps its low byte. If that reaches more different strings at some base, where it scores 4 points or more, the report is a close contest between those two readings, the higher score first, whatever else is in doubt. Both are listed. `--order` lifts this, and with `--base` only that base is tried.
+- If the leader has 12 points, its table is also read one byte off in the other byte order, so that each word keeps its low byte. If that reaches more different strings at some base, where it scores 4 points or more, the report is a close contest between those two readings, the higher score first, whatever else is in doubt. Both are ranked. A tie in strings is no contest. `--order` lifts this, and with `--base` only that base is tried.
 - For that rule, the leader's table is its pointers to strings that are cited as `table`, if there are four, and the 8 entries on each side of those, at the spacing that's usual among them. Entries that it cites for a record or a node count for neither reading.
 - The well-supported pointers are those in a table or a mutually linked list. A lone word that hits a target may be luck, so it's cited, but moved only with `--lone`, or with `--columns` if it's in a column.
 - A word whose value is under 256 goes in a map only if it's cited as `list`, or with `--lone`. Otherwise it counts as left out, though it's cited and scored like any other.
@@ -66,3 +65,6 @@
 - 256 bytes is enough for filler's pattern. A longer one counts as data.
 - A string can't start with zeros or filler, but a record or a list's node can. It counts because of its steady field or its link, which can't be those.
 - A word that's partly text and partly nonzero filler counts as filler, so it can be an address for `--columns`. A string's end, followed by zeros that are filler, is text.
+- `--checksum` doesn't move an image whose checksum is already wrong, since no move back could restore it. With the image's present base as `--to`, it just corrects the checksum.
+- The checksum may not overwrite a pointer that's in the map. If the word isn't really a pointer, its line can be deleted.
+- These limits are accepted: a base that isn't just short of a multiple of 4,096 can still be some bytes off, either way; `--base` takes my word for the base; other constants can pass for upper halves; and UTF-16 or very short text can still be moved.
