@@ -8,6 +8,64 @@ fn with_image(image: [u8], scene: fn()) {
   scenarios.run(main, autostart: false, files: [("dump", image)], scene)
 }
 
+const find_briefly = "find dump --top 0 --cite 0"
+const find_and_save = find_briefly + " --save map"
+const find_columns = find_and_save + " --columns"
+
+fn save_map() { expect run_command("find dump --save map").exit_code == 0 }
+
+// How a command ends. Those for `find` leave out its two tables, as `find_briefly` does.
+
+fn decided(answer: Str) -> CommandResult { CommandResult { stdout: "Decided: {answer}.\n" } }
+
+fn undecided(reason: Str) -> CommandResult {
+  CommandResult { exit_code: 1, stdout: "Undecided: {reason}\n" }
+}
+
+// An undecided answer, when a map was asked for.
+fn no_map(reason: Str) -> CommandResult {
+  CommandResult {
+    ..undecided(reason),
+    stderr: "dumpbase: no map was saved, since nothing was decided\n",
+  }
+}
+
+fn contest(first: Str, second: Str) -> Text { "a close contest between {first} and {second}." }
+
+fn width_contest(first: Str, second: Str) -> Text {
+  "{contest(first, second)} They differ only in width, which --width settles."
+}
+
+fn may_be_off(leader: Str) -> Text {
+  "{leader} leads, but may be a few bytes off. --base confirms it."
+}
+
+const too_weak = "no interpretation has the 12 points that it takes."
+
+fn saved_map(answer: Str, saved: Size, left_out: Size = 0) -> CommandResult {
+  CommandResult {
+    stdout: decided(answer).stdout
+      + "\nSaved a map of {saved} pointers, and left out {left_out} with too little support.\n",
+  }
+}
+
+fn saved_with_columns(
+  saved: Size,
+  left_out: Size,
+  added: Size,
+  unsaved: Size,
+  answer: Str = "32-bit little-endian at 0x08000000",
+) -> CommandResult {
+  CommandResult {
+    stdout: saved_map(answer, saved, left_out).stdout
+      + "Added from columns: {added}. Addresses not in the map: {unsaved}.\n",
+  }
+}
+
+fn refused(message: Str) -> CommandResult {
+  CommandResult { exit_code: 2, stderr: "dumpbase: {message}\n" }
+}
+
 const messages = """
   boot failed,ready,low battery,sensor %d is missing,halt,calibrating,no card,door open,overheated,
   retrying in %d s,bad checksum,update done,idle,motor stalled,press any key,self-test passed,
@@ -16,12 +74,7 @@ const messages = """
 
 fn firmware() -> Sample {
   var sample = Sample(:be32, 0x0800_0000)
-  var starts = List<Size>()
-  for message in messages.split(',') {
-    starts.push(sample.image.size)
-    sample.image.extend("{message.trim()}\0")
-  }
-
+  starts = sample.add_texts(messages.split(',').map(message => message.trim()))
   sample.pad()
   sample.add_table(starts)
   sample
@@ -48,38 +101,22 @@ test "find reports the interpretations and the leader's pointers" with scenarios
 
 test "an image with no evidence is undecided" with scenarios {
   with_image(List.filled(each(0, 4096), u8(0)), () => {
-    expect run_command("find dump") == CommandResult {
-      exit_code: 1,
-      stdout: "Undecided: no interpretation has the 12 points that it takes.\n",
-    }
+    expect run_command("find dump") == undecided(too_weak)
   })
 }
 
 test "mistakes on the command line exit with 2" with scenarios {
   with_image([], () => {
-    expect run_command("find nothing")
-      == CommandResult { exit_code: 2, stderr: "dumpbase: \"nothing\": no such file or folder\n" }
+    expect run_command("find nothing") == refused("\"nothing\": no such file or folder")
     expect run_command("find dump --width 24").exit_code == 2
     expect run_command("find dump --base 08000000").exit_code == 2
     expect run_command("find dump --top -1").exit_code == 2
   })
 }
 
-fn save_map() { expect run_command("find dump --save map").exit_code == 0 }
-
-fn refused(message: Str) -> CommandResult {
-  CommandResult { exit_code: 2, stderr: "dumpbase: {message}\n" }
-}
-
 test "an image moves to a new base, and back" with scenarios {
   with_image(firmware().image, () => {
-    expect run_command("find dump --save map --top 0 --cite 0").stdout == """
-      Decided: 32-bit big-endian at 0x08000000.
-
-      Saved a map of 20 pointers, and left out 0 with too little support.
-
-      """
-
+    expect run_command(find_and_save) == saved_map("32-bit big-endian at 0x08000000", 20)
     expect run_command("relocate dump --map map --to 0x20001000 -o moved")
       == CommandResult { stdout: "Moved 20 pointers from base 0x08000000 to 0x20001000.\n" }
     expect run_command("find moved").stdout.starts_with("Decided: 32-bit big-endian at 0x20001000.")
@@ -110,13 +147,8 @@ test "a close contest saves no map" with scenarios {
   }
 
   with_image(sample.image, () => {
-    expect run_command("find dump --save map --top 0 --cite 0") == CommandResult {
-      exit_code: 1,
-      stdout: "Undecided: a close contest between 32-bit big-endian at 0x08000000"
-        + " and 32-bit big-endian at 0x08010000.\n",
-      stderr: "dumpbase: no map was saved, since nothing was decided\n",
-    }
-
+    expect run_command(find_and_save)
+      == no_map(contest("32-bit big-endian at 0x08000000", "32-bit big-endian at 0x08010000"))
     expect read_file("map") is none
     expect run_command("find dump --save map --base 0x08010000").exit_code == 0
   })
@@ -192,14 +224,16 @@ test "the report says why it's undecided" with scenarios {
   var counted = Sample(:be32, 0x40_0000)
   counted.add_table(counted.add_strings(40).map(text => text - 1))
   with_image(sample.image, () => {
-    expect run_command("find dump --top 0 --cite 0").stdout
-      == "Undecided: a close contest between 32-bit little-endian at 0x00400000 and 64-bit"
-        + " little-endian at 0x0000000000400000. They differ only in width, which --width settles.\n"
+    expect run_command(find_briefly) == undecided(
+      width_contest(
+        "32-bit little-endian at 0x00400000",
+        "64-bit little-endian at 0x0000000000400000",
+      )
+    )
 
     write_file("counted", counted.image)
-    expect run_command("find counted --top 0 --cite 0").stdout
-      == "Undecided: 32-bit big-endian at 0x003fffff leads, but may be a few bytes off."
-        + " --base confirms it.\n"
+    expect run_command("find counted --top 0 --cite 0")
+      == undecided(may_be_off("32-bit big-endian at 0x003fffff"))
   })
 }
 
@@ -235,12 +269,8 @@ test "a rival that was dropped as a twin still stops a leader that explains far 
   }
 
   with_image(sample.image, () => {
-    expect run_command("find dump --top 0 --cite 0") == CommandResult {
-      exit_code: 1,
-      stdout: "Undecided: a close contest between 32-bit big-endian at 0x00014000"
-        + " and 16-bit big-endian at 0x4000.\n",
-    }
-
+    expect run_command(find_briefly)
+      == undecided(contest("32-bit big-endian at 0x00014000", "16-bit big-endian at 0x4000"))
     expect run_command("find dump --width 16").exit_code == 0
   })
 }
@@ -250,12 +280,7 @@ const names = "boot failed,ready,low battery,sensor is missing,halt,door open,no
 
 // Adds ten strings, and zeros up to `end`. Returns the strings' offsets.
 fn Sample.add_names(edit self, end: Size = 128) -> List<Size> {
-  var starts = List<Size>()
-  for name in names.split(',') {
-    starts.push(@image.size)
-    @image.extend("{name}\0")
-  }
-
+  starts = @add_texts(names.split(',').list())
   @image.grow_to(end, 0)
   starts
 }
@@ -268,16 +293,11 @@ test "32-bit structures with a 1 after each name aren't decided as 64-bit" with 
   }
 
   with_image(sample.image, () => {
-    expect run_command("find dump --top 0 --cite 0 --save map") == CommandResult {
-      exit_code: 1,
-      stdout: "Undecided: a close contest between 64-bit little-endian at 0x0000000108000000 and"
-        + " 32-bit little-endian at 0x08000000. They differ only in width, which --width settles.\n",
-      stderr: "dumpbase: no map was saved, since nothing was decided\n",
-    }
-
+    wide = "64-bit little-endian at 0x0000000108000000"
+    expect run_command(find_and_save)
+      == no_map(width_contest(wide, "32-bit little-endian at 0x08000000"))
     expect read_file("map") is none
-    expect run_command("find dump --top 0 --cite 0 --width 64")
-      == CommandResult { stdout: "Decided: 64-bit little-endian at 0x0000000108000000.\n" }
+    expect run_command(find_briefly + " --width 64") == decided(wide)
   })
 }
 
@@ -285,8 +305,7 @@ test "64-bit pointers that are side by side are decided" with scenarios {
   var sample = Sample(:le64, 0x0800_0000)
   sample.add_table(sample.add_names())
   with_image(sample.image, () => {
-    expect run_command("find dump --top 0 --cite 0")
-      == CommandResult { stdout: "Decided: 64-bit little-endian at 0x0000000008000000.\n" }
+    expect run_command(find_briefly) == decided("64-bit little-endian at 0x0000000008000000")
   })
 }
 
@@ -304,14 +323,9 @@ test "an array of small sizes at base 0 is moved only with --lone" with scenario
   for size in sizes { sample.add_word(u64(size)) }
 
   with_image(sample.image, () => {
-    decided = "Decided: 32-bit little-endian at 0x00000000.\n\n"
-    expect run_command("find dump --top 0 --cite 0 --save map") == CommandResult {
-      stdout: "{decided}Saved a map of 10 pointers, and left out 4 with too little support.\n",
-    }
-
-    expect run_command("find dump --top 0 --cite 0 --save all --lone") == CommandResult {
-      stdout: "{decided}Saved a map of 14 pointers, and left out 0 with too little support.\n",
-    }
+    answer = "32-bit little-endian at 0x00000000"
+    expect run_command(find_and_save) == saved_map(answer, 10, left_out: 4)
+    expect run_command(find_briefly + " --save all --lone") == saved_map(answer, 14)
   })
 }
 
@@ -349,11 +363,8 @@ test "filler that a number parts from a table stays out of the map" with scenari
   for _ in 0..3 { sample.add_pointer(starts[5]) }
 
   with_image(sample.image, () => {
-    expect run_command("find dump --top 0 --cite 0 --save map{each("", " --lone")}")
-      == CommandResult {
-        stdout: "Decided: 32-bit little-endian at 0x08000000.\n\n"
-          + "Saved a map of 10 pointers, and left out 0 with too little support.\n",
-      }
+    expect run_command(find_and_save + each("", " --lone"))
+      == saved_map("32-bit little-endian at 0x08000000", 10)
   })
 }
 
@@ -382,22 +393,6 @@ fn commands(base: u64) -> List<u8> {
   }
 
   sample.image
-}
-
-const find_columns = "find dump --top 0 --cite 0 --save map --columns"
-
-fn saved_with_columns(
-  saved: Size,
-  left_out: Size,
-  added: Size,
-  unsaved: Size,
-  answer: Str = "32-bit little-endian at 0x08000000",
-) -> CommandResult {
-  CommandResult {
-    stdout: "Decided: {answer}.\n\n"
-      + "Saved a map of {saved} pointers, and left out {left_out} with too little support.\n"
-      + "Added from columns: {added}. Addresses not in the map: {unsaved}.\n",
-  }
 }
 
 test "with --columns, handlers move with their names, even to a low base and back" with scenarios {
@@ -500,7 +495,7 @@ test "--columns is refused near either end of the address space" with scenarios 
     width = if base == 0xf_0000 { " --width 32" } else { "" }
     expect run_command(find_columns + width) == CommandResult {
       ..refused("no map was saved, since --columns can't tell addresses from numbers at this base"),
-      stdout: "Decided: 32-bit little-endian at 0x{base.hex(8)}.\n",
+      stdout: decided("32-bit little-endian at 0x{base.hex(8)}").stdout,
     }
 
     expect read_file("map") is none
@@ -509,9 +504,8 @@ test "--columns is refused near either end of the address space" with scenarios 
 
 test "32-bit structures at a low base take --width" with scenarios {
   with_image(commands(0xf_0000), () => {
-    expect run_command(find_columns) == undecided(
-      "a close contest between 32-bit little-endian at 0x000f0000 and 16-bit little-endian at"
-        + " 0x0000. They differ only in width, which --width settles."
+    expect run_command(find_columns) == no_map(
+      width_contest("32-bit little-endian at 0x000f0000", "16-bit little-endian at 0x0000")
     )
   })
 }
@@ -681,50 +675,26 @@ const subjects = "boot sensor motor ready failed battery timeout door open valve
 
 // A 16-bit ROM whose messages lie in four blocks of 256 bytes, with a table of them at `table_at`.
 fn z80_rom(table_at: Size) -> List<u8> {
-  var sample = Sample(:le16, 0x1000), starts = List<Size>()
+  var sample = Sample(:le16, 0x1000)
   sample.image.grow_to(18, 0)
-  for i, subject in subjects.words().list() {
-    if i is 5 | 11 | 17 { sample.image.grow_to(sample.image.size.round_up(256), 0) }
-    starts.push(sample.image.size)
-    sample.image.extend("{subject} is not responding\0")
-  }
-
+  lines = subjects.words().map(subject => "{subject} is not responding")
+  starts = sample.add_texts(lines.map(line => line[..]), breaks: [5, 11, 17])
   sample.image.grow_to(table_at, 0)
   for start in starts { sample.add_pointer(start) }
   sample.image.grow_to(0x398, 0)
   sample.image
 }
 
-const find_and_save = "find dump --top 0 --cite 0 --save map"
-
-fn undecided(reason: Str) -> CommandResult {
-  CommandResult {
-    exit_code: 1,
-    stdout: "Undecided: {reason}\n",
-    stderr: "dumpbase: no map was saved, since nothing was decided\n",
-  }
-}
-
-fn saved_map(answer: Str, saved: Size, left_out: Size = 0) -> CommandResult {
-  CommandResult {
-    stdout: "Decided: {answer}.\n\n"
-      + "Saved a map of {saved} pointers, and left out {left_out} with too little support.\n",
-  }
-}
-
 test "a table at an odd offset is a close contest between the byte orders" with scenarios {
   with_image(z80_rom(0x361), () => {
     expect run_command(find_and_save + each("", " --width 16", " --base 0x1000", " --unaligned"))
-      == undecided(
-        "a close contest between 16-bit little-endian at 0x1000 and 16-bit big-endian at 0x1000."
-      )
+      == no_map(contest("16-bit little-endian at 0x1000", "16-bit big-endian at 0x1000"))
     expect read_file("map") is none
 
     // The zero before the table and its first byte spell an address too.
     expect run_command(find_and_save + " --order little --unaligned")
       == saved_map("16-bit little-endian at 0x1000", 20, left_out: 1)
-    expect run_command("find dump --top 0 --cite 0 --order big")
-      == CommandResult { stdout: "Decided: 16-bit big-endian at 0x1000.\n" }
+    expect run_command(find_briefly + " --order big") == decided("16-bit big-endian at 0x1000")
   })
 }
 
@@ -749,8 +719,7 @@ test "structures that hold a name don't decide on a base that's 12 bytes too low
 
   with_image(sample.image, () => {
     leader = "32-bit little-endian at 0x07fffff4"
-    expect run_command(find_and_save)
-      == undecided("{leader} leads, but may be a few bytes off. --base confirms it.")
+    expect run_command(find_and_save) == no_map(may_be_off(leader))
     expect read_file("map") is none
     expect run_command(find_and_save + " --base 0x07fffff4") == saved_map(leader, 20)
   })
@@ -760,13 +729,8 @@ test "structures that hold a name don't decide on a base that's 12 bytes too low
 fn word_list(base: u64) -> List<u8> {
   words = "door radar wave late ready mask case help java fault rate link panel cable data save"
     + " valve base lamp alarm table label path papa name motor boot open halt page"
-  var sample = Sample(:le16, base), starts = List<Size>()
-  for word in words.words() {
-    if word == "label" { sample.image.grow_to(0x100, 0) }
-    starts.push(sample.image.size)
-    sample.image.extend("{word}\0")
-  }
-
+  var sample = Sample(:le16, base)
+  starts = sample.add_texts(words.words().list(), breaks: [21])
   sample.image.grow_to(0x140, 0)
   for start in starts { sample.add_pointer(start) }
   sample.image.grow_by(16, 0)
@@ -786,13 +750,8 @@ test "letters in a table's strings are left out, though they're cited" with scen
 }
 
 test "16-bit structures with a 1 after each name aren't decided as 32-bit" with scenarios {
-  var sample = Sample(:le16, 0x1000), starts = List<Size>()
-  for name in subjects.words() {
-    if name == "calibrate" { sample.image.grow_to(0x100, 0) }
-    starts.push(sample.image.size)
-    sample.image.extend("{name}\0")
-  }
-
+  var sample = Sample(:le16, 0x1000)
+  starts = sample.add_texts(subjects.words().list(), breaks: [19])
   sample.image.grow_to(0x120, 0)
   for i, start in starts {
     sample.add_pointer(start)
@@ -802,15 +761,12 @@ test "16-bit structures with a 1 after each name aren't decided as 32-bit" with 
   with_image(sample.image, () => {
     wide = "32-bit little-endian at 0x00011000"
     narrow = "16-bit little-endian at 0x1000"
-    expect run_command(find_and_save) == undecided(
-      "a close contest between {wide} and {narrow}. They differ only in width, which --width settles."
-    )
+    expect run_command(find_and_save) == no_map(width_contest(wide, narrow))
     expect read_file("map") is none
 
     // Five of the handlers pass for lone 16-bit pointers.
     expect run_command(find_and_save + " --width 16") == saved_map(narrow, 20, left_out: 5)
-    expect run_command("find dump --top 0 --cite 0 {each("--width 32", "--base 0x11000")}")
-      == CommandResult { stdout: "Decided: {wide}.\n" }
+    expect run_command(find_briefly + each(" --width 32", " --base 0x11000")) == decided(wide)
   })
 }
 

@@ -61,6 +61,19 @@ pub fn Sample.add_strings(
   starts
 }
 
+// Adds these strings, each with a NUL, and returns their offsets. One whose index is in `breaks`
+// starts at the next multiple of 256.
+pub fn Sample.add_texts(edit self, texts: [Str], breaks: [Size] = []) -> List<Size> {
+  var starts = List<Size>()
+  for i, text in texts {
+    if breaks.has(i) { @image.grow_to(@image.size.round_up(256), 0) }
+    starts.push(@image.size)
+    @image.extend("{text}\0")
+  }
+
+  starts
+}
+
 pub fn Sample.add_table(edit self, targets: [Size]) {
   for target in targets { @add_pointer(target) }
   @pad()
