@@ -123,3 +123,31 @@ pub fn Sample.add_jumble(edit self, pieces: Size) {
     }
   }
 }
+
+const messages = """
+  boot failed,ready,low battery,sensor %d is missing,halt,calibrating,no card,door open,overheated,
+  retrying in %d s,bad checksum,update done,idle,motor stalled,press any key,self-test passed,
+  out of paper,link is down,clock not set,goodbye
+  """
+
+pub fn firmware() -> Sample {
+  var sample = Sample(:be32, 0x0800_0000)
+  starts = sample.add_texts(messages.split(',').map(message => message.trim()))
+  sample.pad()
+  sample.add_table(starts)
+  sample
+}
+
+const names = "boot failed,ready,low battery,sensor is missing,halt,door open,no card,link is down,"
+  + "flash erased,retry later"
+
+// Adds ten strings, and zeros up to `end`. Returns the strings' offsets.
+pub fn Sample.add_names(edit self, end: Size = 128) -> List<Size> {
+  starts = @add_texts(names.split(',').list())
+  @image.grow_to(end, 0)
+  starts
+}
+
+pub const subjects =
+  "boot sensor motor ready failed battery timeout door open valve clock link reset"
+    + " help status dump erase sleep ping calibrate"
