@@ -65,7 +65,8 @@ test "no file is overwritten" with scenarios {
     map = read_file("map")
     file = each("dump", "map")
     expect run_command("find dump --save {file}").exit_code == 2
-    expect run_command("relocate dump --map map --to 0 -o {file}").exit_code == 2
+    moved = run_command("relocate dump --map map --to {each("0", "0x20000000")} -o {file}")
+    expect moved.exit_code == 2 and moved.stdout == "" and moved.stderr.contains("\"{file}\"")
     expect read_file_bytes("dump") == firmware().image and read_file("map") == map
   })
 }

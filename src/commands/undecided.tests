@@ -1,5 +1,5 @@
 // Each reason that `find` has to be undecided, and the option that settles it.
-import server/scenarios { read_file, run_command, write_file }
+import server/scenarios { CommandResult, read_file, run_command, write_file }
 import /src/main {
   contest, decided, find_and_save, find_briefly, may_be_off, no_map, saved_map, undecided,
   width_contest, with_image,
@@ -17,6 +17,22 @@ test "a close contest saves no map" with scenarios {
       == no_map(contest("32-bit big-endian at 0x08000000", "32-bit big-endian at 0x08010000"))
     expect read_file("map") is none
     expect run_command("find dump --save map --base 0x08010000").exit_code == 0
+  })
+}
+
+test "nine pointers to the same strings are a close contest with ten" with scenarios {
+  var sample = Sample(:be32, 0x0800_0000)
+  names = sample.add_names(0x100)
+  sample.add_table(names)
+  sample.image.grow_to(0x228, 0)
+  sample.base = 0x2000_0000
+  for name in names[..9] { sample.add_pointer(name) }
+  sample.image.grow_by(16, 0)
+
+  with_image(sample.image, () => {
+    expect run_command(find_and_save)
+      == no_map(contest("32-bit big-endian at 0x08000000", "32-bit big-endian at 0x20000000"))
+    expect read_file("map") is none
   })
 }
 
@@ -155,6 +171,22 @@ test "a table at an odd offset is a close contest between the byte orders" with 
     expect run_command(find_and_save + " --order little --unaligned")
       == saved_map("16-bit little-endian at 0x1000", 20, left_out: 1)
     expect run_command(find_briefly + " --order big") == decided("16-bit big-endian at 0x1000")
+  })
+}
+
+test "both byte orders are ranked, the higher score first" with scenarios {
+  report = """
+    Undecided: a close contest between 16-bit little-endian at 0x1000 and 16-bit big-endian at 0x1000.
+
+    rank  layout                base    score  strings  records  in tables  in lists
+    1     16-bit little-endian  0x1000  27     20       0        20         0
+    2     16-bit big-endian     0x1000  26     19       0        19         0
+
+    """
+
+  with_image(z80_rom(0x361), () => {
+    expect run_command("find dump --top 2 --cite 0")
+      == CommandResult { exit_code: 1, stdout: report }
   })
 }
 
