@@ -6,6 +6,9 @@ import ./pointers
 import ./survey { Survey, min_terminated_string }
 import ./votes { Votes }
 
+// Bases that are wrong by luck seldom score this much.
+pub const min_score = 12
+
 // Pointers to this many strings, beyond those that chance would give, fix a base to the byte.
 const anchoring_strings = 4
 
@@ -83,6 +86,9 @@ pub fn Finding.score(self) -> Size {
   for_votes = @strings.points + @records.points.ceil_div(2)
   for_votes + check_points(@pinned_by_tables) + check_points(@list_nodes)
 }
+
+// Random bytes hardly ever give a base this much.
+pub fn is_promising(score: Size) -> Bool { 3 * score >= min_score }
 
 // What a check is worth, when it has passed for this many targets. A structure is one piece of
 // evidence however long it is, so each doubling adds only three points.

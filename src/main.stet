@@ -5,9 +5,10 @@ import system
 import ./address { Address }
 import ./layout { Bits, Order }
 import ./map_file
-import ./ranking { Search }
+import ./ranking
 import ./relocation { PointerMap, Refusal }
 import ./report
+import ./search { Search }
 import ./selection
 import ./survey { Survey }
 

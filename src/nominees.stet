@@ -11,6 +11,9 @@ pub const round_base: u64 = 256
 
 pub const page_size: u64 = 4096
 
+// About a second's work, for each layout and kind of target.
+pub const vote_budget = 500_000_000
+
 pub data Nominees {
   bases: List<u64>,  // which may repeat
   alignment: Size,   // every base that's a multiple of this was in the vote

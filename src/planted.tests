@@ -1,8 +1,9 @@
 // Plants pointers in drawn images, and compares what's decided with what was planted.
 import codec
 import ./layout { Layout, Order }
-import ./ranking { Search }
+import ./ranking
 import ./samples { Sample, odd_base }
+import ./search { Search }
 import ./relocation
 import ./report
 import ./selection

@@ -1,26 +1,16 @@
 // Ranks the interpretations of an image: nominates bases under each layout, and scores each one.
 import parallel
-import ./clues { Clues, Grid }
-import ./finding { Finding, Interpretation, examine }
-import ./layout { Bits, Layout, Order }
-import ./nominees { Nominees }
-import ./orders { Reread }
+import ./clues { Clues }
+import ./finding { Finding, Interpretation, examine, is_promising, min_score }
+import ./layout { Layout }
+import ./nominees { Nominees, vote_budget }
+import ./orders
 import ./pointers { Pointer }
 import ./rivals
+import ./search { Search }
 import ./survey { Survey }
 import ./twins
 import ./verdict { Standing, Verdict }
-
-// About a second's work, for each layout and kind of target.
-const vote_budget = 500_000_000
-
-// What the user already knows.
-pub data Search {
-  bits: Bits? = none,
-  order: Order? = none,
-  base: u64? = none,
-  is_unaligned: Bool = false,
-}
 
 pub type Ranking {
   pub readonly findings: List<Finding> = [],  // best first, and none that scores 0
@@ -117,7 +107,7 @@ fn Ranking.cross_examine(edit self, survey: Survey, search: Search) {
 
   leader = @findings[0]
   cited = @cite(survey, leader)
-  if search.order is none and other_reading(survey, search, leader, cited) is some(rival) {
+  if orders.other_reading(survey, search, leader, cited) is some(rival) {
     @both_orders = if rival.score() > leader.score() { (rival, leader) } else { (leader, rival) }
     clues = Clues(survey, rival.layout, search.grid(rival.skew))
     @add_clues([clues], survey, Search { ..search, base: rival.base })
@@ -141,27 +131,6 @@ fn Ranking.cross_examine(edit self, survey: Survey, search: Search) {
     search.if_allowed(narrow) else search.if_allowed(twins.widened(survey.image, leader, cited))
 }
 
-// If a table isn't aligned, the leader may be reading it one byte off, in the wrong byte order. But
-// an aligned table reads nearly as well that way too, so the other reading has to reach more
-// strings.
-fn other_reading(survey: Survey, search: Search, leader: Finding, cited: [Pointer]) -> Finding? {
-  table = Reread(survey, leader.layout, cited)
-  nominated: List<u64> = if search.base is some(base) {
-    [base]
-  } else {
-    table.nominate(survey, vote_budget)
-  }
-
-  bases = nominated.filter(base => table.reaches_more(survey, base))
-  if bases.is_empty() { return none }
-
-  // A few words reach a few strings at some base by chance, but that base scores next to nothing.
-  skew = (leader.skew + table.shift).floor_mod(leader.layout.bytes)
-  clues = Clues(survey, table.layout, search.grid(skew))
-  found = bases.map(base => examine(survey, clues, base))
-  found.filter(rival => verdict.is_promising(rival.score())).max_by(rival => rival.score())
-}
-
 fn Ranking.rivals_of(self, finding: Finding, survey: Survey) -> List<Finding> {
   proved require @is_of(survey)
 
@@ -182,14 +151,14 @@ fn Ranking.rivals_of(self, finding: Finding, survey: Survey) -> List<Finding> {
 fn Ranking.skews_to_try(self, layout: Layout, search: Search) -> List<Size> {
   if search.base is some(base) { return [layout.aligned_skew(base)] }
   leader = @findings.first() else return []
-  if not verdict.is_promising(leader.score()) { return [] }
+  if not is_promising(leader.score()) { return [] }
 
   may_be_a_part = twins.is_wider(layout, leader.layout) and not leader.has_strings()
 
   // Pieces of pointers can reach records in the other byte order too, though at more than 16 bits
   // they don't reach enough for a high score.
   may_be_pieces = not leader.has_strings()
-    and (leader.layout.bytes == 2 or verdict.min_score <= leader.score() < 2 * verdict.min_score)
+    and (leader.layout.bytes == 2 or min_score <= leader.score() < 2 * min_score)
   List.filled_by(layout.bytes, skew => Size(skew)).filter(skew => {
     skew == layout.aligned_skew(leader.base)
       or (may_be_a_part and skew % leader.layout.bytes == leader.skew)
@@ -350,24 +319,6 @@ pub fn Ranking.cite(self, survey: Survey, finding: Finding) -> List<Pointer> {
   }
 
   pointers.follow(survey, @clues_of(finding), finding.base).pointers
-}
-
-// The layouts that the user allows, and that have room for the image.
-pub fn Search.layouts(self, image_size: Size) -> List<Layout> {
-  Layout.all.filter(layout => {
-    (@bits is none or @bits == layout.bits())
-      and (@order is none or @order == layout.order)
-      and layout.fits(@base else 0, image_size)
-  })
-}
-
-// A twin, unless the user has named another base.
-fn Search.if_allowed(self, twin: Interpretation?) -> Interpretation? {
-  if @base is none or @base == twin?.base { twin } else { none }
-}
-
-fn Search.grid(self, skew: Size) -> Grid {
-  if @is_unaligned { :every_byte } else { :aligned(skew) }
 }
 
 fn nominate(survey: Survey, clues: Clues, search: Search) -> Nominees {

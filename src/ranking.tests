@@ -1,3 +1,4 @@
+import ./layout { Order }
 import ./report
 import ./samples { Sample, odd_base }
 

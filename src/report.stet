@@ -1,10 +1,9 @@
 // Words a ranking for the person at the terminal.
 import unicode
-import ./finding { Finding, Interpretation }
+import ./finding { Finding, Interpretation, min_score }
 import ./pointers { Pointer }
 import ./ranking { Ranking }
 import ./survey { Survey }
-import ./verdict
 
 const max_quoted_bytes = 40
 
@@ -35,7 +34,7 @@ pub fn write(survey: Survey, ranking: Ranking, max_findings: Size, max_pointers:
 fn headline(ranking: Ranking) -> Text {
   match ranking.verdict() {
     :decided => "Decided: {describe(ranking.findings[0].interpretation())}."
-    :too_weak => "Undecided: no interpretation has the {verdict.min_score} points that it takes."
+    :too_weak => "Undecided: no interpretation has the {min_score} points that it takes."
     :close_contest(rival) =>
       contest(ranking.findings[0], ranking.contenders()[rival].interpretation())
     :order_in_doubt => {

@@ -5,10 +5,9 @@
 // words are set aside here, and a rival is judged by what it has left.
 import bitset { BitSet }
 import ./clues { Clues }
-import ./finding { Finding }
+import ./finding { Finding, is_promising }
 import ./pointers { Pointer }
 import ./survey { Survey }
-import ./verdict
 import ./votes
 
 // As in a score, a string counts for two records.
@@ -54,7 +53,7 @@ pub fn Leader.is_rivaled_by(self, rival: Finding, survey: Survey, clues: Clues) 
   values.sort()
   values.dedup()
   strings = votes.weigh(values, rival.base, clues.strings)
-  if verdict.is_promising(strings.points) and @is_close(string_weight * strings.beyond_chance) {
+  if is_promising(strings.points) and @is_close(string_weight * strings.beyond_chance) {
     return true
   }
 

@@ -1,6 +1,6 @@
 import ./layout { Layout }
-import ./ranking { Search }
 import ./samples { Sample, odd_base }
+import ./search { Search }
 
 fn selected(sample: Sample, with_lone: Bool, search: Search = Search {}) -> List<Size> {
   survey = Survey(sample.image)

@@ -2,10 +2,9 @@
 // pointer, and a 32-bit pointer with zeros beside it is a good 64-bit one. Two interpretations
 // that are related in this way are twins, and they aren't rivals in the usual sense.
 import bitset { BitSet }
-import ./finding { Finding, Interpretation }
+import ./finding { Finding, Interpretation, is_promising }
 import ./layout { Layout }
 import ./pointers { Pointer }
-import ./verdict
 
 // A 16-bit structure's other fields are mostly small numbers, which only make a 32-bit base this
 // low.
@@ -45,7 +44,7 @@ pub fn is_wider(wide: Layout, narrow: Layout) -> Bool {
 pub fn base_to_try(wide: Finding, narrow: Layout, image_size: Size) -> u64? {
   base = wide.base & narrow.max_address
   is_possible = is_wider(wide.layout, narrow) and narrow.fits(base, image_size)
-  if is_possible and verdict.is_promising(wide.score()) { base } else { none }
+  if is_possible and is_promising(wide.score()) { base } else { none }
 }
 
 // The twin that's twice as wide, if too many of these pointers are the low halves of its words for

@@ -1,7 +1,5 @@
 // Decides whether the leading interpretation has won.
-
-// Bases that are wrong by luck seldom score this much.
-pub const min_score = 12
+import ./finding { is_promising, min_score }
 
 pub type Verdict =
   | decided
@@ -14,9 +12,6 @@ pub type Verdict =
 // `strings` is how many strings it finds pointers to, and `linked` how many records it finds in
 // lists. `has_own_pointers` is whether it comes close even without the leader's words.
 pub data Standing { score: Size, strings: Size, linked: Size = 0, has_own_pointers: Bool = false }
-
-// Random bytes hardly ever give a base this much.
-pub fn is_promising(score: Size) -> Bool { 3 * score >= min_score }
 
 // Noise around a rival's pointers can cost it most of its points. So a promising one is also
 // compared by its strings, and by those together with its linked records.
