@@ -78,6 +78,12 @@ pub fn Finding.interpretation(self) -> Interpretation {
   Interpretation { layout: @layout, base: @base }
 }
 
+// The clues that it was examined under.
+pub fn Finding.clues_among(self, all: [Clues]) -> read Clues {
+  all.first_where(clues => clues.layout == @layout and clues.skew == @skew)
+    else panic("a finding comes from one of the ranking's sets of clues")
+}
+
 pub fn Finding.score(self) -> Size {
   claim result >= @strings.points
   claim (result == 0) == (@strings.points + @records.points + @pinned_by_tables + @list_nodes == 0)

@@ -76,7 +76,7 @@ fn find(image_file: Path, map_path: Path?, options: Find) -> u8 {
   }
 
   claim if succeeds and result == 0 {
-    any ranking.rank(_, _) returned outcome { outcome.verdict() is :decided }
+    any ranking.rank(_, _) returned outcome { outcome.verdict is :decided(..) }
   }
 
   survey = Survey(io.read(image_file))
@@ -95,7 +95,7 @@ fn find(image_file: Path, map_path: Path?, options: Find) -> u8 {
 
   ranked = ranking.rank(survey, search)
   print(report.write(survey, ranked, options.top, options.cite))
-  path = map_path else return if ranked.verdict() is :decided { 0 } else { undecided_code }
+  path = map_path else return if ranked.verdict is :decided(..) { 0 } else { undecided_code }
 
   chosen = selection.select(survey, ranked, options.lone, options.columns) catch reason {
     match reason {

@@ -19,6 +19,9 @@ pub data Nominees {
   alignment: Size,   // every base that's a multiple of this was in the vote
 }
 
+// A base that's already known, and so takes no vote.
+pub fn only(base: u64) -> Nominees { Nominees { bases: [base], alignment: 1 } }
+
 // `budget` is roughly how many votes each kind of target may be given.
 pub fn pick(survey: Survey, clues: Clues, budget: Int) -> Nominees {
   require survey.image.size > 0, clues.layout.fits(0, survey.image.size)

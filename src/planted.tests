@@ -28,7 +28,7 @@ data Plan {
 // The layout and the base that are decided, if any are.
 fn answer(sample: Sample, search: Search = Search {}) -> (Layout, u64)? {
   ranked = ranking.rank(Survey(sample.image), search)
-  if ranked.verdict() is not :decided { return none }
+  if ranked.verdict is not :decided(..) { return none }
   (ranked.findings[0].layout, ranked.findings[0].base)
 }
 

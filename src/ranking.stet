@@ -1,29 +1,22 @@
 // Ranks the interpretations of an image: nominates bases under each layout, and scores each one.
 import parallel
 import ./clues { Clues }
-import ./finding { Finding, Interpretation, examine, is_promising, min_score }
+import ./finding { Finding, examine, is_promising, min_score }
 import ./layout { Layout }
 import ./nominees { Nominees, vote_budget }
-import ./orders
 import ./pointers { Pointer }
-import ./rivals
 import ./search { Search }
 import ./survey { Survey }
 import ./twins
-import ./verdict { Standing, Verdict }
+import ./verdict { Verdict }
 
 pub type Ranking {
   pub readonly findings: List<Finding> = [],  // best first, and none that scores 0
   pub readonly examined: List<Finding> = [],  // all of them, even those that aren't worth listing
   pub readonly alignment: Size = 1,           // each multiple of this was in the vote as a base
+  pub readonly verdict: Verdict = :too_weak,
   clues: List<Clues> = [],
   nominations: List<Nominees> = [],  // one for each set of clues
-  is_base_given: Bool,
-  other_width: Interpretation? = none,  // a twin that the leader's pointers don't rule out
-  rivals: List<Finding> = [],           // those with too many pointers of their own to be ignored
-
-  // A table's readings in both byte orders, the higher score first, if the order is in doubt.
-  pub readonly both_orders: (Finding, Finding)? = none,
 }
   // No rival is lost between the vote and the verdict.
   claim @nominations.size == @clues.size
@@ -40,39 +33,42 @@ spec fn are_examined(examined: [Finding], clues: Clues, bases: [u64]) -> Bool {
   }
 }
 
-// Whether a finding has 64 bits, or 32 with an upper half under 256, and neither the user nor the
-// image's size rules out its low half.
-spec fn could_be_half_as_wide(finding: Finding, survey: Survey, search: Search) -> Bool {
-  addresses = if finding.layout.bytes == 8 { 0x1_0000_0000 } else { 0x1_0000 }
-  low_half = finding.base % addresses
-  (finding.layout.bytes == 8 or (finding.layout.bytes == 4 and finding.base < 0x100_0000))
-    and search.bits is none
-    and (search.base is none or search.base == low_half)
-    and low_half + survey.image.size <= addresses
-}
-
 pub fn rank(survey: Survey, search: Search) -> Ranking {
   claim result.is_of(survey)
 
+  claim verdict.decide returned result.verdict
+  claim if result.verdict is :decided(leader) {
+    verdict.has_won(leader, result.findings, result.examined)
+  }
+
   // The harm: taking the field beside each pointer for its upper half.
-  claim if result.verdict() returns outcome
-      and outcome is :decided
-      and could_be_half_as_wide(result.findings[0], survey, search) {
-    pointers.has_adjacent(survey, result.findings[0].layout, result.findings[0].base)
+  claim if result.verdict is :decided(leader)
+      and twins.could_be_half_as_wide(leader, survey, search) {
+    pointers.has_adjacent(survey, leader.layout, leader.base)
   }
 
   // Or taking a name inside each structure for the structure's start, in an image that starts on a
   // page.
-  claim if result.verdict() returns outcome and outcome is :decided and search.base is none {
-    every short in 1..256 { (result.findings[0].base + short) % 4096 != 0 }
+  claim if result.verdict is :decided(leader) and search.base is none {
+    every short in 1..256 { (leader.base + short) % 4096 != 0 }
   }
 
   layouts = search.layouts(survey.image.size)
   usual = parallel.map(layouts, layout => Clues(survey, layout, search.grid(0)))
-  var ranking = Ranking { is_base_given: search.base is not none }
-  ranking.add_clues(usual, survey, search)
+  var ranking = Ranking {}
+  ranking.hold_votes(usual, survey, search)
   if not search.is_unaligned { ranking.add_skews(survey, search) }
-  if ranking.verdict() is not :too_weak { ranking.cross_examine(survey, search) }
+
+  outcome = verdict.decide(ranking.findings, ranking.examined, ranking.clues, survey, search)
+
+  // The report names a table's reading in the other byte order, so it has to be ranked too. That
+  // takes no vote, since its base is known.
+  if outcome is :order_in_doubt(_, rival) {
+    clues = Clues(survey, rival.layout, search.grid(rival.skew))
+    ranking.add_nominees([clues], [nominees.only(rival.base)], survey)
+  }
+
+  ranking.verdict = outcome
   ranking
 }
 
@@ -86,64 +82,15 @@ fn Ranking.add_skews(edit self, survey: Survey, search: Search) {
     var skewed = List<Clues>()
     for layout in search.layouts(survey.image.size) {
       for skew in @skews_to_try(layout, search) {
-        if @clues_for(layout, skew) is none { skewed.push(Clues(survey, layout, :aligned(skew))) }
+        if not @clues.any(clues => clues.layout == layout and clues.skew == skew) {
+          skewed.push(Clues(survey, layout, :aligned(skew)))
+        }
       }
     }
 
     if skewed.is_empty() { return }
-    @add_clues(skewed, survey, search)
+    @hold_votes(skewed, survey, search)
   }
-}
-
-// Looks for what speaks against the leader in its very pointers, which a finding only counts.
-fn Ranking.cross_examine(edit self, survey: Survey, search: Search) {
-  proved require @is_of(survey)
-  claim @is_of(survey)
-  claim if @verdict() returns outcome
-      and outcome is :decided
-      and could_be_half_as_wide(@findings[0], survey, search) {
-    pointers.has_adjacent(survey, @findings[0].layout, @findings[0].base)
-  }
-
-  leader = @findings[0]
-  cited = @cite(survey, leader)
-  if orders.other_reading(survey, search, leader, cited) is some(rival) {
-    @both_orders = if rival.score() > leader.score() { (rival, leader) } else { (leader, rival) }
-    clues = Clues(survey, rival.layout, search.grid(rival.skew))
-    @add_clues([clues], survey, Search { ..search, base: rival.base })
-    return
-  }
-
-  if @verdict() is not :decided { return }
-  @rivals = @rivals_of(leader, survey)
-  if search.bits is not none { return }
-
-  narrow = twins.narrowed(survey.image.size, leader, cited)
-  prove if could_be_half_as_wide(leader, survey, search) and narrow is some(twin) {
-    search.base is none or search.base == twin.base
-  }
-
-  prove if could_be_half_as_wide(leader, survey, search) and narrow is none {
-    pointers.has_adjacent(survey, leader.layout, leader.base)
-  }
-
-  @other_width =
-    search.if_allowed(narrow) else search.if_allowed(twins.widened(survey.image, leader, cited))
-}
-
-fn Ranking.rivals_of(self, finding: Finding, survey: Survey) -> List<Finding> {
-  proved require @is_of(survey)
-
-  leader = rivals.Leader(survey, @clues_of(finding), finding)
-  var found = List<Finding>()
-  for clues in @clues {
-    others = @examined.filter(other => other.layout == clues.layout and other.skew == clues.skew)
-    for i, is_rival in parallel.map(others, other => leader.is_rivaled_by(other, survey, clues)) {
-      if is_rival { found.push(others[i]) }
-    }
-  }
-
-  found
 }
 
 // The low bits of the leader's base say where whole words start, if its strings bear them out.
@@ -166,21 +113,29 @@ fn Ranking.skews_to_try(self, layout: Layout, search: Search) -> List<Size> {
   })
 }
 
-fn Ranking.clues_for(self, layout: Layout, skew: Size) -> read Clues? {
-  @clues.first_where(clues => clues.layout == layout and clues.skew == skew)
-}
+pub fn Ranking.clues_of(self, finding: Finding) -> read Clues { finding.clues_among(@clues) }
 
-pub fn Ranking.clues_of(self, finding: Finding) -> read Clues {
-  @clues_for(finding.layout, finding.skew)
-    else panic("a finding comes from one of the ranking's sets of clues")
-}
-
-// Holds a vote under each new set of clues, and ranks its nominees along with the earlier ones.
-fn Ranking.add_clues(edit self, take new_clues: List<Clues>, survey: Survey, search: Search) {
+// Holds a vote under each new set of clues.
+fn Ranking.hold_votes(edit self, take new_clues: List<Clues>, survey: Survey, search: Search) {
   proved require @is_of(survey), every clues in new_clues { clues.are_from(survey) }
   claim @is_of(survey)
 
-  @nominations.append(parallel.map(new_clues, clues => nominate(survey, clues, search)))
+  nominations = parallel.map(new_clues, clues => nominate(survey, clues, search))
+  @add_nominees(new_clues, nominations, survey)
+}
+
+// Ranks the nominees for each new set of clues along with the earlier ones.
+fn Ranking.add_nominees(
+  edit self,
+  take new_clues: List<Clues>,
+  take nominations: List<Nominees>,
+  survey: Survey,
+) {
+  proved require @is_of(survey), every clues in new_clues { clues.are_from(survey) }
+  proved require nominations.size == new_clues.size
+  claim @is_of(survey)
+
+  @nominations.append(nominations)
   @clues.append(new_clues)
   @alignment = @nominations.map(nomination => nomination.alignment).max() else 1
 
@@ -232,73 +187,6 @@ fn worth_listing(examined: [Finding]) -> List<Finding> {
   twins.without_losers(best_first).filter(finding => finding.score() > 0)
 }
 
-spec fn is_no_threat(leader: Finding, other: Finding) -> Bool {
-  (other.layout == leader.layout and other.base == leader.base)
-    or twins.is_misreading(leader, other)
-    or (leader.score() >= 2 * other.score() and (other.score() < 4 or reaches_more(leader, other)))
-}
-
-spec fn reaches_more(leader: Finding, other: Finding) -> Bool {
-  ours = leader.strings.count + min(leader.list_nodes, leader.records.count)
-  theirs = other.strings.count + min(other.list_nodes, other.records.count)
-  2 * leader.strings.count >= 3 * other.strings.count and 2 * ours >= 3 * theirs
-}
-
-// The findings, and then the others that the leader has to beat although they aren't listed.
-pub fn Ranking.contenders(self) -> List<Finding> {
-  leader = @findings.first() else return []
-  @findings + @examined.filter(other => {
-    (other.layout != leader.layout or other.base != leader.base)
-      and not @findings.has(other)
-      and (@rivals.has(other) or not twins.accounts_for(leader, other))
-  })
-}
-
-// A rival's index is among the contenders.
-pub fn Ranking.verdict(self) -> Verdict {
-  claim if result is :decided {
-    @findings.size > 0
-      and @findings[0].score() >= 12
-      and every i in 1..@findings.size { @findings[0].score() >= 2 * @findings[i].score() }
-  }
-
-  // The harm: winning because a close rival was dropped from the list.
-  claim if result is :decided {
-    every other in @examined { is_no_threat(@findings[0], other) }
-  }
-
-  // Nor does it win because a rival with pointers of its own scored little, or passed for its twin.
-  claim if result is :decided {
-    every other in @examined {
-      if @rivals.has(other) { other.interpretation() == @findings[0].interpretation() }
-    }
-  }
-
-  claim if result is :decided { @other_width is none and @both_orders is none }
-
-  if @both_orders is not none { return :order_in_doubt }
-
-  is_anchored = @is_base_given or @findings.first() is some(leader) and leader.is_anchored()
-  verdict.decide(
-    @contenders().map(finding => Standing {
-      score: finding.score(),
-      strings: finding.strings.count,
-      linked: min(finding.list_nodes, finding.records.count),
-      has_own_pointers: @rivals.has(finding),
-    }),
-    @leaders_twin() is not none,
-    is_anchored,
-  )
-}
-
-// A twin that the leader didn't displace.
-pub fn Ranking.leaders_twin(self) -> Interpretation? {
-  leader = try @findings.first()
-  listed =
-    @findings.first_where(other => twins.are_twins(leader, other) or twins.are_twins(other, leader))
-  listed?.interpretation() else @other_width
-}
-
 pub fn Ranking.cite(self, survey: Survey, finding: Finding) -> List<Pointer> {
   proved require @is_of(survey)
   claim every pointer in result { pointer.is_true(survey, finding.layout, finding.base) }
@@ -324,7 +212,7 @@ pub fn Ranking.cite(self, survey: Survey, finding: Finding) -> List<Pointer> {
 fn nominate(survey: Survey, clues: Clues, search: Search) -> Nominees {
   proved require clues.are_from(survey)
 
-  if search.base is some(base) { return Nominees { bases: [base], alignment: 1 } }
+  if search.base is some(base) { return nominees.only(base) }
   if survey.image.is_empty() { return Nominees { bases: [], alignment: 1 } }
   nominees.pick(survey, clues, vote_budget)
 }

@@ -1,3 +1,4 @@
+import ./finding { Interpretation }
 import ./layout { Order }
 import ./report
 import ./samples { Sample, odd_base }
@@ -8,8 +9,12 @@ fn ranked(sample: Sample, search: Search = Search {}) -> Ranking {
 
 fn expect_found(sample: Sample, search: Search = Search {}) {
   ranking = ranked(sample, search)
-  expect ranking.verdict() == :decided
+  expect ranking.verdict == :decided(ranking.findings[0])
   expect (ranking.findings[0].layout, ranking.findings[0].base) == (sample.layout, sample.base)
+}
+
+fn top_two_contest(ranking: Ranking) -> Verdict {
+  :close_contest(ranking.findings[0], ranking.findings[1])
 }
 
 // Strings, with a pointer to each somewhere among random bytes.
@@ -30,7 +35,7 @@ test "pointers to strings give away the width, the byte order and the base" {
 
   // Each could be a 32-bit pointer with a constant beside it.
   ranking = ranked(sample)
-  expect ranking.verdict() == :width_in_doubt
+  expect ranking.verdict is :width_in_doubt(..)
   expect (ranking.findings[0].layout, ranking.findings[0].base) == (layout, sample.base)
   expect_found(sample, Search { bits: 64 })
 }
@@ -47,7 +52,7 @@ test "the width is in doubt if most pointers could be of either, and some can't"
   sample.add_table(strings[..40])
   sample.layout = :le32
   sample.add_table(strings[40..])
-  expect ranked(sample).verdict() == :width_in_doubt
+  expect ranked(sample).verdict is :width_in_doubt(..)
   expect_found(sample, Search { bits: 32 })
 }
 
@@ -55,7 +60,7 @@ test "strings among random bytes decide nothing" (seed: u16) {
   var sample = Sample(:le32, 0, seed)
   _ = sample.add_strings(60)
   sample.add_noise(4000)
-  expect ranked(sample).verdict() == :too_weak
+  expect ranked(sample).verdict == :too_weak
 }
 
 test "two bases with about as many pointers are a close contest" {
@@ -66,7 +71,7 @@ test "two bases with about as many pointers are a close contest" {
   sample.add_table(strings[..46])
 
   ranking = ranked(sample)
-  expect ranking.verdict() == :close_contest(1)
+  expect ranking.verdict == top_two_contest(ranking)
   expect ranking.findings[..2].map(finding => finding.base) == [0x0800_0000, 0x2000_0000]
 
   // Naming the base settles it.
@@ -81,7 +86,7 @@ test "pointers at odd offsets are found on request" {
 
   // At aligned offsets, the table's bytes make several smaller tables in the other byte order.
   ranking = ranked(sample)
-  expect ranking.verdict() == :order_in_doubt and ranking.findings[0].base == sample.base
+  expect ranking.verdict is :order_in_doubt(..) and ranking.findings[0].base == sample.base
   expect_found(sample, Search { is_unaligned: true })
 }
 
@@ -100,7 +105,7 @@ test "a table decides between bases that are one string apart" {
 test "a table that fits anywhere in a longer array of strings decides nothing" {
   var sample = Sample(:le32, 0x0800_0000)
   sample.add_table(sample.add_strings(60, 15, 15)[10..50])
-  expect ranked(sample).verdict() is not :decided
+  expect ranked(sample).verdict is not :decided(..)
 }
 
 test "a linked list decides between bases that are one record apart" {
@@ -121,7 +126,7 @@ fn with_hidden_starts(string_count: Size) -> Sample {
 }
 
 test "records alone don't decide on a base that isn't round" {
-  expect ranked(with_hidden_starts(0)).verdict() == :unanchored
+  expect ranked(with_hidden_starts(0)).verdict is :unanchored(..)
 }
 
 test "strings outweigh a wrong guess at where records start" {
@@ -134,7 +139,8 @@ test "records alone decide on a round base" {
   if sample.layout is not :le16 { return expect_found(sample) }
 
   // One byte off, this table reads about as well in the other byte order.
-  expect ranked(sample).verdict() == :close_contest(1)
+  ranking = ranked(sample)
+  expect ranking.verdict == top_two_contest(ranking)
   expect_found(sample, Search { order: :little })
 }
 
@@ -142,8 +148,8 @@ test "strings that start with their length don't decide on a base that's just sh
   var sample = Sample(:be32, 0x0040_0000)
   sample.add_table(sample.add_strings(40).map(text => text - 1))
   ranking = ranked(sample)
-  expect ranking.findings[0].base == 0x003f_ffff and ranking.verdict() == :unanchored
-  expect ranked(sample, Search { base: 0x003f_ffff }).verdict() == :decided
+  expect ranking.findings[0].base == 0x003f_ffff and ranking.verdict is :unanchored(..)
+  expect ranked(sample, Search { base: 0x003f_ffff }).verdict is :decided(..)
 }
 
 test "two bases that share their low half, but not their targets, are a close contest" {
@@ -154,7 +160,7 @@ test "two bases that share their low half, but not their targets, are a close co
   sample.add_table(strings[31..])
 
   ranking = ranked(sample)
-  expect ranking.verdict() == :close_contest(1)
+  expect ranking.verdict == top_two_contest(ranking)
   expect ranking.findings[..2].map(finding => finding.base).sorted() == [0x1000, sample.base]
 }
 
@@ -177,7 +183,7 @@ test "a rival with as many pointers is a close contest, though small numbers cos
 
   ranking = ranked(sample)
   expect ranking.findings[0].score() >= 2 * ranking.findings[1].score()
-  expect ranking.verdict() == :close_contest(1)
+  expect ranking.verdict == top_two_contest(ranking)
 }
 
 type Cut = Size where it < 8
@@ -203,7 +209,7 @@ test "wherever a dump begins, and whatever surrounds its pointers, no wrong answ
 
   sample.image.remove_range(0, cut)
   sample.base += u64(cut)
-  if cut == 0 or ranked(sample).verdict() is :decided { expect_found(sample) }
+  if cut == 0 or ranked(sample).verdict is :decided(..) { expect_found(sample) }
 }
 
 test "pointers with zeros beside them aren't wide, if only about half are aligned for that" {
@@ -221,7 +227,7 @@ test "filler is no evidence, even if each run of it spells a different string's 
   var sample = Sample(layout, odd_base(layout))
   for target in sample.add_strings(60) { sample.add_table([target; 4]) }
   expect ranked(sample, Search { base: sample.base }).findings == []
-  expect ranked(sample).verdict() == :too_weak
+  expect ranked(sample).verdict == :too_weak
 }
 
 test "zeros and filler after an image change nothing that's found" (layout: Layout, word: u64) {
@@ -245,7 +251,7 @@ test "a rival doesn't vanish by losing to several weak twins of its own" {
 
   ranking = ranked(sample)
   expect not ranking.findings.any(finding => finding.base == 0x4000)
-  expect ranking.verdict() is :close_contest(rival) and ranking.contenders()[rival].base == 0x4000
+  expect ranking.verdict is :close_contest(_, rival) and rival.base == 0x4000
 }
 
 test "pointers to records aren't taken for their low halves, in a dump that begins mid-word" {
@@ -258,7 +264,8 @@ test "pointers to records aren't taken for their low halves, in a dump that begi
 
   // A list also holds together at a round base that's less than a field away.
   ranking = ranked(sample)
-  expect ranking.verdict() == if is_list { :close_contest(1) } else { :unanchored }
+  expect ranking.verdict
+    == if is_list { top_two_contest(ranking) } else { :unanchored(ranking.findings[0]) }
   expect (ranking.findings[0].layout, ranking.findings[0].base)
     == (sample.layout, sample.base + u64(half))
 }
@@ -271,7 +278,7 @@ test "16-bit pointers aren't taken for the other byte order, in a dump that begi
   sample.image.remove_range(0, 7)
 
   ranking = ranked(sample)
-  expect ranking.verdict() == :close_contest(1)
+  expect ranking.verdict == top_two_contest(ranking)
   expect (ranking.findings[0].layout, ranking.findings[0].base) == (:be16, 0xc007)
 }
 
@@ -279,7 +286,7 @@ test "zeros beside aligned pointers don't decide on wider ones that aren't align
   var sample = with_lone_pointers(each(Layout.be16, :be32), 0x9800)
   sample.image.remove_range(0, sample.layout.bytes)
   sample.base += u64(sample.layout.bytes)
-  expect ranked(sample).verdict() == :width_in_doubt
+  expect ranked(sample).verdict is :width_in_doubt(..)
   expect_found(sample, Search { bits: sample.layout.bits() })
 }
 
@@ -296,7 +303,7 @@ test "a list doesn't decide on a round base by starting its nodes in the zeros b
   expect ranking.findings.first_where(finding => finding.base == 0x2000_1000) is some(round)
     and round.score() >= 12
     and not round.is_anchored()
-  expect ranking.verdict() == :close_contest(1)
+  expect ranking.verdict == top_two_contest(ranking)
   expect_found(sample, Search { base: sample.base })
 }
 
@@ -311,7 +318,7 @@ test "two bases with a list each are a close contest, though small numbers crowd
 
   for _ in 0..200 { sample.add_word(u64(sample.rng.below(2000))) }
   ranking = ranked(sample)
-  expect ranking.verdict() == :close_contest(1)
+  expect ranking.verdict == top_two_contest(ranking)
   expect ranking.findings.count(finding => finding.list_nodes == 40) == 2
 }
 
@@ -327,11 +334,11 @@ test "pointers into filler are no evidence, even if it's made of strings or of r
 
   sample.add_table(targets)
   expect ranked(sample, Search { base: sample.base }).findings == []
-  expect ranked(sample).verdict() == :too_weak
+  expect ranked(sample).verdict == :too_weak
 }
 
 test "an undecided report says if the vote left some bases out" {
-  ranking = Ranking { alignment: 4096, is_base_given: false }
+  ranking = Ranking { alignment: 4096 }
   expect report.write(Survey([]), ranking, 5, 10).contains("only multiples of 4096 were sure")
 }
 
@@ -368,13 +375,13 @@ test "a word that's half filler and half zeros is no evidence" {
     sample.add_word(0)
   }
 
-  expect ranked(sample).verdict() == :too_weak
+  expect ranked(sample).verdict == :too_weak
 }
 
 test "strings that start with a 64-bit length don't decide on a base that's 8 bytes too low" {
   var sample = Sample(:le64, 0x40_0000)
   sample.add_table(sample.add_strings(40).map(text => text - 8))
-  expect ranked(sample).verdict() == :unanchored
+  expect ranked(sample).verdict is :unanchored(..)
 }
 
 test "no header of up to two words, such as a count and a length, decides on a base that's off" {
@@ -382,7 +389,7 @@ test "no header of up to two words, such as a count and a length, decides on a b
   header = each(1..=2 * layout.bytes)
   var sample = Sample(layout, 0x9000)
   sample.add_table(sample.add_strings(40).map(text => text - header))
-  expect ranked(sample).verdict() is not :decided
+  expect ranked(sample).verdict is not :decided(..)
 }
 
 type Header = Size where 1 <= it <= 255
@@ -395,7 +402,7 @@ test "a name that's up to 255 bytes into its structure never decides on a base b
   var sample = Sample(layout, odd_base(layout).round_down(4096), seed)
   sample.add_noise(header)
   sample.add_table(sample.add_strings(40).map(name => name - header))
-  expect ranked(sample).verdict() is not :decided
+  expect ranked(sample).verdict is not :decided(..)
 }
 
 test "a base that's 256 bytes or more short of a page is decided" {
@@ -423,18 +430,19 @@ fn with_small_records(wide: Layout, narrow: Layout, base: u64, strings: Size) ->
 
 test "records that only a narrow reading finds don't decide on its width" {
   sample = with_small_records(:le64, :le32, 0x7f12_0040_0000, 30)
-  expect ranked(sample).verdict() == :width_in_doubt
+  expect ranked(sample).verdict is :width_in_doubt(..)
   expect_found(sample, Search { bits: 64 })
 }
 
 test "an upper half that reaches a target itself doesn't make the pointers narrow" {
-  expect ranked(with_small_records(:le64, :le32, 0x92e8_0000_9000, 3)).verdict() == :width_in_doubt
+  expect ranked(with_small_records(:le64, :le32, 0x92e8_0000_9000, 3)).verdict
+    is :width_in_doubt(..)
 }
 
 test "a base that only records bear out doesn't show that wide words are misaligned" {
   var sample = with_small_records(:be64, :be32, 0xff_0000_9000, 1)
   sample.image.remove_range(0, 2)
-  expect ranked(sample).verdict() == :width_in_doubt
+  expect ranked(sample).verdict is :width_in_doubt(..)
 }
 
 type Few = Size where it <= 60
@@ -448,7 +456,7 @@ test "pointers that all have the same upper half are never decided to be narrow"
   var sample = with_small_records(wide, narrow, (u64(upper) << narrow.bits()) + 0x9000, strings)
   sample.image.remove_range(0, cut)
   ranking = ranked(sample)
-  expect ranking.verdict() is not :decided or ranking.findings[0].layout.bytes == wide.bytes
+  expect ranking.verdict is not :decided(..) or ranking.findings[0].layout.bytes == wide.bytes
 }
 
 test "a leader without strings has to beat the pointers at every skew, in every layout" (
@@ -465,7 +473,7 @@ test "a leader without strings has to beat the pointers at every skew, in every 
   sample.add_table(strings)
 
   ranking = ranked(sample)
-  expect ranking.verdict() is not :decided or ranking.findings[0].base == sample.base
+  expect ranking.verdict is not :decided(..) or ranking.findings[0].base == sample.base
 }
 
 test "eight strings don't beat a table of 299 records that fits two bases" {
@@ -473,7 +481,7 @@ test "eight strings don't beat a table of 299 records that fits two bases" {
   sample.add_table(sample.add_strings(8))
   sample.base = 0x2000_0000
   sample.add_table(sample.add_records(300)[1..])
-  expect ranked(sample).verdict() is :close_contest(_)
+  expect ranked(sample).verdict is :close_contest(..)
 }
 
 test "a rival with more strings is a close contest, though the leader is close by" {
@@ -482,7 +490,7 @@ test "a rival with more strings is a close contest, though the leader is close b
   sample.add_table(sample.add_records(10))
   sample.base += 0x100
   sample.add_lone_pointers(sample.add_strings(16))
-  expect ranked(sample).verdict() is :close_contest(_)
+  expect ranked(sample).verdict is :close_contest(..)
 }
 
 test "a rival isn't the leader's twin just because its base is within a word of the low half" {
@@ -491,7 +499,7 @@ test "a rival isn't the leader's twin just because its base is within a word of 
   sample.layout = :le32
   sample.base = 0x1_0000
   sample.add_table(sample.add_strings(44))
-  expect ranked(sample).verdict() is :close_contest(_)
+  expect ranked(sample).verdict is :close_contest(..)
 }
 
 test "thousands of records are decided without a search of every skew" {
@@ -501,7 +509,7 @@ test "thousands of records are decided without a search of every skew" {
   if each(false, true) { sample.link(records) } else { sample.add_table(records) }
 
   ranking = ranked(sample)
-  expect ranking.verdict() == :decided and ranking.findings[0].base == sample.base
+  expect ranking.verdict is :decided(..) and ranking.findings[0].base == sample.base
   expect ranking.clues.all(clues => clues.skew % 4 == 0)
 }
 
@@ -525,7 +533,7 @@ test "32-bit structures are never decided as 64-bit, whatever constant is beside
 
   base: u64? = if is_base_given { sample.base } else { none }
   ranking = ranked(sample, Search { base, is_unaligned })
-  expect ranking.verdict() is not :decided or ranking.findings[0].layout.bytes < 8
+  expect ranking.verdict is not :decided(..) or ranking.findings[0].layout.bytes < 8
 }
 
 test "16-bit structures are never decided as wider, whatever small constant is beside a pointer" (
@@ -546,7 +554,7 @@ test "16-bit structures are never decided as wider, whatever small constant is b
 
   base: u64? = if is_base_given { sample.base } else { none }
   ranking = ranked(sample, Search { base, is_unaligned })
-  expect ranking.verdict() is not :decided or ranking.findings[0].layout.bytes == 2
+  expect ranking.verdict is not :decided(..) or ranking.findings[0].layout.bytes == 2
 }
 
 // Adds an array of structures of two words, whose pointers are never side by side.
@@ -575,8 +583,9 @@ test "only a table's or a list's pointers that are side by side decide on the wi
   sample.add_noise(200)
 
   ranking = ranked(sample, search)
-  expect ranking.verdict() == :width_in_doubt and ranking.findings[0].layout == wide
-  expect ranking.leaders_twin() == Interpretation { layout: narrow, base: low_half }
+  expect ranking.findings[0].layout == wide
+  expect ranking.verdict
+    == :width_in_doubt(ranking.findings[0], Interpretation { layout: narrow, base: low_half })
 
   if each(false, true) {
     sample.add_table(strings[..4])
@@ -587,14 +596,20 @@ test "only a table's or a list's pointers that are side by side decide on the wi
   expect_found(sample, search)
 }
 
-fn on_structures(layout: Layout, base: u64, image_size: Size, search: Search) -> Verdict {
+type Outcome = decided | width_in_doubt | other
+
+fn on_structures(layout: Layout, base: u64, image_size: Size, search: Search) -> Outcome {
   var sample = Sample(layout, base)
   sample.add_named_ids(sample.add_strings(40))
   sample.image.grow_to(image_size, 0)
-  ranked(sample, search).verdict()
+  match ranked(sample, search).verdict {
+    :decided(..) => :decided
+    :width_in_doubt(..) => :width_in_doubt
+    else => :other
+  }
 }
 
-fn on_wide_structures(base: u64, image_size: Size, search: Search) -> Verdict {
+fn on_wide_structures(base: u64, image_size: Size, search: Search) -> Outcome {
   on_structures(:le64, base, image_size, search)
 }
 
@@ -622,14 +637,15 @@ test "a table that's one byte off is a contest between its two readings, the hig
   sample.image.grow_by(skew, 0)
   sample.add_table(strings)
 
+  // It's the misreading that led, until the true one was examined.
   ranking = ranked(sample)
-  expect ranking.verdict() == :order_in_doubt
-  expect ranking.both_orders == (ranking.findings[0], ranking.findings[1])
+  expect ranking.verdict == :order_in_doubt(ranking.findings[1], ranking.findings[0])
   expect ranking.findings[..2].map(finding => (finding.layout, finding.base))
     == [(layout, sample.base), (layout.in_other_order(), misread_base)]
 
   // A base that's given rules out a reading at another.
-  expect (ranked(sample, Search { base: misread_base }).verdict() is :decided) == (layout.bytes > 2)
+  expect (ranked(sample, Search { base: misread_base }).verdict is :decided(..))
+    == (layout.bytes > 2)
 }
 
 test "a table of records isn't doubted for the strings that it would reach at another base" {

@@ -4,13 +4,14 @@ import ./finding { Finding, Interpretation, min_score }
 import ./pointers { Pointer }
 import ./ranking { Ranking }
 import ./survey { Survey }
+import ./verdict { Verdict }
 
 const max_quoted_bytes = 40
 
 pub fn write(survey: Survey, ranking: Ranking, max_findings: Size, max_pointers: Size) -> Text {
   proved require ranking.is_of(survey)
 
-  var report = "{headline(ranking)}\n"
+  var report = "{headline(ranking.verdict)}\n"
   if ranking.alignment > 1 {
     report.add("The image is large, so only multiples of {ranking.alignment} were sure to be ")
     report.add("tried as the base. --base tries any other.\n")
@@ -31,29 +32,25 @@ pub fn write(survey: Survey, ranking: Ranking, max_findings: Size, max_pointers:
   report
 }
 
-fn headline(ranking: Ranking) -> Text {
-  match ranking.verdict() {
-    :decided => "Decided: {describe(ranking.findings[0].interpretation())}."
+fn headline(verdict: Verdict) -> Text {
+  match verdict {
+    :decided(leader) => "Decided: {describe(leader.interpretation())}."
     :too_weak => "Undecided: no interpretation has the {min_score} points that it takes."
-    :close_contest(rival) =>
-      contest(ranking.findings[0], ranking.contenders()[rival].interpretation())
-    :order_in_doubt => {
-      (first, second) = ranking.both_orders else panic("only two readings put the order in doubt")
-      contest(first, second.interpretation())
-    }
-    :unanchored => {
-      leader = describe(ranking.findings[0].interpretation())
-      "Undecided: {leader} leads, but may be a few bytes off. --base confirms it."
-    }
-    :width_in_doubt => {
-      twin = ranking.leaders_twin() else panic("only a twin puts the width in doubt")
-      "{contest(ranking.findings[0], twin)} They differ only in width, which --width settles."
+    :order_in_doubt(leader, rival) if rival.score() > leader.score() =>
+      contest(rival, leader.interpretation())
+    :order_in_doubt(leader, rival) | :close_contest(leader, rival) =>
+      contest(leader, rival.interpretation())
+    :width_in_doubt(leader, twin) =>
+      "{contest(leader, twin)} They differ only in width, which --width settles."
+    :unanchored(leader) => {
+      answer = describe(leader.interpretation())
+      "Undecided: {answer} leads, but may be a few bytes off. --base confirms it."
     }
   }
 }
 
-fn contest(leader: Finding, rival: Interpretation) -> Text {
-  "Undecided: a close contest between {describe(leader.interpretation())} and {describe(rival)}."
+fn contest(first: Finding, second: Interpretation) -> Text {
+  "Undecided: a close contest between {describe(first.interpretation())} and {describe(second)}."
 }
 
 fn describe(interpretation: Interpretation) -> Text {

@@ -4,6 +4,7 @@
 // pointers and no points. Most such bases are the leader's own words, slid along an array. So those
 // words are set aside here, and a rival is judged by what it has left.
 import bitset { BitSet }
+import parallel
 import ./clues { Clues }
 import ./finding { Finding, is_promising }
 import ./pointers { Pointer }
@@ -13,14 +14,36 @@ import ./votes
 // As in a score, a string counts for two records.
 const string_weight = 2
 
+// The first of `others` that has too many pointers of its own.
+pub fn first_among(
+  others: [Finding],
+  finding: Finding,
+  all_clues: [Clues],
+  survey: Survey,
+) -> Finding? {
+  proved require every clues in all_clues { clues.are_from(survey) }
+  claim if result is some(rival) { others.has(rival) }
+  claim if result is none
+      and Leader(survey, finding.clues_among(all_clues), finding) returns leader {
+    every other in others {
+      not leader.is_rivaled_by(other, survey, other.clues_among(all_clues))
+    }
+  }
+
+  leader = Leader(survey, finding.clues_among(all_clues), finding)
+  are_rivals =
+    parallel.map(others, other => leader.is_rivaled_by(other, survey, other.clues_among(all_clues)))
+  others[try are_rivals.find(true)]
+}
+
 // The leader, and the bytes that it has a use for.
-pub type Leader {
+type Leader {
   finding: Finding,
   cited: BitSet,      // the bytes of its pointers
   addresses: BitSet,  // those of all the words that it takes to point into the image
 }
 
-pub fn Leader.new(survey: Survey, clues: Clues, finding: Finding) -> Leader {
+fn Leader.new(survey: Survey, clues: Clues, finding: Finding) -> Leader {
   proved require clues.are_from(survey)
 
   cited = pointers.follow(survey, clues, finding.base).pointers.map(pointer => pointer.at)
@@ -39,7 +62,7 @@ fn bytes_of(words: [Size], width: Size) -> BitSet {
 }
 
 // `clues` are the rival's.
-pub fn Leader.is_rivaled_by(self, rival: Finding, survey: Survey, clues: Clues) -> Bool {
+fn Leader.is_rivaled_by(self, rival: Finding, survey: Survey, clues: Clues) -> Bool {
   proved require clues.are_from(survey)
 
   if rival.interpretation() == @finding.interpretation() or not @is_close(weight(rival)) {

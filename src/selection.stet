@@ -30,7 +30,7 @@ pub fn select(
   with_columns: Bool = false,
 ) -> Selection fails NoMap {
   proved require ranking.is_of(survey)
-  claim if succeeds { ranking.verdict() is :decided }
+  claim if succeeds { ranking.verdict is :decided(..) }
   claim if succeeds {
     result.base == ranking.findings[0].base and result.map.layout == ranking.findings[0].layout
   }
@@ -94,7 +94,7 @@ pub fn select(
   }
 
   // The other harm: leaving a well-supported pointer behind, at the old base.
-  claim if ranking.verdict() is :decided
+  claim if ranking.verdict is :decided(..)
       and not (with_columns and is_refused(survey, ranking))
       and candidates_in(survey, ranking) returns all {
     every pointer in all {
@@ -114,7 +114,7 @@ pub fn select(
   }
 
   // Or an address in a column, when those were asked for.
-  claim if ranking.verdict() is :decided
+  claim if ranking.verdict is :decided(..)
       and with_columns
       and not is_refused(survey, ranking)
       and candidates_in(survey, ranking) returns all {
@@ -142,7 +142,7 @@ pub fn select(
     )
   }
 
-  if ranking.verdict() is not :decided { fail :undecided }
+  if ranking.verdict is not :decided(..) { fail :undecided }
   leader = ranking.findings[0]
   if with_columns and columns.is_among_numbers(leader.layout, leader.base, survey.image.size) {
     fail :among_numbers

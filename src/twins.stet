@@ -5,6 +5,8 @@ import bitset { BitSet }
 import ./finding { Finding, Interpretation, is_promising }
 import ./layout { Layout }
 import ./pointers { Pointer }
+import ./search { Search }
+import ./survey { Survey }
 
 // A 16-bit structure's other fields are mostly small numbers, which only make a 32-bit base this
 // low.
@@ -28,6 +30,17 @@ pub spec fn is_misreading(leader: Finding, other: Finding) -> Bool {
     or (is_low_part(other, leader) and 5 * theirs <= 3 * ours)
 }
 
+// Whether a finding has 64 bits, or 32 with an upper half under 256, and neither the user nor the
+// image's size rules out its low half.
+pub spec fn could_be_half_as_wide(finding: Finding, survey: Survey, search: Search) -> Bool {
+  addresses = if finding.layout.bytes == 8 { 0x1_0000_0000 } else { 0x1_0000 }
+  low_half = finding.base % addresses
+  (finding.layout.bytes == 8 or (finding.layout.bytes == 4 and finding.base < 0x100_0000))
+    and search.bits is none
+    and (search.base is none or search.base == low_half)
+    and low_half + survey.image.size <= addresses
+}
+
 // Their bases may differ by part of a word, since a record is taken to start at a whole one.
 pub fn are_twins(wide: Finding, narrow: Finding) -> Bool {
   claim result == is_low_part(wide, narrow)
@@ -47,10 +60,43 @@ pub fn base_to_try(wide: Finding, narrow: Layout, image_size: Size) -> u64? {
   if is_possible and is_promising(wide.score()) { base } else { none }
 }
 
+// A twin that the leader didn't displace.
+pub fn listed(findings: [Finding], leader: Finding) -> Interpretation? {
+  findings
+    .first_where(other => are_twins(leader, other) or are_twins(other, leader))
+    ?.interpretation()
+}
+
+// A twin that neither the user nor the leader's pointers, `cited`, rule out.
+pub fn from_pointers(
+  survey: Survey,
+  search: Search,
+  leader: Finding,
+  cited: [Pointer],
+) -> Interpretation? {
+  proved require every pointer in cited { pointer.is_true(survey, leader.layout, leader.base) }
+  claim if result is none and could_be_half_as_wide(leader, survey, search) {
+    pointers.has_adjacent(survey, leader.layout, leader.base)
+  }
+
+  if search.bits is not none { return none }
+
+  narrow = narrowed(survey.image.size, leader, cited)
+  prove if could_be_half_as_wide(leader, survey, search) and narrow is some(twin) {
+    search.base is none or search.base == twin.base
+  }
+
+  prove if could_be_half_as_wide(leader, survey, search) and narrow is none {
+    pointers.has_adjacent(survey, leader.layout, leader.base)
+  }
+
+  search.if_allowed(narrow) else search.if_allowed(widened(survey.image, leader, cited))
+}
+
 // The twin that's twice as wide, if too many of these pointers are the low halves of its words for
 // the narrow reading to win. Comparing two findings can miss that, since each width finds its own
 // records, and the narrower finds more.
-pub fn widened(image: [u8], narrow: Finding, cited: [Pointer]) -> Interpretation? {
+fn widened(image: [u8], narrow: Finding, cited: [Pointer]) -> Interpretation? {
   half = narrow.layout.bytes
   wide = try Layout.all.first_where(
     layout => is_wider(layout, narrow.layout) and layout.bytes == 2 * half
@@ -81,7 +127,7 @@ pub fn widened(image: [u8], narrow: Finding, cited: [Pointer]) -> Interpretation
 // The twin that's half as wide, unless the finding's pointers rule that out. A constant field
 // beside each narrow pointer passes for an upper half, so that takes two pointers with nothing
 // between.
-pub fn narrowed(image_size: Size, wide: Finding, cited: [Pointer]) -> Interpretation? {
+fn narrowed(image_size: Size, wide: Finding, cited: [Pointer]) -> Interpretation? {
   narrow: Layout = match wide.layout {
     :le64 => :le32
     :be64 => :be32
