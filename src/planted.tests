@@ -1,21 +1,17 @@
 // Plants pointers in drawn images, and compares what's decided with what was planted.
-import codec
 import ./layout { Layout, Order }
 import ./ranking
-import ./samples { Sample, odd_base }
+import ./samples { Background, Cut, Sample, odd_base }
 import ./search { Search }
 import ./relocation
-import ./report
 import ./selection
 import ./survey { Survey }
 
-type Place = zero | low | round | odd | top
-type Shape = table | structures | lone | record_table | list | ring | scattered_list
-type Background = zeros | filler | noise | small_numbers
-type Cut = Size where it < 8
-type Count = Size where 30 <= it <= 50
+pub type Place = zero | low | round | odd | top
+pub type Shape = table | structures | lone | record_table | list | ring | scattered_list
+pub type Count = Size where 30 <= it <= 50
 
-data Plan {
+pub data Plan {
   layout: Layout,
   place: Place,
   shape: Shape,
@@ -51,7 +47,7 @@ fn Plan.searches(self) -> List<Search> {
 }
 
 // A rival gets as many pointers as the plan's own base, in the same shape.
-fn planted(plan: Plan, rival: Place? = none) -> Sample {
+pub fn planted(plan: Plan, rival: Place? = none) -> Sample {
   var sample = Sample(plan.layout, 0, plan.seed)
   if rival is some(place) {
     sample.move_to(place)
@@ -178,10 +174,10 @@ test "a move leaves a table's strings as they were, though their letters spell a
   expect relocation.relocate(sample.image, map, 0x8000)[..text_end] == sample.image[..text_end]
 }
 
-type Few = Size where 1 <= it <= 5
+type OneToFive = Size where 1 <= it <= 5
 
 // Slots of a table that name the same few targets again and again.
-data Reserved { targets: Few, times: Few }
+data Reserved { targets: OneToFive, times: OneToFive }
 
 // Returns the offsets of the other words that move too.
 fn expect_whole_table_moves(
@@ -237,30 +233,6 @@ test "a large number that passes for a table's entry moves with it" {
     true,
     1_037_462_845,
   ) == [854]
-}
-
-fn hex_in(field: Str) -> u64 {
-  field.trim_prefix("0x").parse_digits_u64(16) else panic("the report's numbers are hexadecimal")
-}
-
-test "each pointer that's printed reaches its target, going by the printed interpretation" (
-  plan: Plan,
-  is_unaligned: Bool,
-) {
-  survey = Survey(planted(plan).image)
-  text = report.write(survey, ranking.rank(survey, Search { is_unaligned }), 1, 1000)
-  rows = text.lines().map(line => line.words().list())
-  [_, bits, order, base, ..] = (rows.first_where(row => row.first() == "1") else return)
-    else panic("a finding has more columns")
-  bytes = (bits.trim_suffix("-bit").to_int() else panic("a layout begins with its width")) / 8
-  for row in rows {
-    [at, value, target, ..] = row else continue
-    if not at.starts_with("0x") { continue }
-
-    var word = survey.image[Int(hex_in(at))..][..bytes].list()
-    if order == "little-endian" { word.reverse() }
-    expect value == "0x{codec.hex(word)}" and hex_in(value) == hex_in(base) + hex_in(target)
-  }
 }
 
 fn is_decided(
@@ -352,19 +324,4 @@ fn Sample.add_structures(edit self, targets: [Size]) {
   }
 
   @pad()
-}
-
-fn Sample.finish(edit self, background: Background, cut: Cut) {
-  pattern = @layout.load(@image, @pointers[0])
-  for _ in 0..200 {
-    @add_word(match background {
-      :zeros => 0
-      :filler => pattern
-      :noise => @rng.next() & @layout.max_address
-      :small_numbers => u64(@rng.below(2000))
-    })
-  }
-
-  @image.remove_range(0, cut)
-  @base += u64(cut)
 }

@@ -1,10 +1,14 @@
 import ./finding { Interpretation }
 import ./layout { Order }
-import ./report
-import ./samples { Sample, odd_base }
+import ./samples { Background, Cut, Sample, odd_base }
 
 fn ranked(sample: Sample, search: Search = Search {}) -> Ranking {
   rank(Survey(sample.image), search)
+}
+
+// For the report's tests, which can't set a ranking's fields, and would need a huge image.
+pub fn with_limited_vote(ranking: Ranking, alignment: Size) -> Ranking {
+  Ranking { ..ranking, alignment }
 }
 
 fn expect_found(sample: Sample, search: Search = Search {}) {
@@ -186,9 +190,6 @@ test "a rival with as many pointers is a close contest, though small numbers cos
   expect ranking.verdict == top_two_contest(ranking)
 }
 
-type Cut = Size where it < 8
-type Background = zeros | noise | small_numbers
-
 test "wherever a dump begins, and whatever surrounds its pointers, no wrong answer is decided" (
   layout: Layout,
   cut: Cut,
@@ -199,16 +200,7 @@ test "wherever a dump begins, and whatever surrounds its pointers, no wrong answ
   var strings = sample.add_strings(sample.rng.between(30, 60))
   sample.rng.shuffle(edit strings)
   sample.add_table(strings)
-  for _ in 0..200 {
-    sample.add_word(match background {
-      :zeros => 0
-      :noise => sample.rng.next() & layout.max_address
-      :small_numbers => u64(sample.rng.below(2000))
-    })
-  }
-
-  sample.image.remove_range(0, cut)
-  sample.base += u64(cut)
+  sample.finish(background, cut)
   if cut == 0 or ranked(sample).verdict is :decided(..) { expect_found(sample) }
 }
 
@@ -337,37 +329,6 @@ test "pointers into filler are no evidence, even if it's made of strings or of r
   expect ranked(sample).verdict == :too_weak
 }
 
-test "an undecided report says if the vote left some bases out" {
-  ranking = Ranking { alignment: 4096 }
-  expect report.write(Survey([]), ranking, 5, 10).contains("only multiples of 4096 were sure")
-}
-
-test "whatever the verdict, a limited vote adds its warning as the second line, and only that" (
-  layout: Layout,
-  table_sizes: [Few; 2],
-  top: Few,
-  cite: Few,
-) {
-  var sample = Sample(layout, odd_base(layout))
-  for size in table_sizes {
-    sample.add_table(sample.add_strings(size))
-    sample.base += 0x2000
-  }
-
-  survey = Survey(sample.image)
-  var ranking = rank(survey, Search {})
-  (headline, some(rest)) =
-    report.write(survey, ranking, top, cite).cut('\n') else panic("a report has a headline")
-  expect not rest.contains("The image is large")
-
-  for alignment in [2, 4096] {
-    ranking.alignment = alignment
-    expect report.write(survey, ranking, top, cite)
-      == "{headline}\nThe image is large, so only multiples of {alignment} were sure to be tried"
-        + " as the base. --base tries any other.\n{rest}"
-  }
-}
-
 test "a word that's half filler and half zeros is no evidence" {
   var sample = Sample(:le32, 0x8a12_3400)
   for target in sample.add_strings(40) {
@@ -445,10 +406,10 @@ test "a base that only records bear out doesn't show that wide words are misalig
   expect ranked(sample).verdict is :width_in_doubt(..)
 }
 
-type Few = Size where it <= 60
+pub type UpToSixty = Size where it <= 60
 
 test "pointers that all have the same upper half are never decided to be narrow" (
-  strings: Few,
+  strings: UpToSixty,
   upper: u16,
   cut: Cut,
 ) {
@@ -515,46 +476,44 @@ test "thousands of records are decided without a search of every skew" {
 
 type Fields = Size where 1 <= it <= 8
 
-test "32-bit structures are never decided as 64-bit, whatever constant is beside their pointers" (
+// An array of structures, and what the user says about it.
+data Structures {
   order: Order,
-  constant: u32,
   other_fields: Fields,
   is_base_given: Bool,
   is_unaligned: Bool,
   seed: u16,
-) {
-  var sample = Sample(if order is :big { :be32 } else { :le32 }, 0x0800_0000, seed)
+}
+
+// Each pointer has `constant` where its upper half would be. Returns the width that's decided.
+fn Structures.decided_bits(self, bits: Int, base: u64, constant: u64) -> Int? {
+  layout = Layout.all.first_where(other => other.bits() == bits and other.order == @order)
+    else panic("each width comes in both orders")
+  var sample = Sample(layout, base, @seed)
   for target in sample.add_strings(30) {
-    if order is :big { sample.add_word(constant) }
+    if @order is :big { sample.add_word(constant) }
     sample.add_pointer(target)
-    if order is :little { sample.add_word(constant) }
-    for _ in 0..other_fields { sample.add_word(u64(sample.rng.below(2000))) }
+    if @order is :little { sample.add_word(constant) }
+    for _ in 0..@other_fields { sample.add_word(u64(sample.rng.below(2000))) }
   }
 
-  base: u64? = if is_base_given { sample.base } else { none }
-  ranking = ranked(sample, Search { base, is_unaligned })
-  expect ranking.verdict is not :decided(..) or ranking.findings[0].layout.bytes < 8
+  search = Search { base: if @is_base_given { base } else { none }, is_unaligned: @is_unaligned }
+  :decided(leader) = ranked(sample, search).verdict else return none
+  leader.layout.bits()
+}
+
+test "32-bit structures are never decided as 64-bit, whatever constant is beside their pointers" (
+  structures: Structures,
+  constant: u32,
+) {
+  expect structures.decided_bits(32, 0x0800_0000, constant) != 64
 }
 
 test "16-bit structures are never decided as wider, whatever small constant is beside a pointer" (
-  order: Order,
+  structures: Structures,
   constant: u8,
-  other_fields: Fields,
-  is_base_given: Bool,
-  is_unaligned: Bool,
-  seed: u16,
 ) {
-  var sample = Sample(if order is :big { :be16 } else { :le16 }, 0xc000, seed)
-  for target in sample.add_strings(30) {
-    if order is :big { sample.add_word(constant) }
-    sample.add_pointer(target)
-    if order is :little { sample.add_word(constant) }
-    for _ in 0..other_fields { sample.add_word(u64(sample.rng.below(2000))) }
-  }
-
-  base: u64? = if is_base_given { sample.base } else { none }
-  ranking = ranked(sample, Search { base, is_unaligned })
-  expect ranking.verdict is not :decided(..) or ranking.findings[0].layout.bytes == 2
+  expect structures.decided_bits(16, 0xc000, constant) is none | some(16)
 }
 
 // Adds an array of structures of two words, whose pointers are never side by side.
@@ -609,19 +568,27 @@ fn on_structures(layout: Layout, base: u64, image_size: Size, search: Search) ->
   }
 }
 
-fn on_wide_structures(base: u64, image_size: Size, search: Search) -> Outcome {
-  on_structures(:le64, base, image_size, search)
+// 64-bit ones are decided only where 32 bits are ruled out.
+test on_structures {
+  :le64, 0x40_0000, 0x1000, Search { order: :little }          => :width_in_doubt
+  :le64, 0x40_0000, 0x1000, Search { bits: 64 }                => :decided
+  :le64, 0xffff_f000, 0x1000, Search { base: 0xffff_f000 }     => :width_in_doubt
+  :le64, 0xffff_f000, 0x1001, Search { base: 0xffff_f000 }     => :decided
+  :le64, 0x1_0040_0000, 0x1000, Search { base: 0x1_0040_0000 } => :decided
+  :le64, 0x5_ffff_f000, 0x1000, Search {}                      => :width_in_doubt
+  :le64, 0x5_ffff_f000, 0x1001, Search {}                      => :decided
 }
 
-// They're decided only where 32 bits are ruled out.
-test on_wide_structures {
-  0x40_0000, 0x1000, Search { order: :little }          => :width_in_doubt
-  0x40_0000, 0x1000, Search { bits: 64 }                => :decided
-  0xffff_f000, 0x1000, Search { base: 0xffff_f000 }     => :width_in_doubt
-  0xffff_f000, 0x1001, Search { base: 0xffff_f000 }     => :decided
-  0x1_0040_0000, 0x1000, Search { base: 0x1_0040_0000 } => :decided
-  0x5_ffff_f000, 0x1000, Search {}                      => :width_in_doubt
-  0x5_ffff_f000, 0x1001, Search {}                      => :decided
+// 32-bit ones are decided where 16 bits are ruled out, or would take an upper half of 256 or more.
+test on_structures {
+  :le32, 0xff_f000, 0x1000, Search {}                => :width_in_doubt
+  :be32, 0xff_f000, 0x1000, Search { order: :big }   => :width_in_doubt
+  :le32, 0xff_f000, 0x1000, Search { bits: 32 }      => :decided
+  :le32, 0xff_f000, 0x1001, Search {}                => :decided
+  :le32, 0x100_0000, 0x1000, Search {}               => :decided
+  :be32, 0x100_0000, 0x1000, Search {}               => :decided
+  :be32, 0xf000, 0x1000, Search { base: 0xf000 }     => :width_in_doubt
+  :be32, 0x1_0000, 0x1000, Search { base: 0x1_0000 } => :decided
 }
 
 test "a table that's one byte off is a contest between its two readings, the higher score first" {
@@ -654,16 +621,4 @@ test "a table of records isn't doubted for the strings that it would reach at an
   sample.add_table(strings[..5] + sample.add_records(30))
   sample.add_lone_pointers(sample.add_strings(40))
   expect_found(sample)
-}
-
-// 32-bit ones are decided where 16 bits are ruled out, or would take an upper half of 256 or more.
-test on_structures {
-  :le32, 0xff_f000, 0x1000, Search {}                => :width_in_doubt
-  :be32, 0xff_f000, 0x1000, Search { order: :big }   => :width_in_doubt
-  :le32, 0xff_f000, 0x1000, Search { bits: 32 }      => :decided
-  :le32, 0xff_f000, 0x1001, Search {}                => :decided
-  :le32, 0x100_0000, 0x1000, Search {}               => :decided
-  :be32, 0x100_0000, 0x1000, Search {}               => :decided
-  :be32, 0xf000, 0x1000, Search { base: 0xf000 }     => :width_in_doubt
-  :be32, 0x1_0000, 0x1000, Search { base: 0x1_0000 } => :decided
 }

@@ -110,6 +110,27 @@ pub fn Sample.link(edit self, nodes: [Size], is_ring: Bool = false) {
   }
 }
 
+pub type Background = zeros | filler | noise | small_numbers
+
+// Less than the widest word.
+pub type Cut = Size where it < 8
+
+// Ends the image with 200 words of background, and drops its first `cut` bytes.
+pub fn Sample.finish(edit self, background: Background, cut: Cut) {
+  pattern = @layout.load(@image, @pointers[0])
+  for _ in 0..200 {
+    @add_word(match background {
+      :zeros => 0
+      :filler => pattern
+      :noise => @rng.next() & @layout.max_address
+      :small_numbers => u64(@rng.below(2000))
+    })
+  }
+
+  @image.remove_range(0, cut)
+  @base += u64(cut)
+}
+
 // Adds a mix of addresses, repeated ones, zeros and numbers, and now and then cuts a word short.
 pub fn Sample.add_jumble(edit self, pieces: Size) {
   for _ in 0..pieces {
