@@ -3,7 +3,7 @@
 import bitset { BitSet }
 import ./clues { Clues }
 import ./layout { Layout }
-import ./pointers { Pointer, are_in_order }
+import ./pointers { Pointer, are_pointers_in_order }
 import ./protected { is_protected }
 import ./repeats
 import ./survey { Survey }
@@ -31,7 +31,7 @@ pub spec fn Candidates.are_from(
 }
 
 pub fn Candidates.new(cited: [Pointer], survey: Survey, clues: Clues, base: u64) -> Candidates {
-  proved require are_in_order(cited),
+  proved require are_pointers_in_order(cited),
     every pointer in cited { pointer.is_true(survey, clues.layout, base) }
   claim result.are_from(cited, survey, clues, base)
 

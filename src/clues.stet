@@ -71,7 +71,7 @@ pub fn Clues.new(survey: Survey, layout: Layout, grid: Grid = :aligned(0)) -> Cl
   for at in skew..=survey.image.size - layout.bytes by step {
     invariant every value in values { is_stored(survey, layout, value) }
 
-    if survey.could_point(at, layout.bytes) { values.push(layout.load(survey.image, at)) }
+    if survey.has_evidence_at(at, layout.bytes) { values.push(layout.load(survey.image, at)) }
   }
 
   numbers.sort_u64s(edit values)

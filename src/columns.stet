@@ -6,7 +6,7 @@ import bitset { BitSet }
 import parallel
 import ./clues { Clues }
 import ./layout { Layout }
-import ./pointers { Word, is_in_order, reaches }
+import ./pointers { Word, are_words_in_order, reaches }
 import ./survey { Survey }
 import ./tables { Run, longest_run }
 
@@ -60,12 +60,12 @@ pub spec fn are_addresses(
 }
 
 pub fn find_addresses(survey: Survey, clues: Clues, base: u64) -> List<Word> {
-  claim is_in_order(result)
+  claim are_words_in_order(result)
   claim are_addresses(result, survey, clues, base, survey.image.size)
 
   var addresses = List<Word>()
   for at in 0..survey.image.size {
-    invariant is_in_order(addresses) and are_addresses(addresses, survey, clues, base, at)
+    invariant are_words_in_order(addresses) and are_addresses(addresses, survey, clues, base, at)
 
     if target_of(survey, clues, base, at) is some(target) { addresses.push(Word { at, target }) }
   }
@@ -84,8 +84,8 @@ inline fn target_of(survey: Survey, clues: Clues, base: u64, at: Size) -> Size? 
 
   bytes = clues.layout.bytes
   if survey.image[at..at + bytes].all(byte => byte == survey.image[at]) { return none }
-  if survey.only_ends_string(at, bytes) { return none }
-  if survey.could_point(at, bytes) or survey.is_hidden_by_filler(at, bytes) {
+  if survey.has_string_tail_at(at, bytes) { return none }
+  if survey.has_evidence_at(at, bytes) or survey.has_filler_word_at(at, bytes) {
     Size(target)
   } else {
     none
@@ -237,7 +237,7 @@ fn find_slots(addresses: [Word], survey: Survey, clues: Clues, base: u64) -> Slo
     }
 
     all.add(word.at)
-    if survey.could_point(word.at, clues.layout.bytes) { counted.add(word.at) }
+    if survey.has_evidence_at(word.at, clues.layout.bytes) { counted.add(word.at) }
   }
 
   Slots { all, counted }

@@ -119,7 +119,8 @@ fn is_plainly_an_end(survey: Survey, at: Size, bytes: Size) -> Bool {
   })
 }
 
-// The ticket's rules, as plainly as they can be put: the addresses, and those that are in a column.
+// The rules for --columns in NOTES.md, as plainly as they can be put. Returns the addresses, and
+// those that are in a column.
 fn plain_columns(sample: Sample, is_unaligned: Bool) -> (List<Size>, List<Size>) {
   Sample { image, layout, base, .. } = sample
   survey = Survey(image)
@@ -130,7 +131,7 @@ fn plain_columns(sample: Sample, is_unaligned: Bool) -> (List<Size>, List<Size>)
     value = layout.load(image, at)
     is_address = base <= value < base + u64(image.size)
       and Set.of(image[at..at + bytes]).size > 1
-      and (survey.could_point(at, bytes) or survey.is_hidden_by_filler(at, bytes))
+      and (survey.has_evidence_at(at, bytes) or survey.has_filler_word_at(at, bytes))
       and not is_plainly_an_end(survey, at, bytes)
     if is_address { addresses.push(at) }
     if is_address or value == 0 { slots[at] = value }
@@ -143,7 +144,7 @@ fn plain_columns(sample: Sample, is_unaligned: Bool) -> (List<Size>, List<Size>)
       for step in [-words * bytes, words * bytes] {
         var at: Int = start
         while slots.get(at) is some(value) {
-          if survey.could_point(at, bytes) { values.add(value) }
+          if survey.has_evidence_at(at, bytes) { values.add(value) }
           at += step
         }
       }

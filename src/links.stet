@@ -43,7 +43,7 @@ fn possible_links(survey: Survey, clues: Clues, one_in: u64) -> List<Link> {
     for at in record..=min(record + max_link_words * bytes, next) - bytes by bytes {
       value = clues.layout.load(survey.image, at)
       sum = value +% u64(record)
-      if tally.is_drawn(sum, one_in) and survey.could_point(at, bytes) {
+      if tally.is_drawn(sum, one_in) and survey.has_evidence_at(at, bytes) {
         links.push(Link { sum, record, value })
       }
     }

@@ -2,7 +2,7 @@
 // field of the first points at the second, and another field of the second points back.
 import bitset { BitSet }
 import ./clues { Clues }
-import ./pointers { Word, is_in_order }
+import ./pointers { Word, are_words_in_order }
 
 // Both links have to be among a node's first few words.
 pub const max_link_words = 8
@@ -59,7 +59,7 @@ pub spec fn is_link(words: [Word], word_bytes: Int, at: Int) -> Bool {
 
 // A link leads to a node that has a link of its own.
 pub proof fn link_is_answered(words: [Word], word_bytes: Size, link: Word) {
-  require is_in_order(words), words.has(link), is_link(words, word_bytes, link.at)
+  require are_words_in_order(words), words.has(link), is_link(words, word_bytes, link.at)
   claim any back in words { link.target <= back.at < link.target + 8 * word_bytes }
 }
 

@@ -62,7 +62,7 @@ fn Reread.new(survey: Survey, layout: Layout, cited: [Pointer]) -> Reread {
   var values = List<u64>()
   for slot in slots.iter() {
     at = slot + shift
-    if 0 <= at <= survey.image.size - bytes and survey.could_point(at, bytes) {
+    if 0 <= at <= survey.image.size - bytes and survey.has_evidence_at(at, bytes) {
       values.push(other.load(survey.image, at))
     }
   }

@@ -80,7 +80,7 @@ test "two bases with the same evidence are never decided" (plan: Plan, rival: Pl
 
 type Entries = Size where 12 <= it <= 60
 
-test "a table is never decided in the wrong byte order, and is decided if it's aligned" (
+test "a table of long strings isn't decided in the wrong order, and is decided if it's aligned" (
   layout: Layout,
   skew: Cut,
   count: Entries,

@@ -32,13 +32,13 @@ pub spec fn reaches(image: [u8], layout: Layout, base: Int, at: Int, target: Int
     and layout.spelled(image, at) == base + target
 }
 
-pub spec fn is_in_order(words: [Word]) -> Bool {
+pub spec fn are_words_in_order(words: [Word]) -> Bool {
   every j in 0..words.size {
     every i in 0..j { words[i].at < words[j].at }
   }
 }
 
-pub spec fn are_in_order(pointers: [Pointer]) -> Bool {
+pub spec fn are_pointers_in_order(pointers: [Pointer]) -> Bool {
   every j in 0..pointers.size {
     every i in 0..j { pointers[i].at < pointers[j].at }
   }
@@ -118,7 +118,7 @@ pub spec fn leaves_none_out(cited: [Pointer], survey: Survey, clues: Clues, base
 pub fn follow(survey: Survey, clues: Clues, base: u64) -> Evidence {
   proved require clues.are_from(survey)
   claim every pointer in result.pointers { pointer.is_true(survey, clues.layout, base) }
-  claim are_in_order(result.pointers)
+  claim are_pointers_in_order(result.pointers)
   claim leaves_none_out(result.pointers, survey, clues, base)
 
   // Zeros and filler earn no points from the checks either.
@@ -168,7 +168,7 @@ pub fn follow(survey: Survey, clues: Clues, base: u64) -> Evidence {
 
 // Every word that could be a pointer and is an address inside the image, in order.
 pub fn words_inside(survey: Survey, clues: Clues, base: u64) -> List<Word> {
-  claim is_in_order(result)
+  claim are_words_in_order(result)
   claim every word in result { points_at(survey, clues.layout, base, word.at, word.target) }
   claim has_all_before(result, survey, clues, base, survey.image.size)
 
@@ -176,13 +176,13 @@ pub fn words_inside(survey: Survey, clues: Clues, base: u64) -> List<Word> {
   image = survey.image[..]
   var words = List<Word>()
   for at in clues.skew..=image.size - layout.bytes by clues.step {
-    invariant is_in_order(words) and every word in words { word.at < at }
+    invariant are_words_in_order(words) and every word in words { word.at < at }
     invariant has_all_before(words, survey, clues, base, at)
 
     proof clues.next_read_is_a_step_on(at)
     value = layout.load(image, at)
     if (value >= base) & (value -% base < u64(image.size))
-        and survey.could_point(at, layout.bytes) {
+        and survey.has_evidence_at(at, layout.bytes) {
       words.push(Word { at, target: Size(value - base) })
     }
   }

@@ -190,7 +190,7 @@ fn worth_listing(examined: [Finding]) -> List<Finding> {
 pub fn Ranking.cite(self, survey: Survey, finding: Finding) -> List<Pointer> {
   proved require @is_of(survey)
   claim every pointer in result { pointer.is_true(survey, finding.layout, finding.base) }
-  claim pointers.are_in_order(result)
+  claim pointers.are_pointers_in_order(result)
   claim any used in @clues {
     used.layout == finding.layout
       and used.skew == finding.skew

@@ -85,7 +85,7 @@ fn Lanes.new(survey: Survey, word_bytes: Size, skew: Size) -> Lanes {
   values = List.filled_by(words * per_word, lane => {
     at = skew + lane * bytes
     value = if bytes == 1 { u16(survey.image[at]) } else { survey.image.load_le16(at) }
-    if survey.could_point(at, bytes) { value } else { blank }
+    if survey.has_evidence_at(at, bytes) { value } else { blank }
   })
 
   Lanes { values, bytes, per_word }

@@ -1,7 +1,7 @@
 // Finds a table's repeated entries, such as its reserved slots. They're filler, so they're no
 // evidence, but they have to move with the rest of the table.
 import ./clues { Clues }
-import ./pointers { Pointer, are_in_order, reaches }
+import ./pointers { Pointer, are_pointers_in_order, reaches }
 import ./survey { Survey }
 
 // Whether the word at `at` is passed over as filler, and reaches a string or a record.
@@ -77,9 +77,9 @@ pub spec fn are_added(
 
 // The cited pointers together with their tables' repeated entries.
 pub fn add_to(cited: [Pointer], survey: Survey, clues: Clues, base: u64) -> List<Pointer> {
-  proved require are_in_order(cited),
+  proved require are_pointers_in_order(cited),
     every pointer in cited { pointer.is_true(survey, clues.layout, base) }
-  claim are_in_order(result)
+  claim are_pointers_in_order(result)
   claim are_added(result, cited, survey, clues, base)
 
   var all = cited.list()
@@ -181,7 +181,7 @@ fn hit_at(survey: Survey, clues: Clues, base: u64, at: Int) -> Pointer? {
   }
 
   bytes = clues.layout.bytes
-  if at < 0 or at > survey.image.size - bytes or not survey.is_hidden_by_filler(at, bytes) {
+  if at < 0 or at > survey.image.size - bytes or not survey.has_filler_word_at(at, bytes) {
     return none
   }
 

@@ -1,4 +1,5 @@
 // What can be told about an image's bytes without knowing anything about its machine.
+// A method `has_x_at` is the code for the spec function `is_x`, which the claims use.
 import ./filler
 
 // A string is a run of printable ASCII. Short runs are common in any data, so they need a NUL.
@@ -136,7 +137,7 @@ fn is_text(string: [u8]) -> Bool {
 // Whether the word at `at` could be a pointer, which takes more than zeros and filler, text, or one
 // repeated byte. But a pair of equal bytes is only ruled out if it's 0 or -1, since one 16-bit
 // pointer in 256 is such a pair.
-pub inline fn Survey.could_point(self, at: Size, bytes: Size) -> Bool {
+pub inline fn Survey.has_evidence_at(self, at: Size, bytes: Size) -> Bool {
   require bytes > 0, at + bytes <= @image.size
   claim result == @is_evidence(at, bytes)
 
@@ -148,11 +149,11 @@ pub inline fn Survey.could_point(self, at: Size, bytes: Size) -> Bool {
 }
 
 // Whether the word at `at` may be a pointer that filler keeps from being evidence.
-pub fn Survey.is_hidden_by_filler(self, at: Size, bytes: Size) -> Bool {
+pub fn Survey.has_filler_word_at(self, at: Size, bytes: Size) -> Bool {
   require bytes > 0, at + bytes <= @image.size
   claim result == @is_filler_word(at, bytes)
 
-  not @could_point(at, bytes)
+  not @has_evidence_at(at, bytes)
     and @image[at..at + bytes].any(byte => byte != 0xff)
     and any i in at..at + bytes { @image[i] != 0 and @contents[i] is :filler }
 }
@@ -169,8 +170,8 @@ pub fn Survey.string_end(self, start: Size) -> Size {
 }
 
 // Whether the word at `at` is the last characters of a string that starts before it, and then
-// zeros. Its NUL isn't text, so `could_point` may let it pass.
-pub fn Survey.only_ends_string(self, at: Size, bytes: Size) -> Bool {
+// zeros. Its NUL isn't text, so `has_evidence_at` may let it pass.
+pub fn Survey.has_string_tail_at(self, at: Size, bytes: Size) -> Bool {
   require at + bytes <= @image.size
   claim result == @is_string_tail(at, bytes)
 

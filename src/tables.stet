@@ -2,7 +2,7 @@
 // The words may be side by side, or one field of an array of structures.
 import bitset { BitSet }
 import ./clues { Clues }
-import ./pointers { Word, is_in_order }
+import ./pointers { Word, are_words_in_order }
 import ./votes { nearby }
 
 pub const min_targets = 4
@@ -43,7 +43,7 @@ pub spec fn is_entry(hits: [Word], word_bytes: Int, at: Int) -> Bool {
 
 // `hits` are the words that reach a target.
 pub fn find(hits: [Word], clues: Clues, base: u64) -> Tables {
-  proved require is_in_order(hits)
+  proved require are_words_in_order(hits)
   claim every at: Size {
     if result.entries.has(at) { is_entry(hits, clues.layout.bytes, at) }
   }
@@ -88,7 +88,7 @@ pub inline fn longest_run(offsets: BitSet, first: Size, spacing: Size) -> Run {
 }
 
 fn words_in(hits: [Word], run: Run) -> List<Word> {
-  proved require is_in_order(hits), every hit in hits { hit.at >= run.first }
+  proved require are_words_in_order(hits), every hit in hits { hit.at >= run.first }
   claim every hit in result { hits.has(hit) and run.has(hit.at) }
 
   end = hits.partition_point(hit => hit.at < run.first + run.length * run.spacing)
