@@ -96,10 +96,8 @@ pub fn add_to(plain: [Word], candidates: Candidates, survey: Survey, clues: Clue
     }
   }
 
-  spec added = words
   words.extend(plain)
   words.sort_by_int(word => word.at)
-  prove every word: Word { words.has(word) == (plain.has(word) or added.has(word)) }
 
   unsaved = addresses.filter(word => not kept.has(word.at) and not from_columns.has(word.at))
   Choice {

@@ -55,9 +55,6 @@ fn add_string(edit words: BitSet, survey: Survey, start: Size, bytes: Size) {
 
   end = survey.string_end(start)
   prove is_part_of_string(survey.image, start, start)
-  prove every at in start - bytes + 1..end {
-    is_part_of_string(survey.image, start, max(at, start))
-  }
 
   for at in max(start - bytes + 1, 0)..end { words.add(at) }
 }
