@@ -14,23 +14,25 @@ import ./votes
 // As in a score, a string counts for two records.
 const string_weight = 2
 
-// The first of `others` that has too many pointers of its own.
+// The first of `others` that has too many pointers of its own. `finding` is the leader, and `cited`
+// are its pointers.
 pub fn first_among(
   others: [Finding],
   finding: Finding,
+  cited: [Pointer],
   all_clues: [Clues],
   survey: Survey,
 ) -> Finding? {
   proved require every clues in all_clues { clues.are_from(survey) }
   claim if result is some(rival) { others.has(rival) }
   claim if result is none
-      and Leader(survey, finding.clues_among(all_clues), finding) returns leader {
+      and Leader(survey, finding.clues_among(all_clues), finding, cited) returns leader {
     every other in others {
       not leader.is_rivaled_by(other, survey, other.clues_among(all_clues))
     }
   }
 
-  leader = Leader(survey, finding.clues_among(all_clues), finding)
+  leader = Leader(survey, finding.clues_among(all_clues), finding, cited)
   are_rivals =
     parallel.map(others, other => leader.is_rivaled_by(other, survey, other.clues_among(all_clues)))
   others[try are_rivals.find(true)]
@@ -43,13 +45,11 @@ type Leader {
   addresses: BitSet,  // those of all the words that it takes to point into the image
 }
 
-fn Leader.new(survey: Survey, clues: Clues, finding: Finding) -> Leader {
-  proved require clues.are_from(survey)
-
-  cited = pointers.follow(survey, clues, finding.base).pointers.map(pointer => pointer.at)
+fn Leader.new(survey: Survey, clues: Clues, finding: Finding, cited: [Pointer]) -> Leader {
+  offsets = cited.map(pointer => pointer.at)
   addresses = pointers.words_inside(survey, clues, finding.base).map(word => word.at)
   width = finding.layout.bytes
-  Leader { finding, cited: bytes_of(cited, width), addresses: bytes_of(addresses, width) }
+  Leader { finding, cited: bytes_of(offsets, width), addresses: bytes_of(addresses, width) }
 }
 
 fn bytes_of(words: [Size], width: Size) -> BitSet {

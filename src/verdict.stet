@@ -44,7 +44,7 @@ pub fn decide(
     orders.other_reading(leader: leader) returned none
       and twins.listed(leader: leader) returned none
       and twins.from_pointers(leader: leader) returned none
-      and any rivals.first_among(others, _, _, _) returned none {
+      and any rivals.first_among(others, _, _, _, _) returned none {
         every other in examined {
           others.has(other) or other.interpretation() == leader.interpretation()
         }
@@ -92,7 +92,7 @@ pub fn decide(
     return :width_in_doubt(leader, twin)
   }
 
-  if rivals.first_among(others, leader, all_clues, survey) is some(rival) {
+  if rivals.first_among(others, leader, cited, all_clues, survey) is some(rival) {
     return :close_contest(leader, rival)
   }
 
